@@ -1,0 +1,53 @@
+// The stored data, and the rules that every change to it has to pass.
+import server/saved_state { Tx }
+import server/store
+
+pub const max_games_coached = 200
+
+// A game, and the people who take part in it, by their members' ids.
+pub data Exercise { coach: Text }
+
+pub data ExerciseIndexes { coach: store.Index<Text> }
+
+pub ExerciseIndexes is store.Indexes<Text, Exercise> {
+  fn add_keys(edit self, _id: Text, exercise: Exercise) { @coach.add(exercise.coach) }
+}
+
+pub type State {
+  pub exercises: store.Table<Text, Exercise, store.InMemory, ExerciseIndexes> = store.Table(),
+}
+
+pub State is store.Tables
+
+pub const database = saved_state.Database<State>.new()
+
+// Deletes the games that a removed member coached. The library calls it as that member.
+pub fn State.remove_member(edit self, edit tx: Tx, _member_id: Str) {
+  State { exercises: _ } = self  // A new table won't compile until it's listed here.
+  for id in @exercises.all_with_key(it => it.coach, tx.user_id).keys() { @exercises.remove(id) }
+}
+
+pub State is saved_state.Stored {
+  keeps_members = true
+
+  fn rules(before: State, after: State, edit tx: Tx) {
+    State { exercises } = after  // A new table won't compile until it's listed here.
+
+    by_coach = exercises.all_changes(before.exercises, (_, earlier, later) => {
+      match (earlier?.coach, later?.coach) {
+        (some(old_coach), some(new_coach)) => old_coach == new_coach
+        (some(coach), none) | (none, some(coach)) => coach == tx.user_id
+        (none, none) => true
+      }
+    })
+
+    tx.guard_rule("only its coach starts or deletes a game, and it keeps that coach", by_coach)
+
+    within_quota = exercises.count_by(it => it.coach, tx.user_id) <= max_games_coached
+    tx.guard_rule(
+      "a coach has at most 200 games",
+      within_quota,
+      message: "You coach too many games. Delete one first.",
+    )
+  }
+}

@@ -1,0 +1,39 @@
+// These tests break each rule in `State.rules` on purpose. The routes never do, so nothing else
+// would notice if a rule were weakened or removed.
+
+fn coached_by(coach: Str) -> Exercise { Exercise { coach } }
+
+// Returns whether the rules let `user_id` make this edit, when Ann coaches the game "g".
+fn is_allowed(user_id: Str, make_edit: fn(edit State)) -> Bool {
+  var before = State {}
+  before.exercises.insert("g", coached_by("ann"))
+  var after = copy before, tx = saved_state.fake_tx(user_id, Moment.epoch())
+  make_edit(edit after)
+  saved_state.run_rules(before, after, edit tx)
+  tx.broken_rule is none
+}
+
+test "only its coach starts or deletes a game, and it keeps that coach" {
+  expect is_allowed("ann", state => state.exercises.remove("g"))
+  expect not is_allowed("bo", state => state.exercises.remove("g"))
+  expect is_allowed("bo", state => state.exercises.insert("h", coached_by("bo")))
+  expect not is_allowed("bo", state => state.exercises.insert("h", coached_by("ann")))
+  expect not is_allowed(each("ann", "bo"), state => state.exercises.put("g", coached_by("bo")))
+}
+
+fn add_games(edit state: State, count: Int) {
+  exercise = coached_by("ann")
+  for number in 0..count { state.exercises.insert("{number}", exercise) }
+}
+
+test "a coach has at most 200 games" {
+  expect is_allowed("ann", state => add_games(edit state, 199))
+  expect not is_allowed("ann", state => add_games(edit state, 200))
+}
+
+test "a removed member's games are deleted, and nobody else's are" {
+  var state = State {}, tx = saved_state.fake_tx("ann", Moment.epoch())
+  for coach in ["ann", "bo"] { state.exercises.insert(coach, coached_by(coach)) }
+  state.remove_member(edit tx, "ann")
+  expect state.exercises.all().keys() == ["bo"]
+}
