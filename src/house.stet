@@ -1,0 +1,49 @@
+// A house: its rooms, the spots that water can reach in them, and its pipes and valves. None of
+// this is secret.
+
+// Each of these is a position in one of the house's lists.
+pub type RoomId = Size
+pub type SpotId = Size
+pub type PipeId = Size
+pub type ValveId = Size
+
+// Every room has one spot of each kind. The beam is above its ceiling, and the cavity is behind its
+// wall, so those two can't be reached without cutting a hole.
+pub table Part | is_hidden: Bool {
+  beam         | true
+  cavity       | true
+  ceiling      | false
+  wall         | false
+  floor        | false
+}
+
+// Water that a spot can't soak up runs to `runs_to`, or drains out of the house if that's none.
+// A little of it goes to `seeps_to` instead.
+pub data Spot { room: RoomId, part: Part, runs_to: SpotId?, seeps_to: SpotId? = none }
+
+pub fn Spot.leads_to(self, next: SpotId) -> Bool { @runs_to == next or @seeps_to == next }
+
+// Storeys count down from the top one, which is 0.
+pub data Room { name: Text, storey: Size }
+
+pub data Valve { name: Text }
+
+// The roof and the downpipe carry rain, so no valve feeds them.
+pub type Service = cold | hot | heating | roof | downpipe
+
+// A length of pipe, or of roof, that could leak. It's fed through every one of `valves`.
+pub data Pipe { spot: SpotId, service: Service, valves: List<ValveId> }
+
+pub data House { rooms: List<Room>, spots: List<Spot>, pipes: List<Pipe>, valves: List<Valve> }
+
+// Such as "kitchen-ceiling".
+pub fn House.spot_name(self, id: SpotId) -> Text {
+  spot = @spots[id]
+  "{@rooms[spot.room].name}-{spot.part.name}"
+}
+
+// Such as "kitchen-beam-hot".
+pub fn House.pipe_name(self, id: PipeId) -> Text {
+  pipe = @pipes[id]
+  "{@spot_name(pipe.spot)}-{pipe.service.name}"
+}
