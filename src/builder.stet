@@ -1,10 +1,13 @@
 // Generates a house. A style and a number always give the same one.
 //
 // The house is a cross-section: a grid of rooms, where each column is called a bay.
+import json { Json }
 import random { Rng }
 import ./house { House, Part, Pipe, Room, Service, Spot, SpotId, Valve, ValveId }
 
 pub type Style = cottage | townhouse | manor
+pub Style is Json
+
 pub type HouseNumber = Int where 1 <= it <= 999_999
 
 // The rooms of each storey, from the top down. Every storey has a room with taps.

@@ -47,3 +47,8 @@ pub fn House.pipe_name(self, id: PipeId) -> Text {
   pipe = @pipes[id]
   "{@spot_name(pipe.spot)}-{pipe.service.name}"
 }
+
+pub fn House.spot_in(self, room: RoomId, part: Part) -> SpotId {
+  @spots.find_where(spot => spot.room == room and spot.part == part)
+    else panic("every room has one spot of each kind")
+}

@@ -10,11 +10,13 @@ import server/members
 import server/saved_state
 import ./accounts
 import ./games
+import ./houses
 import ./state { database }
 
 fn add_routes(edit router: http.Router<Text>) {
   accounts.add_routes(edit router)
   games.add_routes(edit router)
+  houses.add_routes(edit router)
   router.health("/healthz", () => true)
 }
 

@@ -14,6 +14,16 @@ fn log_in(name: Str) -> TestClient {
     .with_login(anonymous().post("/login", "name={name}&password={name}+password", :form))
 }
 
+test "anyone can look at a house" with scenarios {
+  with_server(() => {
+    plan = anonymous().get("/houses/manor/7")
+    expect plan.int_at("storeys.size") == 3 and plan.int_at("spots.size") == 90
+    expect plan.text_at("valves.0.name") == "stopcock"
+    expect anonymous().get("/houses/manor/7/sketch").contains("| library ")
+    expect anonymous().get(each("/houses/igloo/7", "/houses/manor/0")).status() == 404
+  })
+}
+
 test "a game is started once for each idempotency key, and survives a crash" with scenarios {
   with_server(() => {
     ann = sign_up("ann")
@@ -44,7 +54,7 @@ fn set_up_customer(name: Str) -> Customer {
 
 test "each route keeps teams apart" with scenarios {
   set_time_limit(5m)
-  access_test.run(with_server, set_up_customer)
+  access_test.run(with_server, set_up_customer, [:shared("/houses/*")])
 }
 
 test "no sequence of requests breaks a rule" (seed: request_search.Seed) with scenarios {

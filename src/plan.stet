@@ -1,0 +1,39 @@
+// A house as clients see it, with a name in place of each id.
+import json { Json }
+import ./house { House, Service }
+
+pub data Plan is Json {
+  storeys: List<List<Text>>,  // The rooms, from the top down and from left to right.
+  spots: List<PlannedSpot>,
+  pipes: List<PlannedPipe>,
+  valves: List<PlannedValve>,
+}
+
+pub data PlannedSpot { name: Text, is_hidden: Bool, runs_to: Text?, seeps_to: Text? }
+pub data PlannedPipe { name: Text, spot: Text, service: Service, fed_through: List<Text> }
+pub data PlannedValve { name: Text }
+
+pub fn of(house: House) -> Plan {
+  Plan {
+    storeys: house.rooms.chunks_by(room => room.storey).map(rooms => rooms.map(room => room.name)),
+    spots: List.filled_by(house.spots.size, id => {
+      spot = house.spots[id]
+      PlannedSpot {
+        name: house.spot_name(id),
+        is_hidden: spot.part.is_hidden,
+        runs_to: spot.runs_to.map(next => house.spot_name(next)),
+        seeps_to: spot.seeps_to.map(next => house.spot_name(next)),
+      }
+    }),
+    pipes: List.filled_by(house.pipes.size, id => {
+      pipe = house.pipes[id]
+      PlannedPipe {
+        name: house.pipe_name(id),
+        spot: house.spot_name(pipe.spot),
+        service: pipe.service,
+        fed_through: pipe.valves.map(valve => house.valves[valve].name),
+      }
+    }),
+    valves: house.valves.map(valve => PlannedValve { name: valve.name }),
+  }
+}
