@@ -2,19 +2,22 @@
 // this is secret.
 
 // Each of these is a position in one of the house's lists.
-pub type RoomId = Size
-pub type SpotId = Size
-pub type PipeId = Size
-pub type ValveId = Size
+pub type RoomId = Int
+pub type SpotId = Int
+pub type PipeId = Int
+pub type ValveId = Int
 
 // Every room has one spot of each kind. The beam is above its ceiling, and the cavity is behind its
 // wall, so those two can't be reached without cutting a hole.
-pub table Part | is_hidden: Bool {
-  beam         | true
-  cavity       | true
-  ceiling      | false
-  wall         | false
-  floor        | false
+//
+// A spot soaks up `capacity` millilitres before water runs on from it, and each hour it loses
+// `drying` percent of what it holds to the air.
+pub table Part | is_hidden: Bool | capacity: Size | drying: Size {
+  beam         | true            | 500            | 1
+  cavity       | true            | 400            | 1
+  ceiling      | false           | 1_500          | 2
+  wall         | false           | 1_500          | 2
+  floor        | false           | 4_000          | 2
 }
 
 // Water that a spot can't soak up runs to `runs_to`, or drains out of the house if that's none.

@@ -1,0 +1,144 @@
+// The water that has escaped from one spot of a house, as it soaks, runs and dries hour by hour.
+// It knows nothing of valves, which only decide how much more escapes.
+import ./house { House, Part, SpotId }
+
+pub type Millilitres = Size
+
+// The water at one spot, and what it has done there.
+pub data Patch {
+  held: Millilitres = 0,
+  peak: Millilitres = 0,
+  exposure: Size = 0,  // The millilitres that were soaked in, added up over the hours.
+  // The way that water first came here, from the source on. It's empty until then.
+  trail: List<SpotId> = [],
+  reached_at: Size = 0,  // The leak's age when it did.
+}
+
+pub fn Patch.was_reached(self) -> Bool { not @trail.is_empty() }
+
+// Whether `path` goes from `start` to `end`, by steps that water can take in this house.
+pub spec fn is_path(house: House, path: [SpotId], start: SpotId, end: Int) -> Bool {
+  path.size > 0 and path[0] == start and path[path.size - 1] == end and every step in 1..path.size {
+    house.spots.get(path[step - 1]) is some(spot) and spot.leads_to(path[step])
+  }
+}
+
+pub type Water {
+  pub readonly house: read House,
+  pub readonly source: SpotId,
+  pub readonly patches: List<Patch>,  // One for each spot.
+  pub readonly age: Size = 0,         // The hours since the leak began.
+  pub readonly leaked: Millilitres = 0,
+  pub readonly drained: Millilitres = 0,
+  pub readonly evaporated: Millilitres = 0,
+}
+  // All leaked water is accounted for.
+  claim @leaked == @patches.sum(patch => patch.held) + @drained + @evaporated
+
+  // Every spot that is damp, or ever was, has a real path back to the source.
+  claim every patch in @patches { patch.trail.size > 0 or patch.held == 0 and patch.peak == 0 }
+  claim every id, patch in @patches {
+    patch.trail.size == 0 or is_path(@house, patch.trail, @source, id)
+  }
+
+pub fn Water.new(house: House, source: SpotId) -> Water {
+  claim result.source == source and result.leaked == 0
+
+  Water { house, source, patches: List.filled(house.spots.size, Patch {}) }
+}
+
+pub fn Water.held(self) -> Millilitres { @patches.sum(patch => patch.held) }
+
+// Whether the spot is full, so that water runs on from it.
+pub fn Water.is_running(self, id: SpotId) -> Bool {
+  runoff(@patches[id], @house.spots[id].part) > 0
+}
+
+// What a moisture meter shows. Only a spot that's quite dry reads 0.
+pub fn Water.moisture_percent(self, id: SpotId) -> Int {
+  part = @house.spots[id].part
+  (100 * soaked(@patches[id], part)).ceil_div(part.capacity)
+}
+
+// A surface is stained for good once it has been half soaked.
+pub fn Water.is_stained(self, id: SpotId) -> Bool {
+  part = @house.spots[id].part
+  not part.is_hidden and 2 * @patches[id].peak >= part.capacity
+}
+
+pub fn Water.stains(self) -> List<SpotId> {
+  List.filled_by(@patches.size, id => id).filter(id => @is_stained(id))
+}
+
+fn soaked(patch: Patch, part: Part) -> Millilitres { min(patch.held, part.capacity) }
+
+// Each hour, half of what a spot can't soak up runs on.
+fn runoff(patch: Patch, part: Part) -> Millilitres {
+  (patch.held - soaked(patch, part)).ceil_div(2)
+}
+
+// Moves on by an hour, in which `escaping` more comes out of the source.
+pub fn Water.pass_hour(edit self, escaping: Millilitres) {
+  claim @leaked == old @leaked + escaping
+  claim @source == old @source and @house == old @house
+
+  @age += 1
+
+  // These are worked out first, so that water takes one step an hour whichever way it runs.
+  runoffs = List.filled_by(@patches.size, id => runoff(@patches[id], @house.spots[id].part))
+  for id, amount in runoffs {
+    spot = @house.spots[id]
+    var running = amount
+    if spot.seeps_to is some(next) {
+      seeping = amount / 10
+      @flow(id, next, seeping)
+      running -= seeping
+    }
+
+    if spot.runs_to is some(next) { @flow(id, next, running) } else { @drain(id, running) }
+  }
+
+  @leak(escaping)
+  for id in 0..@patches.size { @dry(id) }
+}
+
+fn Water.leak(edit self, amount: Millilitres) {
+  if amount == 0 { return }
+  edit patch = @patches[@source]
+  if not patch.was_reached() {
+    patch.trail = [@source]
+    patch.reached_at = @age
+  }
+
+  patch.held += amount
+  @leaked += amount
+}
+
+fn Water.flow(edit self, here: SpotId, next: SpotId, amount: Millilitres) {
+  proved require @house.spots.get(here) is some(spot) and spot.leads_to(next)
+
+  if amount == 0 { return }
+  @patches[here].held -= amount
+  if not @patches[next].was_reached() {
+    @patches[next].trail = @patches[here].trail + [next]
+    @patches[next].reached_at = @age
+  }
+
+  @patches[next].held += amount
+}
+
+fn Water.drain(edit self, id: SpotId, amount: Millilitres) {
+  @patches[id].held -= amount
+  @drained += amount
+}
+
+// Records the hour's wetting of a spot, and then lets some of it evaporate.
+fn Water.dry(edit self, id: SpotId) {
+  part = @house.spots[id].part
+  edit patch = @patches[id]
+  patch.peak = max(patch.peak, patch.held)
+  patch.exposure += soaked(patch, part)
+  vapour = (patch.held * part.drying).ceil_div(100)
+  patch.held -= vapour
+  @evaporated += vapour
+}
