@@ -1,0 +1,38 @@
+// The hidden fault, and how one is chosen.
+import random { Rng }
+import ./house { House, PipeId, SpotId }
+import ./water { Water }
+
+pub const slowest_leak = 250
+pub const fastest_leak = 600
+
+// The millilitres that escape in an hour.
+pub type LeakRate = Int where slowest_leak <= it <= fastest_leak
+
+pub data Fault { pipe: PipeId, rate: LeakRate }
+
+// The moment that the householder sees a stain and calls the insurer, which is when a game starts.
+pub data Callout { water: Water, stain: SpotId }
+
+pub fn Fault.run_until_noticed(self, house: House) -> Callout {
+  claim result.water.source == house.pipes[@pipe].spot
+
+  var water = Water(house, house.pipes[@pipe].spot)
+  for _ in 0..1_000 {
+    water.pass_hour(@rate)
+    if water.stains().first() is some(stain) { return Callout { water, stain } }
+  }
+
+  panic("even the slowest leak stains a wall or a ceiling within days")
+}
+
+// Any pipe may be the one. But of three that are drawn, this keeps the one whose stain is furthest
+// from it, since a leak that's right behind its stain makes a dull game.
+pub fn choose(house: House, edit rng: Rng) -> Fault {
+  rate = rng.between(slowest_leak, fastest_leak)
+  drawn = List.filled_by(3, _ => Fault { pipe: rng.below(house.pipes.size), rate })
+  drawn.max_by(fault => {
+    callout = fault.run_until_noticed(house)
+    callout.water.patches[callout.stain].trail.size
+  }) else panic("three faults were drawn")
+}
