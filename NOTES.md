@@ -13,7 +13,8 @@
 1. Every damp spot has a real path back to the source.
 2. Closing a valve stops only leaks fed through that valve, and water already escaped keeps moving.
 3. All leaked water is accounted for as held, drained or evaporated.
-4. Nobody is told the source before the game is over, not even the coach, and a team gets one answer.
+4. Nobody, not even the coach, learns the source before the game is over, except by inspecting the
+   house. A team gets one answer.
 5. Every hole adds to the bill, once, and never helps the score.
 6. Only a game's coach and players can see it, and only its players can work on the house.
 7. What a team has done stays done: the fault never moves, and no move is lost or rewritten.

@@ -3,7 +3,7 @@
 // The house is a cross-section: a grid of rooms, where each column is called a bay.
 import json { Json }
 import random { Rng }
-import ./house { House, Part, Pipe, Room, Service, Spot, SpotId, Valve, ValveId }
+import ./house { House, Part, Pipe, Pounds, Room, Service, Spot, SpotId, Valve, ValveId }
 
 pub type Style = cottage | townhouse | manor
 pub Style is Json
@@ -110,8 +110,8 @@ fn add_spots(edit house: House, grid: Grid, storey: Int, edit rng: Rng) {
   }
 }
 
-fn add_valve(edit house: House, name: Str) -> ValveId {
-  house.valves.push(Valve { name })
+fn add_valve(edit house: House, name: Str, hourly_cost: Pounds) -> ValveId {
+  house.valves.push(Valve { name, hourly_cost })
   house.valves.size - 1
 }
 
@@ -121,9 +121,9 @@ data Riser { service: Service, bay: Int, valves: List<ValveId> }
 // The hot water comes from the mains, but the heating is a sealed circuit, which the stopcock
 // doesn't feed.
 fn add_plumbing(edit house: House, grid: Grid, edit rng: Rng) {
-  stopcock = add_valve(edit house, "stopcock")
-  hot = add_valve(edit house, "hot-main")
-  heating = add_valve(edit house, "heating-main")
+  stopcock = add_valve(edit house, "stopcock", hourly_cost: 6)
+  hot = add_valve(edit house, "hot-main", hourly_cost: 2)
+  heating = add_valve(edit house, "heating-main", hourly_cost: 3)
   water_bay = rng.below(grid.bays)
   risers = [
     Riser { service: :cold, bay: water_bay, valves: [stopcock] },
@@ -146,7 +146,8 @@ fn add_plumbing(edit house: House, grid: Grid, edit rng: Rng) {
 // branch runs along the beams, and down the cavity of each bay that it serves.
 fn add_branch(edit house: House, grid: Grid, storey: Int, riser: Riser, served: [Int]) {
   service = riser.service
-  valves = riser.valves + [add_valve(edit house, "{service.name}-{grid.storey_name(storey)}")]
+  name = "{service.name}-{grid.storey_name(storey)}"
+  valves = riser.valves + [add_valve(edit house, name, hourly_cost: 1)]
   for bay in 0..grid.bays {
     if served.any(end => min(riser.bay, end) <= bay <= max(riser.bay, end)) {
       house.pipes.push(Pipe { spot: grid.spot(storey, bay, :beam), service, valves })

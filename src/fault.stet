@@ -15,7 +15,7 @@ pub data Fault { pipe: PipeId, rate: LeakRate }
 pub data Callout { water: Water, stain: SpotId }
 
 pub fn Fault.run_until_noticed(self, house: House) -> Callout {
-  claim result.water.source == house.pipes[@pipe].spot
+  claim result.water.house == house and result.water.source == house.pipes[@pipe].spot
 
   var water = Water(house, house.pipes[@pipe].spot)
   for _ in 0..1_000 {

@@ -1,6 +1,8 @@
 // A house: its rooms, the spots that water can reach in them, and its pipes and valves. None of
 // this is secret.
 
+pub type Pounds = Size
+
 // Each of these is a position in one of the house's lists.
 pub type RoomId = Int
 pub type SpotId = Int
@@ -20,6 +22,15 @@ pub table Part | is_hidden: Bool | capacity: Size | drying: Size {
   floor        | false           | 4_000          | 2
 }
 
+// What it costs to cut a hole to a hidden spot, and to make it good afterward.
+pub fn Part.hole_price(self) -> Pounds? {
+  match self {
+    :beam => 300
+    :cavity => 200
+    :ceiling | :wall | :floor => none
+  }
+}
+
 // Water that a spot can't soak up runs to `runs_to`, or drains out of the house if that's none.
 // A little of it goes to `seeps_to` instead.
 pub data Spot { room: RoomId, part: Part, runs_to: SpotId?, seeps_to: SpotId? = none }
@@ -29,7 +40,8 @@ pub fn Spot.leads_to(self, next: SpotId) -> Bool { @runs_to == next or @seeps_to
 // Storeys count down from the top one, which is 0.
 pub data Room { name: Text, storey: Size }
 
-pub data Valve { name: Text }
+// The household goes without something while a valve is shut, and is paid `hourly_cost` for it.
+pub data Valve { name: Text, hourly_cost: Pounds }
 
 // The roof and the downpipe carry rain, so no valve feeds them.
 pub type Service = cold | hot | heating | roof | downpipe
@@ -54,4 +66,18 @@ pub fn House.pipe_name(self, id: PipeId) -> Text {
 pub fn House.spot_in(self, room: RoomId, part: Part) -> SpotId {
   @spots.find_where(spot => spot.room == room and spot.part == part)
     else panic("every room has one spot of each kind")
+}
+
+pub fn House.find_room(self, name: Str) -> RoomId? { @rooms.find_where(room => room.name == name) }
+
+pub fn House.find_spot(self, name: Str) -> SpotId? {
+  List.filled_by(@spots.size, id => @spot_name(id)).find(name)
+}
+
+pub fn House.find_pipe(self, name: Str) -> PipeId? {
+  List.filled_by(@pipes.size, id => @pipe_name(id)).find(name)
+}
+
+pub fn House.find_valve(self, name: Str) -> ValveId? {
+  @valves.find_where(valve => valve.name == name)
 }

@@ -1,6 +1,6 @@
 // A house as clients see it, with a name in place of each id.
 import json { Json }
-import ./house { House, Service }
+import ./house { House, Pounds, Service }
 
 pub data Plan is Json {
   storeys: List<List<Text>>,  // The rooms, from the top down and from left to right.
@@ -9,9 +9,10 @@ pub data Plan is Json {
   valves: List<PlannedValve>,
 }
 
-pub data PlannedSpot { name: Text, is_hidden: Bool, runs_to: Text?, seeps_to: Text? }
+// Only a hidden spot has a `hole_price`.
+pub data PlannedSpot { name: Text, hole_price: Pounds?, runs_to: Text?, seeps_to: Text? }
 pub data PlannedPipe { name: Text, spot: Text, service: Service, fed_through: List<Text> }
-pub data PlannedValve { name: Text }
+pub data PlannedValve { name: Text, hourly_cost: Pounds }
 
 pub fn of(house: House) -> Plan {
   Plan {
@@ -20,7 +21,7 @@ pub fn of(house: House) -> Plan {
       spot = house.spots[id]
       PlannedSpot {
         name: house.spot_name(id),
-        is_hidden: spot.part.is_hidden,
+        hole_price: spot.part.hole_price(),
         runs_to: spot.runs_to.map(next => house.spot_name(next)),
         seeps_to: spot.seeps_to.map(next => house.spot_name(next)),
       }
@@ -34,6 +35,9 @@ pub fn of(house: House) -> Plan {
         fed_through: pipe.valves.map(valve => house.valves[valve].name),
       }
     }),
-    valves: house.valves.map(valve => PlannedValve { name: valve.name }),
+    valves: house.valves.map(valve => PlannedValve {
+      name: valve.name,
+      hourly_cost: valve.hourly_cost,
+    }),
   }
 }

@@ -1,0 +1,134 @@
+// A leaking house at one hour of a game: its water, its valves and its holes, and what an assessor
+// can do there.
+import ./fault { Callout, Fault }
+import ./house { House, PipeId, Pounds, RoomId, SpotId, ValveId }
+import ./water { Water }
+
+pub type Action = take_readings(RoomId) | cut(SpotId) | shut(ValveId) | reopen(ValveId)
+pub type Refusal = not_hidden | already_cut | already_shut | already_open
+
+// `dripping` is the pipe that water is seen to come out of.
+pub data Reading { spot: SpotId, moisture_percent: Int, is_running: Bool, dripping: PipeId? }
+
+// A hole is needless if water had never reached its spot when it was cut.
+pub data Hole { spot: SpotId, hour: Size, price: Pounds, is_needless: Bool }
+
+pub type Site {
+  pub readonly fault: Fault,
+  pub readonly water: Water,
+  pub readonly first_stain: SpotId,
+  pub readonly hour: Size = 0,  // The hours since the callout.
+  pub readonly shut_valves: Set<ValveId> = Set(),
+  pub readonly holes: List<Hole> = [],
+  pub readonly loss_of_use: Pounds = 0,  // What shut valves have cost so far.
+  pub readonly is_repaired: Bool = false,
+}
+  // The water's paths lead back to the faulty pipe.
+  claim @water.house.pipes.get(@fault.pipe) is some(pipe) and pipe.spot == @water.source
+
+  // No hole is paid for twice.
+  claim every hole in @holes { @holes.count(other => other.spot == hole.spot) == 1 }
+
+pub fn Site.new(house: House, fault: Fault) -> Site {
+  claim result.fault == fault and result.water.house == house
+
+  Callout { water, stain } = fault.run_until_noticed(house)
+  Site { fault, water, first_stain: stain }
+}
+
+pub fn Site.has_hole(self, spot: SpotId) -> Bool { @holes.any(hole => hole.spot == spot) }
+
+pub fn Site.cost_of_holes(self) -> Pounds { @holes.sum(hole => hole.price) }
+
+fn Site.is_leaking(self) -> Bool {
+  feeds = @water.house.pipes[@fault.pipe].valves
+  not @is_repaired and not feeds.any(valve => @shut_valves.has(valve))
+}
+
+spec fn Site.is_cut_off(self) -> Bool {
+  @water.house.pipes.get(@fault.pipe) is some(pipe)
+    and any valve in @shut_valves { pipe.valves.has(valve) }
+}
+
+fn Site.pass_hour(edit self) {
+  // The leak stops if a valve that feeds it is shut, and no other valve so much as slows it.
+  claim @water.leaked - old @water.leaked
+    == if @is_repaired or @is_cut_off() { 0 } else { @fault.rate }
+
+  @water.pass_hour(if @is_leaking() { @fault.rate } else { 0 })
+  for valve in @shut_valves { @loss_of_use += @water.house.valves[valve].hourly_cost }
+  @hour += 1
+}
+
+pub fn Site.wait_until(edit self, hour: Size) {
+  require hour >= @hour
+
+  while @hour < hour { @pass_hour() }
+}
+
+pub fn Site.refusal(self, action: Action) -> Refusal? {
+  match action {
+    :cut(spot) if not @water.house.spots[spot].part.is_hidden => :not_hidden
+    :cut(spot) if @has_hole(spot) => :already_cut
+    :shut(valve) if @shut_valves.has(valve) => :already_shut
+    :reopen(valve) if not @shut_valves.has(valve) => :already_open
+    :take_readings(_) | :cut(_) | :shut(_) | :reopen(_) => none
+  }
+}
+
+// Does the action, and returns what the assessor sees.
+pub fn Site.apply(edit self, action: Action) -> List<Reading> {
+  require @refusal(action) is none
+
+  // Nothing that an assessor does adds, moves or removes any water.
+  claim @water == old @water
+
+  // Every hole adds to the bill.
+  claim if action is :cut(spot) {
+    @has_hole(spot) and @holes.sum(hole => hole.price) > (old @holes).sum(hole => hole.price)
+  } else {
+    @holes == old @holes
+  }
+
+  claim every valve: ValveId {
+    @shut_valves.has(valve)
+      == (action == :shut(valve) or (old @shut_valves).has(valve) and action != :reopen(valve))
+  }
+
+  match action {
+    :take_readings(room) => {
+      spots = List.filled_by(@water.house.spots.size, id => id)
+      return spots.filter(id => @water.house.spots[id].room == room).filter_map(id => @reading(id))
+    }
+    :cut(spot) => {
+      price = @water.house.spots[spot].part.hole_price() else panic("a hidden spot has a price")
+      is_needless = not @water.patches[spot].was_reached()
+      @holes.push(Hole { spot, hour: @hour, price, is_needless })
+      return [@reading(spot) else panic("the hole has just been cut")]
+    }
+    :shut(valve) => @shut_valves.add(valve)
+    :reopen(valve) => _ = @shut_valves.swap_remove(valve)
+  }
+
+  []
+}
+
+// Returns none for a spot that's still hidden.
+fn Site.reading(self, spot: SpotId) -> Reading? {
+  claim (result is none) == (@water.house.spots[spot].part.is_hidden and not @has_hole(spot))
+  claim if result?.dripping is some(pipe) { pipe == @fault.pipe and spot == @water.source }
+
+  if @water.house.spots[spot].part.is_hidden and not @has_hole(spot) { return none }
+  Reading {
+    spot,
+    moisture_percent: @water.moisture_percent(spot),
+    is_running: @water.is_running(spot),
+    dripping: if spot == @water.source and @is_leaking() { @fault.pipe } else { none },
+  }
+}
+
+// A plumber replaces the pipe that was named, if any, and turns everything back on.
+pub fn Site.hand_back(edit self, named: PipeId?) {
+  if named == @fault.pipe { @is_repaired = true }
+  @shut_valves.clear()
+}
