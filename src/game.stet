@@ -1,0 +1,143 @@
+// One team's week in one house. A game keeps the fault and the team's moves, and works the water
+// out again from those whenever it's needed, so nothing has to run between visits.
+//
+// The fault is private to this module. It leaves only in a reading, or from `final_site`.
+import server/store
+import ./fault { Fault }
+import ./house { House, PipeId, Pounds, SpotId, ValveId }
+import ./site { Action, Reading, Site }
+
+pub const week = 168
+pub const max_moves = 2_000
+
+// The whole hours since the game started.
+pub type Hour = Int where 0 <= it <= week
+
+pub data Move { hour: Hour, player: Text, action: Action }
+
+// `named` is none if the coach closed the game without an answer.
+pub data Verdict { hour: Hour, named: PipeId? }
+
+pub type Refusal = game_over | week_over | notebook_full | on_site(site.Refusal)
+
+pub type Game {
+  pub readonly house: House,
+  fault: Fault,
+  pub readonly started: Moment,
+  pub readonly moves: List<Move> = [],
+  pub readonly verdict: Verdict? = none,
+}
+
+pub Game is store.Row
+pub Game is Equal
+
+pub fn Game.new(take house: House, fault: Fault, started: Moment) -> Game {
+  Game { house, fault, started }
+}
+
+// A game's time stops at its verdict, or at the end of the week. It never goes back past a move,
+// even if the machine's clock does.
+pub fn Game.hour_at(self, now: Moment) -> Hour {
+  if @verdict is some(verdict) { return verdict.hour }
+  ((now - @started).seconds() / 3_600).clamp(@moves.last()?.hour else 0, week)
+}
+
+// Whether this is the `earlier` game played on, with nothing in its past changed.
+pub fn Game.follows(self, earlier: Game) -> Bool {
+  if earlier.verdict is not none { return self == earlier }
+  @house == earlier.house
+    and @fault == earlier.fault
+    and @started == earlier.started
+    and @moves.size >= earlier.moves.size
+    and @moves[..earlier.moves.size] == earlier.moves
+}
+
+// A move, and what its player saw.
+pub data Entry { move: Move, readings: List<Reading> }
+
+// Makes every move again, and then waits until `hour`.
+fn Game.replay(self, hour: Hour) -> (Site, List<Entry>) {
+  var site = Site(@house, @fault), entries = List<Entry>()
+  for move in @moves {
+    site.wait_until(move.hour)
+
+    // allow(slow-guard): this only scans the holes, and it would catch a damaged history.
+    entries.push(Entry { move, readings: site.apply(move.action) })
+  }
+
+  site.wait_until(hour)
+  (site, entries)
+}
+
+pub fn Game.notebook(self) -> List<Entry> { @replay(@moves.last()?.hour else 0).1 }
+
+pub fn Game.play(edit self, player: Str, action: Action, now: Moment) -> Entry {
+  claim if fails { self == old self }
+  claim if succeeds {
+    @moves == old @moves + [result.move] and result.move.action == action
+  }
+
+  claim if succeeds { old @verdict is none and result.move.hour < week }
+  claim @fault == old @fault and @verdict == old @verdict
+
+  hour = @hour_at(now)
+  if @verdict is not none { fail Refusal.game_over }
+  if hour == week { fail Refusal.week_over }
+  if @moves.size >= max_moves { fail Refusal.notebook_full }
+
+  var site = @replay(hour).0
+  if site.refusal(action) is some(refusal) { fail Refusal.on_site(refusal) }
+  entry = Entry { move: Move { hour, player, action }, readings: site.apply(action) }
+  @moves.push(entry.move)
+  entry
+}
+
+// Ends the game. The week's end doesn't do that by itself, so a late team can still answer.
+pub fn Game.finish(edit self, named: PipeId?, now: Moment) {
+  // A team gets one answer.
+  claim fails == (old @verdict is not none)
+  claim if fails { self == old self }
+  claim if succeeds { @verdict is some(verdict) and verdict.named == named }
+  claim @fault == old @fault and @moves == old @moves
+
+  if @verdict is not none { fail Refusal.game_over }
+  @verdict = Verdict { hour: @hour_at(now), named }
+}
+
+// What anyone can see on walking in.
+pub data Status {
+  hour: Hour,
+  first_stain: SpotId,
+  stains: List<SpotId>,
+  holes: List<SpotId>,
+  shut_valves: List<ValveId>,
+  cost_of_holes: Pounds,
+  loss_of_use: Pounds,
+}
+
+pub fn Game.status(self, now: Moment) -> Status {
+  hour = @hour_at(now)
+  site = @replay(hour).0
+  Status {
+    hour,
+    first_stain: site.first_stain,
+    stains: site.water.stains(),
+    holes: site.holes.map(hole => hole.spot),
+    shut_valves: site.shut_valves.keys().sorted(),
+    cost_of_holes: site.cost_of_holes(),
+    loss_of_use: site.loss_of_use,
+  }
+}
+
+// The house at the end of the week, after the pipe that the team named was replaced.
+pub fn Game.final_site(self) -> Site? {
+  // The truth is told once the game is over, and not before.
+  claim (result is none) == (@verdict is none)
+  claim if result is some(site) { site.fault == @fault and site.water.house == @house }
+
+  verdict = try @verdict
+  var site = @replay(verdict.hour).0
+  site.hand_back(verdict.named)
+  site.wait_until(week)
+  site
+}

@@ -1,0 +1,101 @@
+import ./cottage { cottage, leak_in, pipe, room, spot, valve }
+
+const start = Moment.from_seconds(1_800_000_000)
+
+fn new_game() -> Game { Game(cottage, leak_in("landing-beam-hot"), start) }
+
+test "a game's clock counts whole hours, and stops at the end of the week" {
+  game = new_game()
+  expect game.hour_at(start + 59m) == 0 and game.hour_at(start + 60m) == 1
+  expect game.hour_at(start + 1_000_000h) == 168 and game.hour_at(start - 5h) == 0
+}
+
+test "setting the machine's clock back doesn't put a move in the past" {
+  var game = new_game()
+  _ = game.play("bo", :shut(0), start + 30h)
+  expect game.play("bo", :reopen(0), start + 2h).move.hour == 30
+}
+
+test "stains spread between visits" {
+  game = new_game()
+  expect game.status(start).stains == [spot("lounge-ceiling")]
+  expect game.status(start + 48h).stains == [spot("lounge-ceiling"), spot("lounge-floor")]
+}
+
+test "a shut valve dries the house out between visits" {
+  var game = new_game()
+  _ = game.play("bo", :shut(valve("hot-first")), start)
+  ceiling = game.play("cy", :take_readings(room("lounge")), start + 100h).readings[0]
+  expect 0 < ceiling.moisture_percent < 25 and not ceiling.is_running
+  expect game.status(start + 100h).loss_of_use == 100
+}
+
+test "work stops at the end of the week, but the team can still answer" {
+  var game = new_game()
+  _ = game.play("bo", :shut(0), start + 168h - 1s)
+  expect game.play("bo", :reopen(0), start + 168h) fails :week_over
+  expect game.final_site() is none
+  game.finish(pipe("landing-beam-hot"), start + 500h)
+  expect game.verdict?.hour == 168 and game.final_site()?.loss_of_use == 6
+}
+
+test "nothing more happens after the verdict" {
+  var game = new_game()
+  game.finish(pipe("landing-beam-cold"), start + 5h)
+  expect game.play("bo", :shut(0), start + 6h) fails :game_over
+  expect game.finish(pipe("landing-beam-hot"), start + 6h) fails :game_over
+  expect game.status(start + 100h) == new_game().status(start + 5h)
+}
+
+test "a team with a full notebook can still answer" {
+  move = Move { hour: 0, player: "bo", action: :take_readings(0) }
+  var game = Game { ..new_game(), moves: List.filled(1_999, move) }
+  _ = game.play("bo", :shut(0), start)
+  expect game.play("bo", :reopen(0), start) fails :notebook_full
+  game.finish(none, start)
+}
+
+test "a game follows only its own past" {
+  first = new_game()
+  var played = copy first, other = copy first
+  _ = played.play("bo", :shut(0), start)
+  _ = other.play("bo", :shut(1), start)
+  expect played.follows(first) and not first.follows(played) and not other.follows(played)
+  expect not Game { ..first, fault: leak_in("landing-beam-cold") }.follows(first)
+  expect not Game { ..first, started: start + 1h }.follows(first)
+
+  var finished = copy played
+  finished.finish(0, start)
+  expect finished.follows(played) and not played.follows(finished)
+  expect not Game { ..finished, verdict: Verdict { hour: 0, named: 1 } }.follows(finished)
+}
+
+type Step = read_room(u8) | cut(u8) | shut(u8) | reopen(u8) | wait(minutes: u16)
+
+test "the notebook has just what the players saw, and looking changes no water" (
+  leak: u8,
+  steps: List<Step>,
+) {
+  fault = Fault { pipe: leak % cottage.pipes.size, rate: 400 }
+  var game = Game(cottage, fault, start), valves_only = copy game
+  var now = start, seen = List<Entry>()
+  for step in steps {
+    action: Action = match step {
+      :read_room(n) => :take_readings(n % cottage.rooms.size)
+      :cut(n) => :cut(n % cottage.spots.size)
+      :shut(n) => :shut(n % cottage.valves.size)
+      :reopen(n) => :reopen(n % cottage.valves.size)
+      :wait(minutes) => {
+        now += 1m * (minutes % 2_000)
+        continue
+      }
+    }
+
+    entry = game.play("bo", action, now) catch _ { continue }
+    seen.push(entry)
+    if action is :shut(_) | :reopen(_) { _ = valves_only.play("bo", action, now) }
+  }
+
+  expect game.notebook() == seen
+  expect game.replay(week).0.water.patches == valves_only.replay(week).0.water.patches
+}
