@@ -13,13 +13,14 @@ pub type ValveId = Int
 // wall, so those two can't be reached without cutting a hole.
 //
 // A spot soaks up `capacity` millilitres before water runs on from it, and each hour it loses
-// `drying` percent of what it holds to the air.
-pub table Part | is_hidden: Bool | capacity: Size | drying: Size {
-  beam         | true            | 500            | 1
-  cavity       | true            | 400            | 1
-  ceiling      | false           | 1_500          | 2
-  wall         | false           | 1_500          | 2
-  floor        | false           | 4_000          | 2
+// `drying` percent of what it holds to the air. Each litre that's soaked in does `decay` pounds of
+// damage an hour.
+pub table Part | is_hidden: Bool | capacity: Size | drying: Size | decay: Pounds {
+  beam         | true            | 500            | 1            | 2
+  cavity       | true            | 400            | 1            | 2
+  ceiling      | false           | 1_500          | 2            | 3
+  wall         | false           | 1_500          | 2            | 2
+  floor        | false           | 4_000          | 2            | 1
 }
 
 // What it costs to cut a hole to a hidden spot, and to make it good afterward.

@@ -1,6 +1,6 @@
 // The water that has escaped from one spot of a house, as it soaks, runs and dries hour by hour.
 // It knows nothing of valves, which only decide how much more escapes.
-import ./house { House, Part, SpotId }
+import ./house { House, Part, Pounds, SpotId }
 
 pub type Millilitres = Size
 
@@ -68,6 +68,16 @@ pub fn Water.is_stained(self, id: SpotId) -> Bool {
 
 pub fn Water.stains(self) -> List<SpotId> {
   List.filled_by(@patches.size, id => id).filter(id => @is_stained(id))
+}
+
+// The damage so far, and all that's still to come as the house dries out if no more escapes.
+pub fn Water.total_damage(self) -> Pounds {
+  var drying = copy self
+  while drying.held() > 0 { drying.pass_hour(0) }
+
+  var damage = 0
+  for id, patch in drying.patches { damage += patch.exposure * @house.spots[id].part.decay }
+  damage / 1_000
 }
 
 fn soaked(patch: Patch, part: Part) -> Millilitres { min(patch.held, part.capacity) }

@@ -50,6 +50,15 @@ test "a flood drains and dries away, and leaves its stains" {
   expect water.stains() == [1, 2] and not water.patches[3].was_reached()
 }
 
+test "damage is counted until the house is dry" {
+  var water = Water(shed, 1)
+  water.pass_hour(50)
+
+  // The ceiling loses 1 ml an hour, so it holds 50 + 49 + … + 1 = 1,275 ml for an hour, at 3 pounds
+  // a litre.
+  expect water.total_damage() == 3
+}
+
 test "the last drop still shows on the meter" {
   var water = Water(shed, 0)
   water.pass_hour(2)
