@@ -1,17 +1,130 @@
-// The routes that start games.
+// The routes that start, show and delete games.
+import format
 import json { Json }
+import random
 import server/http { Created, Reply, Request, Response, SignedIn }
+import server/private_rows { Private }
 import server/verbs { Verbs }
+import ./access
+import ./builder { HouseNumber, Style }
+import ./fault
+import ./game { Game, Hour, week }
+import ./house { Pounds }
+import ./sketch
 import ./state { database, Exercise }
 
-pub fn add_routes(edit router: http.Router<Text>) { router.write("POST /games", start) }
+pub fn add_routes(edit router: http.Router<Text>) {
+  router.write("POST /games", start)
+  router.read("GET /games", list)
+  router.read("GET /games/:id", show)
+  router.read("GET /games/:id/sketch", show_sketch)
+  router.write("DELETE /games/:id", delete)
+}
 
-data Started is Json { id: Text }
+data PickedHouse is Json { style: Style, number: HouseNumber }
 
-fn start(caller: SignedIn<Text>, request: Request) -> Response {
+// `week_over` means that there's nothing left to do but name the source.
+type Stage = under_way | week_over | finished
+
+data Summary is Json { id: Text, house: PickedHouse, stage: Stage, hour: Hour, week_ends: Moment }
+
+fn summarize(id: Str, exercise: Exercise, game: Game, now: Moment) -> Summary {
+  hour = game.hour_at(now)
+  Summary {
+    id,
+    house: PickedHouse { style: exercise.style, number: exercise.number },
+    stage: if game.verdict is not none {
+      :finished
+    } else if hour == week {
+      :week_over
+    } else {
+      :under_way
+    },
+    hour,
+    week_ends: game.started + 1h * week,
+  }
+}
+
+fn start(caller: SignedIn<Text>, request: Request, picked: PickedHouse) -> Response {
+  PickedHouse { style, number } = picked
+  house = builder.build(style, number)
+
+  // The fault has a seed of its own, since everyone knows the house's.
+  var rng = random.new(Random.bytes(8).load_le64(0))
+  hidden = fault.choose(house, edit rng)
   database.write(request, caller, (state, tx) => {
     id = tx.new_id()
-    state.exercises.insert(id, Exercise { coach: tx.user_id })
-    Created(Started { id }).respond()
+    game = Game(house, hidden, tx.now)
+    exercise = Exercise { coach: tx.user_id, style, number, game: Private(tx.user_id, game) }
+    state.exercises.insert(id, exercise)
+    Created(summarize(id, exercise, game, tx.now)).respond()
+  })
+}
+
+type PageSize = Int where 1 <= it <= 200
+data Wanted is http.Query { from: Text = "", limit: PageSize = 50 }
+
+data Listing { games: List<Summary>, next: Text? }
+Listing is Json { writes_null = true }
+
+fn list(caller: SignedIn<Text>, request: Request, wanted: Wanted) -> Listing {
+  now = Clock.now()
+  database.read(request, state => {
+    viewer = access.viewer_for(caller)
+    rows = state.exercises.all_with_key(it => it.coach, viewer.id).reversed()
+    page = rows.page(wanted.from, wanted.limit, (id, exercise) => {
+      summarize(id, exercise, access.game_in(viewer, exercise), now)
+    })
+
+    Listing { games: page.items, next: page.next }
+  })
+}
+
+// The water damage is left out until the report, since it would tell how far the water has spread.
+data Overview is Json {
+  summary: format.Flat<Summary>,
+  first_stain: Text,
+  stains: List<Text>,
+  holes: List<Text>,
+  shut_valves: List<Text>,
+  bill_so_far: BillSoFar,
+}
+
+data BillSoFar { holes: Pounds, loss_of_use: Pounds }
+
+fn show(caller: SignedIn<Text>, request: Request, id: Str) -> Overview {
+  now = Clock.now()
+  database.read(request, state => {
+    viewer = access.viewer_for(caller)
+    exercise = access.exercise(state, viewer, id)
+    game = access.game_in(viewer, exercise)
+    status = game.status(now)
+    Overview {
+      summary: format.Flat(summarize(id, exercise, game, now)),
+      first_stain: game.house.spot_name(status.first_stain),
+      stains: status.stains.map(spot => game.house.spot_name(spot)),
+      holes: status.holes.map(spot => game.house.spot_name(spot)),
+      shut_valves: status.shut_valves.map(valve => game.house.valves[valve].name),
+      bill_so_far: BillSoFar { holes: status.cost_of_holes, loss_of_use: status.loss_of_use },
+    }
+  })
+}
+
+fn show_sketch(caller: SignedIn<Text>, request: Request, id: Str) -> Response {
+  now = Clock.now()
+  database.read(request, state => {
+    viewer = access.viewer_for(caller)
+    game = access.game_in(viewer, access.exercise(state, viewer, id))
+    status = game.status(now)
+    marks = sketch.Marks { stains: status.stains, holes: status.holes }
+    http.text(200, sketch.draw(game.house, marks))
+  })
+}
+
+fn delete(caller: SignedIn<Text>, request: Request, id: Str) -> Response {
+  database.write(request, caller, (state, tx) => {
+    _ = access.exercise(state, access.writer_for(tx), id)
+    state.exercises.remove(id)
+    http.empty(204)
   })
 }

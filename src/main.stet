@@ -7,11 +7,16 @@ import server/auth
 import server/config
 import server/http
 import server/members
+import server/private_rows
 import server/saved_state
+import ./access
 import ./accounts
 import ./games
 import ./houses
 import ./state { database }
+
+// No route can look inside a saved game, except for someone whom `access.game_in` lets in.
+claim never uses private_rows.read_as except [access.game_in, state.State.rules]
 
 fn add_routes(edit router: http.Router<Text>) {
   accounts.add_routes(edit router)

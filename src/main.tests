@@ -1,7 +1,7 @@
 // These tests run the real server on a simulated network, disk and clock.
 import server/access_test { Customer }
 import server/request_search
-import server/scenarios { TestClient, anonymous, as_user, day, kill, start, stored_rows, wait }
+import server/scenarios { TestClient, anonymous, as_user, day, kill, start, wait }
 
 fn with_server(scenario: fn()) { scenarios.run(main, scenario) }
 
@@ -12,6 +12,13 @@ fn sign_up(name: Str) -> TestClient {
 fn log_in(name: Str) -> TestClient {
   as_user(name)
     .with_login(anonymous().post("/login", "name={name}&password={name}+password", :form))
+}
+
+const cottage_one = `{"style":"cottage","number":1}`
+
+// Returns the new game's path.
+fn start_game(coach: TestClient) -> Text {
+  "/games/{coach.post("/games", cottage_one).text_at("id")}"
 }
 
 test "anyone can look at a house" with scenarios {
@@ -28,12 +35,47 @@ test "a game is started once for each idempotency key, and survives a crash" wit
   with_server(() => {
     ann = sign_up("ann")
     for _ in 0..2 {
-      expect ann.with_header("idempotency-key", "k").post("/games", `{}`).status() == 201
+      expect ann.with_header("idempotency-key", "k").post("/games", cottage_one).status() == 201
     }
 
     kill()
     start([])
-    expect stored_rows("exercises").size == 1
+    expect ann.get("/games").int_at("games.size") == 1
+  })
+}
+
+test "a game starts with a stain, and more appear through the week" with scenarios {
+  with_server(() => {
+    ann = sign_up("ann")
+    game = start_game(ann)
+    first = ann.get(game)
+    expect first.text_at("stage") == "under_way" and first.int_at("hour") == 0
+    expect first.json_at("stains").contains(first.json_at("first_stain"))
+    expect ann.get("{game}/sketch").body.count("~") > 1  // One is in the key.
+
+    wait(7 * day)
+    last = ann.get(game)
+    expect last.text_at("stage") == "week_over" and last.int_at("stains.size") > 1
+  })
+}
+
+test "games in the same house have faults of their own" with scenarios {
+  with_server(() => {
+    ann = sign_up("ann")
+    stains = List.filled_by(20, _ => ann.get(start_game(ann)).text_at("first_stain"))
+    expect Set.of(stains).size > 1
+  })
+}
+
+test "a coach's games are listed newest first, until they're deleted" with scenarios {
+  with_server(() => {
+    ann = sign_up("ann")
+    (older, newer) = (start_game(ann), start_game(ann))
+    page = ann.get("/games?limit=1")
+    expect newer.ends_with(page.text_at("games.0.id"))
+    expect older.ends_with(ann.get("/games?from={page.text_at("next")}").text_at("games.0.id"))
+    expect ann.delete(older).status() == 204 and ann.get(older).status() == 404
+    expect ann.get("/games").int_at("games.size") == 1
   })
 }
 
@@ -49,6 +91,7 @@ test "an old session needs the password to delete the account" with scenarios {
 // The next two tests find each route by themselves, starting from the requests that this sends.
 fn set_up_customer(name: Str) -> Customer {
   (coach, spare) = (sign_up(name), log_in(name))
+  _ = start_game(coach)
   Customer { people: [coach], leavers: [(spare, spare.new_request("POST", "/logout", ""))] }
 }
 

@@ -1,11 +1,15 @@
 // The stored data, and the rules that every change to it has to pass.
+import server/private_rows { Private }
 import server/saved_state { Tx }
 import server/store
+import ./builder { HouseNumber, Style }
+import ./game { Game }
 
 pub const max_games_coached = 200
 
-// A game, and the people who take part in it, by their members' ids.
-pub data Exercise { coach: Text }
+// A game, and the people who take part in it, by their members' ids. The game's owner is its
+// coach, and it can only be read through access.stet.
+pub data Exercise { coach: Text, style: Style, number: HouseNumber, game: Private<Game> }
 
 pub data ExerciseIndexes { coach: store.Index<Text> }
 
@@ -42,6 +46,16 @@ pub State is saved_state.Stored {
     })
 
     tx.guard_rule("only its coach starts or deletes a game, and it keeps that coach", by_coach)
+
+    past_is_kept = exercises.all_changes(before.exercises, (_, earlier, later) => {
+      (some(was), some(is_now)) = (earlier, later) else return true
+      reader = private_rows.read_as(was.coach)
+      was.game.read(reader) is some(old_game)
+        and is_now.game.read(reader) is some(new_game)
+        and new_game.follows(old_game)
+    })
+
+    tx.guard_rule("a game's fault, moves and verdict are never rewritten", past_is_kept)
 
     within_quota = exercises.count_by(it => it.coach, tx.user_id) <= max_games_coached
     tx.guard_rule(

@@ -1,7 +1,12 @@
 // These tests break each rule in `State.rules` on purpose. The routes never do, so nothing else
 // would notice if a rule were weakened or removed.
+import ./cottage { cottage, leak_in }
 
-fn coached_by(coach: Str) -> Exercise { Exercise { coach } }
+fn new_game(leak: Str = "hall-beam-hot") -> Game { Game(cottage, leak_in(leak), Moment.epoch()) }
+
+fn coached_by(coach: Str, game: Game = new_game()) -> Exercise {
+  Exercise { coach, style: :cottage, number: 1, game: Private(coach, game) }
+}
 
 // Returns whether the rules let `user_id` make this edit, when Ann coaches the game "g".
 fn is_allowed(user_id: Str, make_edit: fn(edit State)) -> Bool {
@@ -19,6 +24,11 @@ test "only its coach starts or deletes a game, and it keeps that coach" {
   expect is_allowed("bo", state => state.exercises.insert("h", coached_by("bo")))
   expect not is_allowed("bo", state => state.exercises.insert("h", coached_by("ann")))
   expect not is_allowed(each("ann", "bo"), state => state.exercises.put("g", coached_by("bo")))
+}
+
+test "a game's fault, moves and verdict are never rewritten" {
+  moved = coached_by("ann", new_game("hall-beam-cold"))
+  expect not is_allowed("ann", state => state.exercises.put("g", moved))
 }
 
 fn add_games(edit state: State, count: Int) {
