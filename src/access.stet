@@ -21,16 +21,27 @@ pub fn writer_for(tx: Tx) -> Viewer {
   Viewer { id: tx.user_id }
 }
 
-// Someone else's game gets 404, as if it didn't exist.
-pub fn exercise(state: State, viewer: Viewer, id: Str) -> Exercise {
+pub type Activity = watch | coach | remove(player: Text)
+
+fn may(viewer: Viewer, found: Exercise, activity: Activity) -> Bool {
+  match activity {
+    :watch => viewer.id == found.coach or found.players.has(viewer.id)
+    :coach => viewer.id == found.coach
+    :remove(player) => viewer.id == found.coach or viewer.id == player
+  }
+}
+
+// Another team's game gets 404, as if it didn't exist.
+pub fn exercise(state: State, viewer: Viewer, id: Str, activity: Activity) -> Exercise {
   found = error.found(state.exercises.get(id))
-  if viewer.id != found.coach { fail error.not_found() }
+  if not may(viewer, found, :watch) { fail error.not_found() }
+  if not may(viewer, found, activity) { fail error.forbidden(code: "not_your_role") }
   found
 }
 
 pub fn game_in(viewer: Viewer, found: Exercise) -> Game {
-  claim if succeeds { viewer.id == found.coach }
+  claim succeeds == (viewer.id == found.coach or found.players.has(viewer.id))
 
-  if viewer.id != found.coach { fail error.not_found() }
+  if not may(viewer, found, :watch) { fail error.not_found() }
   found.game.read(private_rows.read_as(found.coach)) else panic("a game's owner is its coach")
 }

@@ -71,7 +71,7 @@ fn list(caller: SignedIn<Text>, request: Request, wanted: Wanted) -> Listing {
   now = Clock.now()
   database.read(request, state => {
     viewer = access.viewer_for(caller)
-    rows = state.exercises.all_with_key(it => it.coach, viewer.id).reversed()
+    rows = state.exercises.all_with_key(it => it.member, viewer.id).reversed()
     page = rows.page(wanted.from, wanted.limit, (id, exercise) => {
       summarize(id, exercise, access.game_in(viewer, exercise), now)
     })
@@ -96,7 +96,7 @@ fn show(caller: SignedIn<Text>, request: Request, id: Str) -> Overview {
   now = Clock.now()
   database.read(request, state => {
     viewer = access.viewer_for(caller)
-    exercise = access.exercise(state, viewer, id)
+    exercise = access.exercise(state, viewer, id, :watch)
     game = access.game_in(viewer, exercise)
     status = game.status(now)
     Overview {
@@ -114,7 +114,7 @@ fn show_sketch(caller: SignedIn<Text>, request: Request, id: Str) -> Response {
   now = Clock.now()
   database.read(request, state => {
     viewer = access.viewer_for(caller)
-    game = access.game_in(viewer, access.exercise(state, viewer, id))
+    game = access.game_in(viewer, access.exercise(state, viewer, id, :watch))
     status = game.status(now)
     marks = sketch.Marks { stains: status.stains, holes: status.holes }
     http.text(200, sketch.draw(game.house, marks))
@@ -123,7 +123,7 @@ fn show_sketch(caller: SignedIn<Text>, request: Request, id: Str) -> Response {
 
 fn delete(caller: SignedIn<Text>, request: Request, id: Str) -> Response {
   database.write(request, caller, (state, tx) => {
-    _ = access.exercise(state, access.writer_for(tx), id)
+    _ = access.exercise(state, access.writer_for(tx), id, :coach)
     state.exercises.remove(id)
     http.empty(204)
   })

@@ -14,6 +14,7 @@ import ./accounts
 import ./games
 import ./houses
 import ./state { database }
+import ./teams
 
 // No route can look inside a saved game, except for someone whom `access.game_in` lets in.
 claim never uses private_rows.read_as except [access.game_in, state.State.rules]
@@ -22,6 +23,7 @@ fn add_routes(edit router: http.Router<Text>) {
   accounts.add_routes(edit router)
   games.add_routes(edit router)
   houses.add_routes(edit router)
+  teams.add_routes(edit router)
   router.health("/healthz", () => true)
 }
 

@@ -1,7 +1,8 @@
 // These tests run the real server on a simulated network, disk and clock.
+import json
 import server/access_test { Customer }
 import server/request_search
-import server/scenarios { TestClient, anonymous, as_user, day, kill, start, wait }
+import server/scenarios { Reply, TestClient, anonymous, as_user, day, kill, start, wait }
 
 fn with_server(scenario: fn()) { scenarios.run(main, scenario) }
 
@@ -9,16 +10,15 @@ fn sign_up(name: Str) -> TestClient {
   as_user(name).with_login(anonymous().post("/join", "name={name}&password={name}+password", :form))
 }
 
-fn log_in(name: Str) -> TestClient {
-  as_user(name)
-    .with_login(anonymous().post("/login", "name={name}&password={name}+password", :form))
-}
-
 const cottage_one = `{"style":"cottage","number":1}`
 
 // Returns the new game's path.
 fn start_game(coach: TestClient) -> Text {
   "/games/{coach.post("/games", cottage_one).text_at("id")}"
+}
+
+fn add_player(coach: TestClient, game: Str, name: Str) -> Reply {
+  coach.post("{game}/players", json.object().put("name", name).finish())
 }
 
 test "anyone can look at a house" with scenarios {
@@ -79,6 +79,30 @@ test "a coach's games are listed newest first, until they're deleted" with scena
   })
 }
 
+test "a coach picks the team, and a player can only leave it" with scenarios {
+  with_server(() => {
+    (ann, bo, cy) = (sign_up("ann"), sign_up("bo"), sign_up("cy"))
+    game = start_game(ann)
+    expect bo.get(game).status() == 404 and add_player(bo, game, "bo").status() == 404
+    for name in ["bo", "cy", "bo"] { expect add_player(ann, game, name).status() == 200 }
+    expect add_player(ann, game, "nobody").status() == 400
+    expect add_player(ann, game, "ann").text_at("error") == "is_coach"
+
+    team = bo.get("{game}/team")
+    expect team.int_at("players.size") == 2 and team.text_at("coach.name") == "ann"
+    expect bo.get("/games").int_at("games.size") == 1
+    (bo_path, cy_path) = (
+      "{game}/players/{team.text_at("players.0.id")}",
+      "{game}/players/{team.text_at("players.1.id")}",
+    )
+    expect add_player(bo, game, "cy").status() == 403
+    expect bo.delete(each(game, cy_path)).status() == 403
+    expect bo.delete(bo_path).status() == 204 and ann.delete(cy_path).status() == 204
+    expect bo.get(game).status() == 404 and cy.get("/games").int_at("games.size") == 0
+    expect ann.delete(cy_path).status() == 204  // Like adding, removing is safe to repeat.
+  })
+}
+
 test "an old session needs the password to delete the account" with scenarios {
   with_server(() => {
     ann = sign_up("ann")
@@ -90,14 +114,22 @@ test "an old session needs the password to delete the account" with scenarios {
 
 // The next two tests find each route by themselves, starting from the requests that this sends.
 fn set_up_customer(name: Str) -> Customer {
-  (coach, spare) = (sign_up(name), log_in(name))
-  _ = start_game(coach)
-  Customer { people: [coach], leavers: [(spare, spare.new_request("POST", "/logout", ""))] }
+  (coach, player, spare) = (sign_up(name), sign_up("{name}-player"), sign_up("{name}-spare"))
+  game = start_game(coach)
+  spare_id = add_player(coach, game, "{name}-spare").text_at("players.0.id")
+  _ = add_player(coach, game, "{name}-player")
+  Customer {
+    people: [coach, player],
+    leavers: [(spare, coach.new_request("DELETE", "{game}/players/{spare_id}", ""))],
+  }
 }
 
 test "each route keeps teams apart" with scenarios {
   set_time_limit(5m)
-  access_test.run(with_server, set_up_customer, [:shared("/houses/*")])
+  access_test.run(with_server, set_up_customer, [
+    :shared("/houses/*"),
+    :shared_input("POST /games/:id/players", "name"),  // Any coach may ask for any member.
+  ])
 }
 
 test "no sequence of requests breaks a rule" (seed: request_search.Seed) with scenarios {

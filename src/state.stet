@@ -6,15 +6,26 @@ import ./builder { HouseNumber, Style }
 import ./game { Game }
 
 pub const max_games_coached = 200
+pub const max_players = 50
 
 // A game, and the people who take part in it, by their members' ids. The game's owner is its
 // coach, and it can only be read through access.stet.
-pub data Exercise { coach: Text, style: Style, number: HouseNumber, game: Private<Game> }
+pub data Exercise {
+  coach: Text,
+  players: List<Text> = [],
+  style: Style,
+  number: HouseNumber,
+  game: Private<Game>,
+}
 
-pub data ExerciseIndexes { coach: store.Index<Text> }
+pub data ExerciseIndexes { coach: store.Index<Text>, member: store.Index<Text> }
 
 pub ExerciseIndexes is store.Indexes<Text, Exercise> {
-  fn add_keys(edit self, _id: Text, exercise: Exercise) { @coach.add(exercise.coach) }
+  fn add_keys(edit self, _id: Text, exercise: Exercise) {
+    @coach.add(exercise.coach)
+    @member.add(exercise.coach)
+    for player in exercise.players { @member.add(player) }
+  }
 }
 
 pub type State {
@@ -25,10 +36,14 @@ pub State is store.Tables
 
 pub const database = saved_state.Database<State>.new()
 
-// Deletes the games that a removed member coached. The library calls it as that member.
+// Deletes the games that a removed member coached, and takes them off their teams. Their moves stay
+// in the notebooks. The library calls this as that member.
 pub fn State.remove_member(edit self, edit tx: Tx, _member_id: Str) {
   State { exercises: _ } = self  // A new table won't compile until it's listed here.
   for id in @exercises.all_with_key(it => it.coach, tx.user_id).keys() { @exercises.remove(id) }
+  for id in @exercises.all_with_key(it => it.member, tx.user_id).keys() {
+    _ = @exercises.update(id, exercise => exercise.players.retain(player => player != tx.user_id))
+  }
 }
 
 pub State is saved_state.Stored {
@@ -56,6 +71,22 @@ pub State is saved_state.Stored {
     })
 
     tx.guard_rule("a game's fault, moves and verdict are never rewritten", past_is_kept)
+
+    team_by_coach = exercises.all_changes(before.exercises, (_, earlier, later) => {
+      (some(was), some(is_now)) = (earlier, later) else return true
+      was.coach == tx.user_id
+        or is_now.players == was.players
+        or is_now.players == was.players.filter(player => player != tx.user_id)
+    })
+
+    tx.guard_rule("only its coach changes a team, though a player may leave", team_by_coach)
+
+    team_fits = exercises.all_new_values(
+      before.exercises,
+      row => row.players.size,
+      size => size <= max_players,
+    )
+    tx.guard_rule("a team has at most 50 players", team_fits, message: "The team is full.")
 
     within_quota = exercises.count_by(it => it.coach, tx.user_id) <= max_games_coached
     tx.guard_rule(

@@ -5,10 +5,10 @@ import ./cottage { cottage, leak_in }
 fn new_game(leak: Str = "hall-beam-hot") -> Game { Game(cottage, leak_in(leak), Moment.epoch()) }
 
 fn coached_by(coach: Str, game: Game = new_game()) -> Exercise {
-  Exercise { coach, style: :cottage, number: 1, game: Private(coach, game) }
+  Exercise { coach, players: ["bo", "cy"], style: :cottage, number: 1, game: Private(coach, game) }
 }
 
-// Returns whether the rules let `user_id` make this edit, when Ann coaches the game "g".
+// Returns whether the rules let `user_id` make this edit, when Ann coaches Bo and Cy in "g".
 fn is_allowed(user_id: Str, make_edit: fn(edit State)) -> Bool {
   var before = State {}
   before.exercises.insert("g", coached_by("ann"))
@@ -31,6 +31,22 @@ test "a game's fault, moves and verdict are never rewritten" {
   expect not is_allowed("ann", state => state.exercises.put("g", moved))
 }
 
+fn set_team(edit state: State, players: List<Text>) {
+  _ = state.exercises.update("g", exercise => exercise.players = players)
+}
+
+test "only its coach changes a team, though a player may leave" {
+  expect is_allowed("ann", state => set_team(edit state, ["cy", "di"]))
+  expect is_allowed("bo", state => set_team(edit state, ["cy"]))
+  expect not is_allowed("bo", state => set_team(edit state, ["bo"]))
+  expect not is_allowed(each("bo", "di"), state => set_team(edit state, ["bo", "cy", "di"]))
+}
+
+test "a team has at most 50 players" {
+  expect is_allowed("ann", state => set_team(edit state, List.filled_by(50, n => "{n}")))
+  expect not is_allowed("ann", state => set_team(edit state, List.filled_by(51, n => "{n}")))
+}
+
 fn add_games(edit state: State, count: Int) {
   exercise = coached_by("ann")
   for number in 0..count { state.exercises.insert("{number}", exercise) }
@@ -41,9 +57,11 @@ test "a coach has at most 200 games" {
   expect not is_allowed("ann", state => add_games(edit state, 200))
 }
 
-test "a removed member's games are deleted, and nobody else's are" {
-  var state = State {}, tx = saved_state.fake_tx("ann", Moment.epoch())
-  for coach in ["ann", "bo"] { state.exercises.insert(coach, coached_by(coach)) }
-  state.remove_member(edit tx, "ann")
-  expect state.exercises.all().keys() == ["bo"]
+test "a removed member's games are deleted, and they leave the ones that they played in" {
+  var state = State {}, tx = saved_state.fake_tx("bo", Moment.epoch())
+  state.exercises.insert("played", coached_by("ann"))
+  state.exercises.insert("coached", Exercise { ..coached_by("bo"), players: ["cy"] })
+  state.remove_member(edit tx, "bo")
+  expect state.exercises.all().keys() == ["played"]
+  expect state.exercises.get("played")?.players == ["cy"]
 }
