@@ -21,11 +21,12 @@ pub fn writer_for(tx: Tx) -> Viewer {
   Viewer { id: tx.user_id }
 }
 
-pub type Activity = watch | coach | remove(player: Text)
+pub type Activity = watch | play | coach | remove(player: Text)
 
 fn may(viewer: Viewer, found: Exercise, activity: Activity) -> Bool {
   match activity {
     :watch => viewer.id == found.coach or found.players.has(viewer.id)
+    :play => found.players.has(viewer.id)
     :coach => viewer.id == found.coach
     :remove(player) => viewer.id == found.coach or viewer.id == player
   }

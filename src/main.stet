@@ -15,6 +15,7 @@ import ./games
 import ./houses
 import ./state { database }
 import ./teams
+import ./visits
 
 // No route can look inside a saved game, except for someone whom `access.game_in` lets in.
 claim never uses private_rows.read_as except [access.game_in, state.State.rules]
@@ -24,6 +25,7 @@ fn add_routes(edit router: http.Router<Text>) {
   games.add_routes(edit router)
   houses.add_routes(edit router)
   teams.add_routes(edit router)
+  visits.add_routes(edit router)
   router.health("/healthz", () => true)
 }
 

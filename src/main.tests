@@ -1,8 +1,11 @@
 // These tests run the real server on a simulated network, disk and clock.
 import json
+import tasks
 import server/access_test { Customer }
 import server/request_search
-import server/scenarios { Reply, TestClient, anonymous, as_user, day, kill, start, wait }
+import server/scenarios {
+  Reply, TestClient, anonymous, as_user, becomes_true, day, kill, start, wait,
+}
 
 fn with_server(scenario: fn()) { scenarios.run(main, scenario) }
 
@@ -103,6 +106,108 @@ test "a coach picks the team, and a player can only leave it" with scenarios {
   })
 }
 
+data Session { ann: TestClient, bo: TestClient, cy: TestClient, game: Text }
+
+// Ann coaches Bo and Cy.
+fn set_up_game() -> Session {
+  (ann, bo, cy) = (sign_up("ann"), sign_up("bo"), sign_up("cy"))
+  game = start_game(ann)
+  for name in ["bo", "cy"] { _ = add_player(ann, game, name) }
+  Session { ann, bo, cy, game }
+}
+
+fn cut(player: TestClient, game: Str, spot: Str) -> Reply {
+  player.post("{game}/holes", json.object().put("spot", spot).finish())
+}
+
+const shut_stopcock = `{"valve":"stopcock","position":"shut"}`
+
+test "players share a notebook and a bill, across days and a restart" with scenarios {
+  with_server(() => {
+    Session { ann, bo, cy, game } = set_up_game()
+    stain = ann.get(game).text_at("first_stain")
+    room = stain.cut('-').0
+    readings = bo.post("{game}/readings", json.object().put("room", room).finish())
+    expect readings.status() == 201 and readings.int_at("readings.size") == 3
+    expect any at in 0..3 { readings.int_at("readings.{at}.moisture_percent") >= 48 }
+    expect bo.post("{game}/valves", shut_stopcock).text_at("did") == "shut_valve"
+
+    kill()
+    wait(day)
+    start([])
+    hole = cut(cy, game, "hall-beam")
+    expect hole.int_at("hour") == 24 and hole.text_at("readings.0.spot") == "hall-beam"
+    overview = ann.get(game)
+    expect overview.json_at("bill_so_far") == `{"holes":300,"loss_of_use":144}`
+    expect overview.json_at("shut_valves") == `["stopcock"]`
+    expect overview.json_at("holes") == `["hall-beam"]`
+    expect ann.get("{game}/sketch").contains("=#=>>>=chx")
+
+    _ = cy.post("{game}/valves", `{"valve":"stopcock","position":"open"}`)
+    expect ann.get(game).json_at("shut_valves") == "[]"
+    notebook = ann.get("{game}/notebook")
+    expect notebook.json_at("notes.0") == readings.body and notebook.json_at("notes.2") == hole.body
+    expect notebook.text_at("notes.3.player.name") == "cy"
+  })
+}
+
+test "a move that can't be made says why, and isn't noted" with scenarios {
+  with_server(() => {
+    Session { ann, bo, game, .. } = set_up_game()
+    expect cut(ann, game, "hall-beam").status() == 403
+    expect cut(bo, game, "moat").text_at("field") == "spot"
+    expect bo.post("{game}/readings", `{"room":"moat"}`).text_at("field") == "room"
+    expect bo.post("{game}/valves", `{"valve":"","position":"shut"}`).text_at("field") == "valve"
+    expect cut(bo, game, "hall-floor").text_at("error") == "not_hidden"
+    wait(7 * day)
+    expect cut(bo, game, "hall-beam").text_at("error") == "week_over"
+    expect bo.get("{game}/notebook").int_at("notes.size") == 0
+  })
+}
+
+test "when two players cut the same hole at once, it's billed once" with scenarios {
+  with_server(() => {
+    Session { ann, bo, cy, game } = set_up_game()
+    statuses = simulate(
+      only: [],
+      () => tasks.map([bo, cy], player => cut(player, game, "hall-beam").status()),
+    )
+    expect statuses.sorted() == [201, 409] and ann.get(game).int_at("bill_so_far.holes") == 300
+  })
+}
+
+test "whatever fails, an acknowledged hole is kept and a retry doesn't bill it twice"
+    with scenarios {
+  with_server(() => {
+    Session { ann, bo, game, .. } = set_up_game()
+    spots = ["hall-beam", "hall-cavity"]
+    replies = simulate(
+      () => tasks.map(spots, spot => cut(bo.with_header("idempotency-key", spot), game, spot))
+    )
+    holes = ann.get(game).json_at("holes")
+    for at, reply in replies {
+      if reply.end is :status(201) { expect holes.contains(spots[at]) }
+    }
+
+    for spot in spots {
+      expect cut(bo.with_header("idempotency-key", spot), game, spot).status() == 201
+    }
+
+    expect ann.get(game).int_at("bill_so_far.holes") == 500
+  })
+}
+
+test "a player who deletes their account leaves their notes, but not their name" with scenarios {
+  with_server(() => {
+    Session { ann, bo, game, .. } = set_up_game()
+    bo_id = cut(bo, game, "hall-beam").text_at("player.id")
+    expect bo.delete("/me").status() == 204
+    expect becomes_true(1m, () => ann.get("{game}/team").int_at("players.size") == 1)
+    expect ann.get("{game}/notebook").json_at("notes.0.player")
+      == json.object().put("id", bo_id).finish()
+  })
+}
+
 test "an old session needs the password to delete the account" with scenarios {
   with_server(() => {
     ann = sign_up("ann")
@@ -118,6 +223,9 @@ fn set_up_customer(name: Str) -> Customer {
   game = start_game(coach)
   spare_id = add_player(coach, game, "{name}-spare").text_at("players.0.id")
   _ = add_player(coach, game, "{name}-player")
+  _ = player.post("{game}/readings", `{"room":"hall"}`)
+  _ = player.post("{game}/valves", shut_stopcock)
+  _ = cut(player, game, "hall-beam")
   Customer {
     people: [coach, player],
     leavers: [(spare, coach.new_request("DELETE", "{game}/players/{spare_id}", ""))],

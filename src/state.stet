@@ -46,6 +46,11 @@ pub fn State.remove_member(edit self, edit tx: Tx, _member_id: Str) {
   }
 }
 
+fn may_make_change(user_id: Str, exercise: Exercise, earlier: Game, later: Game) -> Bool {
+  new_moves = later.moves.last_items(max(later.moves.size - earlier.moves.size, 0))
+  new_moves.all(move => move.player == user_id and exercise.players.has(user_id))
+}
+
 pub State is saved_state.Stored {
   keeps_members = true
 
@@ -71,6 +76,16 @@ pub State is saved_state.Stored {
     })
 
     tx.guard_rule("a game's fault, moves and verdict are never rewritten", past_is_kept)
+
+    played_by_team = exercises.all_changes(before.exercises, (_, earlier, later) => {
+      (some(was), some(is_now)) = (earlier, later) else return true
+      reader = private_rows.read_as(was.coach)
+      was.game.read(reader) is some(old_game)
+        and is_now.game.read(reader) is some(new_game)
+        and may_make_change(tx.user_id, was, old_game, new_game)
+    })
+
+    tx.guard_rule("only its players play a game, each in their own name", played_by_team)
 
     team_by_coach = exercises.all_changes(before.exercises, (_, earlier, later) => {
       (some(was), some(is_now)) = (earlier, later) else return true

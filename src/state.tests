@@ -31,6 +31,19 @@ test "a game's fault, moves and verdict are never rewritten" {
   expect not is_allowed("ann", state => state.exercises.put("g", moved))
 }
 
+fn add_move(edit state: State, player: Str) {
+  var game = new_game()
+  _ = game.play(player, :shut(0), Moment.epoch()) catch _ { panic("the valve is open") }
+  state.exercises.put("g", coached_by("ann", game))
+}
+
+test "only its players play a game, each in their own name" {
+  expect is_allowed("bo", state => add_move(edit state, "bo"))
+  expect not is_allowed("bo", state => add_move(edit state, "cy"))
+  outsider = each("ann", "di")
+  expect not is_allowed(outsider, state => add_move(edit state, outsider))
+}
+
 fn set_team(edit state: State, players: List<Text>) {
   _ = state.exercises.update("g", exercise => exercise.players = players)
 }

@@ -1,0 +1,120 @@
+// The routes that players use to work on the house, and the notebook of what they found.
+import error
+import json { Json }
+import server/http { Created, Reply, Request, Response, SignedIn }
+import server/members { Members }
+import server/private_rows { Private }
+import server/verbs { Verbs }
+import ./access
+import ./game { Entry, Refusal }
+import ./house { House }
+import ./site { Action }
+import ./state { database, Exercise }
+import ./teams { Person }
+
+pub fn add_routes(edit router: http.Router<Text>) {
+  router.write("POST /games/:id/readings", take_readings)
+  router.write("POST /games/:id/holes", cut_hole)
+  router.write("POST /games/:id/valves", turn_valve)
+  router.read("GET /games/:id/notebook", show_notebook)
+}
+
+data RoomToRead is Json { room: Text }
+
+fn take_readings(caller: SignedIn<Text>, request: Request, id: Str, body: RoomToRead) -> Response {
+  play(caller, request, id, house => {
+    :take_readings(error.check_field("room", house.find_room(body.room), "isn't in this house"))
+  })
+}
+
+data SpotToCut is Json { spot: Text }
+
+fn cut_hole(caller: SignedIn<Text>, request: Request, id: Str, body: SpotToCut) -> Response {
+  play(caller, request, id, house => {
+    :cut(error.check_field("spot", house.find_spot(body.spot), "isn't in this house"))
+  })
+}
+
+type Position = shut | open
+data ValveToTurn is Json { valve: Text, position: Position }
+
+fn turn_valve(caller: SignedIn<Text>, request: Request, id: Str, body: ValveToTurn) -> Response {
+  play(caller, request, id, house => {
+    valve = error.check_field("valve", house.find_valve(body.valve), "isn't in this house")
+    match body.position {
+      :shut => :shut(valve)
+      :open => :reopen(valve)
+    }
+  })
+}
+
+fn play(
+  caller: SignedIn<Text>,
+  request: Request,
+  id: Str,
+  action_in: fn(House) -> Action fails error.Error,
+) -> Response {
+  database.write(request, caller, (state, tx) => {
+    viewer = access.writer_for(tx)
+    exercise = access.exercise(state, viewer, id, :play)
+    var game = access.game_in(viewer, exercise)
+    action = action_in(game.house)
+    entry = game.play(viewer.id, action, tx.now) catch refusal { fail explain(refusal) }
+    state.exercises.put(id, Exercise { ..exercise, game: Private(exercise.coach, game) })
+    Created(note_of(entry, game.house, tx.members)).respond()
+  })
+}
+
+pub fn explain(refusal: Refusal) -> error.Error {
+  match refusal {
+    :game_over => error.conflict("The game is over.", code: "game_over")
+    :week_over => error.conflict("The week is over. Name the source.", code: "week_over")
+    :notebook_full =>
+      error.conflict("The notebook is full. Name the source.", code: "notebook_full")
+    :on_site(:not_hidden) =>
+      error.bad_request("Only a beam or a cavity needs a hole.", code: "not_hidden")
+    :on_site(:already_cut) => error.conflict("That hole is already cut.", code: "already_cut")
+    :on_site(:already_shut) => error.conflict("That valve is already shut.", code: "already_shut")
+    :on_site(:already_open) => error.conflict("That valve is already open.", code: "already_open")
+  }
+}
+
+type Work = took_readings | cut_hole | shut_valve | opened_valve
+
+data Note is Json { hour: Int, player: Person, did: Work, at: Text, readings: List<NotedReading> }
+data NotedReading { spot: Text, moisture_percent: Int, is_running: Bool, dripping: Text? }
+
+fn note_of(entry: Entry, house: House, accounts: Members) -> Note {
+  (did, at): (Work, Text) = match entry.move.action {
+    :take_readings(room) => (:took_readings, house.rooms[room].name)
+    :cut(spot) => (:cut_hole, house.spot_name(spot))
+    :shut(valve) => (:shut_valve, house.valves[valve].name)
+    :reopen(valve) => (:opened_valve, house.valves[valve].name)
+  }
+
+  readings = entry.readings.map(reading => NotedReading {
+    spot: house.spot_name(reading.spot),
+    moisture_percent: reading.moisture_percent,
+    is_running: reading.is_running,
+    dripping: reading.dripping.map(pipe => house.pipe_name(pipe)),
+  })
+
+  Note {
+    hour: entry.move.hour,
+    player: teams.person(accounts, entry.move.player),
+    did,
+    at,
+    readings,
+  }
+}
+
+data Notebook is Json { notes: List<Note> }
+
+fn show_notebook(caller: SignedIn<Text>, request: Request, id: Str) -> Notebook {
+  accounts = database.members()
+  database.read(request, state => {
+    viewer = access.viewer_for(caller)
+    game = access.game_in(viewer, access.exercise(state, viewer, id, :watch))
+    Notebook { notes: game.notebook().map(entry => note_of(entry, game.house, accounts)) }
+  })
+}
