@@ -16,6 +16,7 @@ pub data Callout { water: Water, stain: SpotId }
 
 pub fn Fault.run_until_noticed(self, house: House) -> Callout {
   claim result.water.house == house and result.water.source == house.pipes[@pipe].spot
+  claim result.water.has_reached(result.stain)
 
   var water = Water(house, house.pipes[@pipe].spot)
   for _ in 0..1_000 {

@@ -15,6 +15,7 @@ import ./games
 import ./houses
 import ./state { database }
 import ./teams
+import ./verdicts
 import ./visits
 
 // No route can look inside a saved game, except for someone whom `access.game_in` lets in.
@@ -26,6 +27,7 @@ fn add_routes(edit router: http.Router<Text>) {
   houses.add_routes(edit router)
   teams.add_routes(edit router)
   visits.add_routes(edit router)
+  verdicts.add_routes(edit router)
   router.health("/healthz", () => true)
 }
 

@@ -4,7 +4,7 @@ import tasks
 import server/access_test { Customer }
 import server/request_search
 import server/scenarios {
-  Reply, TestClient, anonymous, as_user, becomes_true, day, kill, start, wait,
+  Reply, TestClient, anonymous, as_user, becomes_true, day, kill, power_loss, start, wait,
 }
 
 fn with_server(scenario: fn()) { scenarios.run(main, scenario) }
@@ -197,6 +197,55 @@ test "whatever fails, an acknowledged hole is kept and a retry doesn't bill it t
   })
 }
 
+fn name_source(player: TestClient, game: Str, pipe: Str) -> Reply {
+  player.post("{game}/verdict", json.object().put("source", pipe).finish())
+}
+
+test "nobody gets the report until a player names a pipe" with scenarios {
+  with_server(() => {
+    Session { ann, bo, cy, game } = set_up_game()
+    wait(8 * day)
+    expect name_source(ann, game, "hall-beam-hot").status() == 403
+    expect name_source(bo, game, "hall-beam").text_at("field") == "source"
+    for member in [ann, bo] {
+      expect member.get("{game}/report").text_at("error") == "not_over"
+    }
+
+    report = name_source(bo, game, "hall-beam-hot")
+    expect report.status() == 200 and report.text_at("named") == "hall-beam-hot"
+    power_loss()
+    start([])
+    expect cy.get("{game}/report").body == report.body
+    expect ann.get(game).text_at("stage") == "finished"
+    expect name_source(cy, game, report.text_at("source")).text_at("error") == "game_over"
+  })
+}
+
+test "a coach can close a game that has no answer" with scenarios {
+  with_server(() => {
+    Session { ann, bo, game, .. } = set_up_game()
+    expect bo.post("{game}/close", "").status() == 403
+    expect ann.post("{game}/close", "").int_at("score.lost_to_wrong_source") == 500
+    expect cut(bo, game, "hall-beam").text_at("error") == "game_over"
+  })
+}
+
+test "when players answer and cut at once, the one report has every hole" with scenarios {
+  with_server(() => {
+    Session { ann, bo, cy, game } = set_up_game()
+    replies = simulate(only: [], () => tasks.map_index(3, at => match at {
+      0 => name_source(bo, game, "hall-beam-hot")
+      1 => name_source(cy, game, "hall-beam-cold")
+      else => cut(cy, game, "hall-beam")
+    }))
+
+    report = ann.get("{game}/report")
+    expect replies[..2].map(reply => reply.status()).sorted() == [200, 409]
+    expect replies.any(reply => reply.body == report.body)
+    expect report.int_at("holes.size") == if replies[2].status() == 201 { 1 } else { 0 }
+  })
+}
+
 test "a player who deletes their account leaves their notes, but not their name" with scenarios {
   with_server(() => {
     Session { ann, bo, game, .. } = set_up_game()
@@ -226,6 +275,10 @@ fn set_up_customer(name: Str) -> Customer {
   _ = player.post("{game}/readings", `{"room":"hall"}`)
   _ = player.post("{game}/valves", shut_stopcock)
   _ = cut(player, game, "hall-beam")
+
+  finished = start_game(coach)
+  _ = add_player(coach, finished, "{name}-player")
+  _ = name_source(player, finished, "hall-beam-hot")
   Customer {
     people: [coach, player],
     leavers: [(spare, coach.new_request("DELETE", "{game}/players/{spare_id}", ""))],

@@ -25,6 +25,7 @@ pub type Site {
 }
   // The water's paths lead back to the faulty pipe.
   claim @water.house.pipes.get(@fault.pipe) is some(pipe) and pipe.spot == @water.source
+  claim @water.has_reached(@first_stain)
 
   // No hole is paid for twice.
   claim every hole in @holes { @holes.count(other => other.spot == hole.spot) == 1 }

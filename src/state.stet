@@ -18,6 +18,10 @@ pub data Exercise {
   game: Private<Game>,
 }
 
+pub fn Exercise.with_game(self, take game: Game) -> Exercise {
+  Exercise { ..self, game: Private(@coach, game) }
+}
+
 pub data ExerciseIndexes { coach: store.Index<Text>, member: store.Index<Text> }
 
 pub ExerciseIndexes is store.Indexes<Text, Exercise> {
@@ -48,7 +52,10 @@ pub fn State.remove_member(edit self, edit tx: Tx, _member_id: Str) {
 
 fn may_make_change(user_id: Str, exercise: Exercise, earlier: Game, later: Game) -> Bool {
   new_moves = later.moves.last_items(max(later.moves.size - earlier.moves.size, 0))
-  new_moves.all(move => move.player == user_id and exercise.players.has(user_id))
+  is_player = exercise.players.has(user_id)
+  may_finish = if later.verdict?.named is none { user_id == exercise.coach } else { is_player }
+  new_moves.all(move => move.player == user_id and is_player)
+    and (later.verdict == earlier.verdict or may_finish)
 }
 
 pub State is saved_state.Stored {
@@ -85,7 +92,7 @@ pub State is saved_state.Stored {
         and may_make_change(tx.user_id, was, old_game, new_game)
     })
 
-    tx.guard_rule("only its players play a game, each in their own name", played_by_team)
+    tx.guard_rule("only its players play a game, and only its coach closes it", played_by_team)
 
     team_by_coach = exercises.all_changes(before.exercises, (_, earlier, later) => {
       (some(was), some(is_now)) = (earlier, later) else return true

@@ -44,6 +44,18 @@ test "only its players play a game, each in their own name" {
   expect not is_allowed(outsider, state => add_move(edit state, outsider))
 }
 
+fn finish(edit state: State, named: Int?) {
+  var game = new_game()
+  game.finish(named, Moment.epoch()) catch _ { panic("the game is new") }
+  state.exercises.put("g", coached_by("ann", game))
+}
+
+test "only a player names the source, and only the coach closes a game" {
+  user = each("ann", "bo", "di")
+  expect is_allowed(user, state => finish(edit state, 0)) == (user == "bo")
+  expect is_allowed(user, state => finish(edit state, none)) == (user == "ann")
+}
+
 fn set_team(edit state: State, players: List<Text>) {
   _ = state.exercises.update("g", exercise => exercise.players = players)
 }

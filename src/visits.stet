@@ -3,13 +3,12 @@ import error
 import json { Json }
 import server/http { Created, Reply, Request, Response, SignedIn }
 import server/members { Members }
-import server/private_rows { Private }
 import server/verbs { Verbs }
 import ./access
 import ./game { Entry, Refusal }
 import ./house { House }
 import ./site { Action }
-import ./state { database, Exercise }
+import ./state { database }
 import ./teams { Person }
 
 pub fn add_routes(edit router: http.Router<Text>) {
@@ -60,7 +59,7 @@ fn play(
     var game = access.game_in(viewer, exercise)
     action = action_in(game.house)
     entry = game.play(viewer.id, action, tx.now) catch refusal { fail explain(refusal) }
-    state.exercises.put(id, Exercise { ..exercise, game: Private(exercise.coach, game) })
+    state.exercises.put(id, exercise.with_game(game))
     Created(note_of(entry, game.house, tx.members)).respond()
   })
 }

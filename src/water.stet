@@ -47,6 +47,10 @@ pub fn Water.new(house: House, source: SpotId) -> Water {
   Water { house, source, patches: List.filled(house.spots.size, Patch {}) }
 }
 
+pub spec fn Water.has_reached(self, id: SpotId) -> Bool {
+  0 <= id < @patches.size and @patches[id].trail.size > 0
+}
+
 pub fn Water.held(self) -> Millilitres { @patches.sum(patch => patch.held) }
 
 // Whether the spot is full, so that water runs on from it.
@@ -91,6 +95,9 @@ fn runoff(patch: Patch, part: Part) -> Millilitres {
 pub fn Water.pass_hour(edit self, escaping: Millilitres) {
   claim @leaked == old @leaked + escaping
   claim @source == old @source and @house == old @house
+  claim every id: SpotId {
+    if (old self).has_reached(id) { @has_reached(id) }
+  }
 
   @age += 1
 

@@ -1,0 +1,53 @@
+import random
+import ./builder { HouseNumber, Style }
+import ./cottage { cottage, leak_in, pipe, spot }
+import ./fault
+
+const start = Moment.epoch()
+
+test "the report follows the water from the pipe to the stain" {
+  var game = Game(cottage, leak_in("landing-beam-hot"), start)
+  _ = game.play("bo", :cut(spot("hall-cavity")), start + 2h)
+  expect on(game) is none
+
+  game.finish(pipe("landing-beam-hot"), start + 10h)
+  report = try on(game)
+  expect report.is_right and report.source == "landing-beam-hot" and report.named == report.source
+  expect report.path.join(" ")
+    == "landing-beam bathroom-beam bathroom-cavity pantry-beam kitchen-beam hall-beam lounge-beam lounge-ceiling"
+
+  expect report.wetted.map(wetted => wetted.spot) == report.path + ["lounge-floor"]
+  expect report.wetted[0].wetted_from is none and report.wetted[8].wetted_from == "lounge-ceiling"
+  expect report.holes
+    == [ReportedHole { spot: "hall-cavity", hour: 2, price: 200, is_needless: true }]
+
+  // The leak ran from its first hour, before the callout, until the repair.
+  expect report.water_ml.leaked == 400 * (10 - report.wetted[0].hour + 1)
+}
+
+test "another pipe in the same spot is the wrong answer, and so is none" {
+  var game = Game(cottage, leak_in("landing-beam-hot"), start)
+  game.finish(each(some(pipe("landing-beam-cold")), none), start)
+  report = try on(game)
+  expect not report.is_right and report.source == "landing-beam-hot" and report.score.total < 500
+}
+
+test "any game's report lists all the water that's held, and where it came from" (
+  style: Style,
+  number: HouseNumber,
+  seed: u8,
+  hours: u8,
+) {
+  house = builder.build(style, number)
+  var rng = random.new(seed)
+  hidden = fault.choose(house, edit rng)
+  var game = Game(house, hidden, start)
+  _ = game.play("bo", :shut(rng.below(house.valves.size)), start)
+  game.finish(hidden.pipe, start + 1h * hours)
+  report = try on(game)
+  expect report.wetted.sum(wetted => wetted.held_ml) == report.water_ml.held
+  expect report.source.starts_with(report.path[0]) and report.wetted[0].spot == report.path[0]
+  for at in 1..report.wetted.size {
+    expect report.wetted[..at].any(earlier => report.wetted[at].wetted_from == earlier.spot)
+  }
+}
