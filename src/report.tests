@@ -2,6 +2,7 @@ import random
 import ./builder { HouseNumber, Style }
 import ./cottage { cottage, leak_in, pipe, spot }
 import ./fault
+import ./site { Action }
 
 const start = Moment.epoch()
 
@@ -50,4 +51,36 @@ test "any game's report lists all the water that's held, and where it came from"
   for at in 1..report.wetted.size {
     expect report.wetted[..at].any(earlier => report.wetted[at].wetted_from == earlier.spot)
   }
+}
+
+// Plays from the plan and the readings alone. It cuts into whatever leads to the last damp spot,
+// until it sees a pipe drip.
+fn follow_the_damp(edit game: Game) {
+  var damp = game.status(start).first_stain
+  for _ in game.house.spots {
+    feeders = List
+      .filled_by(game.house.spots.size, id => id)
+      .filter(id => game.house.spots[id].leads_to(damp))
+
+    for id in feeders {
+      feeder = game.house.spots[id]
+      action: Action = if feeder.part.is_hidden { :cut(id) } else { :take_readings(feeder.room) }
+      reading = game.play("bo", action, start).readings.first_where(reading => reading.spot == id)
+        else panic("the spot can be reached")
+
+      if reading.dripping is some(pipe) { return game.finish(pipe, start) }
+      if reading.moisture_percent > 0 {
+        damp = id
+        break
+      }
+    }
+  }
+}
+
+test "following the damp always finds the source" (style: Style, number: HouseNumber, seed: u8) {
+  house = builder.build(style, number)
+  var rng = random.new(seed)
+  var game = Game(house, fault.choose(house, edit rng), start)
+  follow_the_damp(edit game)
+  expect on(game)?.is_right == true
 }
