@@ -246,6 +246,18 @@ test "when players answer and cut at once, the one report has every hole" with s
   })
 }
 
+test "another coach can't spoil a player's retry by removing them" with scenarios {
+  with_server(() => {
+    Session { bo, cy, game, .. } = set_up_game()
+    retrying = bo.with_header("idempotency-key", "k")
+    hole = cut(retrying, game, "hall-beam")
+    other = start_game(cy)
+    bo_id = add_player(cy, other, "bo").text_at("players.0.id")
+    expect cy.delete("{other}/players/{bo_id}").status() == 204
+    expect cut(retrying, game, "hall-beam").body == hole.body
+  })
+}
+
 test "a player who deletes their account leaves their notes, but not their name" with scenarios {
   with_server(() => {
     Session { ann, bo, game, .. } = set_up_game()

@@ -53,9 +53,6 @@ fn remove_player(caller: SignedIn<Text>, request: Request, id: Str, player: Str)
     var exercise = access.exercise(state, access.writer_for(tx), id, :remove(player))
     exercise.players.retain(other => other != player)
     state.exercises.put(id, exercise)
-
-    // Otherwise they could repeat an earlier request's key, and be sent its reply again.
-    tx.withhold_stored_responses(player)
     http.empty(204)
   })
 }
