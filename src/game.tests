@@ -55,6 +55,15 @@ test "a team with a full notebook can still answer" {
   game.finish(none, start)
 }
 
+test "with no hole and no valve, two pipes in one spot can't be told apart" {
+  var hot = new_game(), roof = Game(cottage, leak_in("landing-beam-roof"), start)
+  now = start + 1h * each(0, 30, 167)
+  expect hot.status(now) == roof.status(now)
+  for id, _ in cottage.rooms {
+    expect hot.play("bo", :take_readings(id), now) == roof.play("bo", :take_readings(id), now)
+  }
+}
+
 test "a game follows only its own past" {
   first = new_game()
   var played = copy first, other = copy first
