@@ -18,3 +18,21 @@
 5. Every hole adds to the bill, once, and never helps the score.
 6. Only a game's coach and players can see it, and only its players can work on the house.
 7. What a team has done stays done: the fault never moves, and no move is lost or rewritten.
+
+## Other rules
+- A game's hours are counted from when the coach starts it. A valve counts as shut for an hour if
+  it's shut when that hour ends, both for the leak and for the bill.
+- If the machine's clock is set back, a game's hour doesn't go back past its last move.
+- A leak loses a steady 250 to 600 ml an hour. Any pipe may leak, but those far from their stain are
+  likelier.
+- Water damage is counted until the house has dried out, and is only shown in the report. What a
+  repair at hour 0 wouldn't have prevented is billed, but costs no points.
+- The report's water is as at the end of the week, however early the verdict came.
+- The report's `path` ends at the first stain. `wetted` has every other spot that water reached.
+- A game that the coach closes is scored as a wrong answer.
+- A verdict that isn't the name of a pipe is refused, and doesn't use up the team's answer.
+- Cutting a hole twice, or turning a valve to where it already is, is refused and costs nothing.
+- A coach can't play in their own game. Another team's game looks as if it didn't exist.
+- A coach has at most 200 games, a team 50 players, and a notebook 2,000 moves. A team whose notebook
+  is full can still name the source.
+- Deleting an account deletes the games that it coached. Its moves in other games stay, with no name.
