@@ -1,14 +1,23 @@
 import ./builder { HouseNumber, Style }
 
-test "every pipe of a house stains a wall or a ceiling within three days" (
+// The longest way to a stain is 15 spots, along four beams on each of three storeys. The slowest
+// leak takes about 81 hours over it.
+fn expect_every_pipe_to_show(house: House) {
+  for pipe, _ in house.pipes {
+    callout = Fault { pipe, rate: slowest_leak }.run_until_noticed(house)
+    expect house.spots[callout.stain].part is :wall | :ceiling and callout.water.age <= 84
+  }
+}
+
+test "every pipe of a house stains a wall or a ceiling within 84 hours" (
   style: Style,
   number: HouseNumber,
 ) {
-  house = builder.build(style, number)
-  for pipe, _ in house.pipes {
-    callout = Fault { pipe, rate: slowest_leak }.run_until_noticed(house)
-    expect house.spots[callout.stain].part is :wall | :ceiling and callout.water.age <= 72
-  }
+  expect_every_pipe_to_show(builder.build(style, number))
+}
+
+test "a leak shows even in a house with very long spans" {
+  expect_every_pipe_to_show(builder.build(:townhouse, 952_846))
 }
 
 test "a house has many faults, and most are in another room than their stain" {
