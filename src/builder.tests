@@ -1,3 +1,7 @@
+import crc
+import json
+import ./plan
+
 test "the number decides the house" (style: Style) {
   expect build(style, 7) == build(style, 7) and build(style, 7) != build(style, 8)
 }
@@ -54,4 +58,16 @@ test "each pipe is hidden, and fed through the valves of its own service" (
   }
 
   for valve, _ in house.valves { expect house.pipes.any(pipe => pipe.valves.has(valve)) }
+}
+
+// Players look their house's plan up by its number, while their game keeps the house that it
+// started with. So if this fails, games under way would have the wrong plan. Add a new style
+// instead.
+test "a number gives the house that it always gave" {
+  checksums = Style.all.map(style => {
+    plans = List.filled_by(50, at => json.encode(plan.of(build(style, 1 + at * 20_408))))
+    crc.crc32(0, plans.join("\n"))
+  })
+
+  expect checksums == [1_723_656_410, 1_409_628_622, 1_451_770_184]
 }

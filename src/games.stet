@@ -7,9 +7,9 @@ import server/private_rows { Private }
 import server/verbs { Verbs }
 import ./access
 import ./builder { HouseNumber, Style }
-import ./fault
+import ./fault { Fault }
 import ./game { Game, Hour, week }
-import ./house { Pounds }
+import ./house { House, Pounds }
 import ./sketch
 import ./state { database, Exercise }
 
@@ -21,7 +21,7 @@ pub fn add_routes(edit router: http.Router<Text>) {
   router.write("DELETE /games/:id", delete)
 }
 
-data PickedHouse is Json { style: Style, number: HouseNumber }
+pub data PickedHouse is Json { style: Style, number: HouseNumber }
 
 // `week_over` means that there's nothing left to do but name the source.
 type Stage = under_way | week_over | finished
@@ -46,12 +46,20 @@ fn summarize(id: Str, exercise: Exercise, game: Game, now: Moment) -> Summary {
 }
 
 fn start(caller: SignedIn<Text>, request: Request, picked: PickedHouse) -> Response {
-  PickedHouse { style, number } = picked
-  house = builder.build(style, number)
-
   // The fault has a seed of its own, since everyone knows the house's.
   var rng = random.new(Random.bytes(8).load_le64(0))
-  hidden = fault.choose(house, edit rng)
+  start_with(caller, request, picked, house => fault.choose(house, edit rng))
+}
+
+pub fn start_with(
+  caller: SignedIn<Text>,
+  request: Request,
+  picked: PickedHouse,
+  fault_in: fn(House) -> Fault,
+) -> Response {
+  PickedHouse { style, number } = picked
+  house = builder.build(style, number)
+  hidden = fault_in(house)
   database.write(request, caller, (state, tx) => {
     id = tx.new_id()
     game = Game(house, hidden, tx.now)

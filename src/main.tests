@@ -1,11 +1,15 @@
 // These tests run the real server on a simulated network, disk and clock.
-import json
+import json { Json }
 import tasks
 import server/access_test { Customer }
 import server/request_search
 import server/scenarios {
-  Reply, TestClient, anonymous, as_user, becomes_true, day, kill, power_loss, start, wait,
+  Reply, TestClient, anonymous, as_user, becomes_true, day, kill, move_clock, power_loss, start,
+  wait,
 }
+import server/verbs { Verbs }
+import ./fault { Fault, LeakRate }
+import ./games { PickedHouse }
 
 fn with_server(scenario: fn()) { scenarios.run(main, scenario) }
 
@@ -275,6 +279,98 @@ test "an old session needs the password to delete the account" with scenarios {
     wait(day)
     expect ann.delete("/me").status() == 403
     expect ann.call("DELETE", "/me", `{"password":"ann password"}`).status() == 204
+  })
+}
+
+data Planted is Json { house: PickedHouse, pipe: Text, rate: LeakRate }
+
+fn plant(caller: http.SignedIn<Text>, request: http.Request, planted: Planted) -> http.Response {
+  games.start_with(caller, request, planted.house, house => Fault {
+    pipe: house.find_pipe(planted.pipe) else panic("no such pipe"),
+    rate: planted.rate,
+  })
+}
+
+// The real routes and one more, which starts a game with the fault that a test chooses.
+fn add_routes_with_planting(edit router: http.Router<Text>) {
+  add_routes(edit router)
+  router.write("POST /plant", plant)
+}
+
+fn serve_with_planting() {
+  with saved_state.Store = database.open() {
+    http.serve(
+      "127.0.0.1",
+      scenarios.port,
+      http.Config {},
+      sign_in,
+      http.coded_errors,
+      add_routes_with_planting,
+      store: database.upkeep(),
+    )
+  }
+}
+
+fn main_with_planting() -> u8 {
+  serve_with_planting() catch _ { return 1 }
+  0
+}
+
+fn with_planting(scenario: fn()) { scenarios.run(main_with_planting, scenario) }
+
+fn plant_game(coach: TestClient, house: PickedHouse, pipe: Str, rate: LeakRate) -> Reply {
+  coach.post("/plant", json.encode(Planted { house, pipe, rate }))
+}
+
+// This leak fills every kind of spot, seeps through a wall, and drains out of the house.
+const pinned_house = PickedHouse { style: :townhouse, number: 1 }
+const pinned_leak = "shower-beam-hot"
+
+// Each is the hours to wait, a route and its body.
+const pinned_moves: List<(Int, Text, Text)> = [
+  (0, "readings", `{"room":"lounge"}`),
+  (0, "holes", `{"spot":"lounge-beam"}`),
+  (3, "valves", `{"valve":"heating-main","position":"shut"}`),
+  (6, "holes", `{"spot":"kitchen-cavity"}`),
+  (11, "valves", `{"valve":"heating-main","position":"open"}`),
+  (0, "valves", `{"valve":"cold-second","position":"shut"}`),
+  (24, "holes", `{"spot":"landing-cavity"}`),
+  (0, "readings", `{"room":"landing"}`),
+  (26, "valves", `{"valve":"hot-main","position":"shut"}`),
+  (15, "readings", `{"room":"lounge"}`),
+  (0, "readings", `{"room":"landing"}`),
+  (0, "holes", `{"spot":"shower-beam"}`),
+  (0, "valves", `{"valve":"hot-main","position":"open"}`),
+  (0, "readings", `{"room":"shower"}`),
+  (15, "valves", `{"valve":"stopcock","position":"shut"}`),
+]
+
+const pinned_notebook: Str = embed "pinned/notebook.json"
+const pinned_right_report: Str = embed "pinned/right-report.json"
+const pinned_wrong_report: Str = embed "pinned/wrong-report.json"
+
+// A game is saved as its moves, so a new price or drying rate would rewrite every saved game. If
+// this fails, don't update the files. Save the new rule with each new game, and keep the old one
+// for the games that were played by it.
+test "a saved game has the notebook and the report that it always had" with scenarios {
+  (answer, report) =
+    each((pinned_leak, pinned_right_report), ("shower-beam-cold", pinned_wrong_report))
+  with_planting(() => {
+    (ann, bo) = (sign_up("ann"), sign_up("bo"))
+    game = "/games/{plant_game(ann, pinned_house, pinned_leak, 587).text_at("id")}"
+    bo_id = add_player(ann, game, "bo").text_at("players.0.id")
+    for (hours, route, body) in pinned_moves {
+      move_clock(1h * hours)
+      expect bo.post("{game}/{route}", body).status() == 201
+    }
+
+    move_clock(10h)
+    expect name_source(bo, game, answer).status() == 200
+    kill()
+    move_clock(10 * day)
+    start([])
+    expect ann.get("{game}/notebook").body.replace(bo_id, "bo") == pinned_notebook.replace("\n", "")
+    expect ann.get("{game}/report").body == report.replace("\n", "")
   })
 }
 
