@@ -1,6 +1,7 @@
 // The water that has escaped from one spot of a house, as it soaks, runs and dries hour by hour.
 // It knows nothing of valves, which only decide how much more escapes.
 import ./house { House, Part, Pounds, SpotId }
+import ./seepage
 
 pub type Millilitres = Size
 
@@ -32,6 +33,8 @@ pub type Water {
   pub readonly drained: Millilitres = 0,
   pub readonly evaporated: Millilitres = 0,
 }
+  claim @patches.size == @house.spots.size
+
   // All leaked water is accounted for.
   claim @leaked == @patches.sum(patch => patch.held) + @drained + @evaporated
 
@@ -50,6 +53,8 @@ pub fn Water.new(house: House, source: SpotId) -> Water {
 pub spec fn Water.has_reached(self, id: SpotId) -> Bool {
   0 <= id < @patches.size and @patches[id].trail.size > 0
 }
+
+pub spec fn Water.levels(self) -> [Int] { @patches.map(patch => Int(patch.held)) }
 
 pub fn Water.held(self) -> Millilitres { @patches.sum(patch => patch.held) }
 
@@ -76,8 +81,14 @@ pub fn Water.stains(self) -> List<SpotId> {
 
 // The damage so far, and all that's still to come as the house dries out if no more escapes.
 pub fn Water.total_damage(self) -> Pounds {
+  claim terminates
+
   var drying = copy self
-  while drying.held() > 0 { drying.pass_hour(0) }
+  while drying.held() > 0 {
+    decreases drying.patches.sum(patch => patch.held)
+
+    drying.pass_hour(0)
+  }
 
   var damage = 0
   for id, patch in drying.patches { damage += patch.exposure * @house.spots[id].part.decay }
@@ -94,6 +105,25 @@ fn runoff(patch: Patch, part: Part) -> Millilitres {
 // Moves on by an hour, in which `escaping` more comes out of the source.
 pub fn Water.pass_hour(edit self, escaping: Millilitres) {
   claim @leaked == old @leaked + escaping
+
+  // The water that had already escaped runs on and dries, whether or not any more escapes.
+  claim every id, patch in @patches {
+    part = @house.spots[id].part
+    wet = seepage.after_running(@house, (old self).levels(), id)
+      + if id == @source { escaping } else { 0 }
+    patch.held == seepage.after_drying(part, wet)
+  }
+
+  // So water never waits at a full spot, and a house that's left alone dries out.
+  claim every id, patch in old @patches {
+    spot = @house.spots[id]
+    if patch.held > spot.part.capacity and spot.runs_to is some(next) { @has_reached(next) }
+  }
+
+  claim if escaping == 0 and (old @patches).sum(patch => patch.held) > 0 {
+    @patches.sum(patch => patch.held) < (old @patches).sum(patch => patch.held)
+  }
+
   claim @source == old @source and @house == old @house
   claim every id: SpotId {
     if (old self).has_reached(id) { @has_reached(id) }
@@ -103,7 +133,19 @@ pub fn Water.pass_hour(edit self, escaping: Millilitres) {
 
   // These are worked out first, so that water takes one step an hour whichever way it runs.
   runoffs = List.filled_by(@patches.size, id => runoff(@patches[id], @house.spots[id].part))
+  spec levels = (old self).levels()
   for id, amount in runoffs {
+    invariant every at, patch in @patches {
+      patch.held
+        == levels[at]
+          - (if at < id { runoffs[at] } else { 0 })
+          + seepage.inflow(@house, levels, at, id)
+    }
+
+    invariant every at in 0..id {
+      if runoffs[at] > 0 and @house.spots[at].runs_to is some(next) { @has_reached(next) }
+    }
+
     spot = @house.spots[id]
     var running = amount
     if spot.seeps_to is some(next) {
@@ -115,8 +157,28 @@ pub fn Water.pass_hour(edit self, escaping: Millilitres) {
     if spot.runs_to is some(next) { @flow(id, next, running) } else { @drain(id, running) }
   }
 
+  prove @drained >= old @drained and @evaporated == old @evaporated
   @leak(escaping)
-  for id in 0..@patches.size { @dry(id) }
+  spec wet = @patches
+  spec evaporated = @evaporated
+  for id in 0..@patches.size {
+    invariant every at, patch in @patches {
+      patch.held
+        == if at < id {
+          seepage.after_drying(@house.spots[at].part, wet[at].held)
+        } else {
+          wet[at].held
+        }
+    }
+
+    invariant @evaporated >= evaporated
+    invariant @evaporated > evaporated or wet[..id].sum(patch => patch.held) == 0
+    invariant every at, patch in @patches { patch.trail == wet[at].trail }
+
+    @dry(id)
+  }
+
+  prove @evaporated > evaporated or wet.sum(patch => patch.held) == 0
 }
 
 fn Water.leak(edit self, amount: Millilitres) {
