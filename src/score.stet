@@ -22,14 +22,31 @@ pub fn bill_for(site: Site) -> Bill {
   best.wait_until(week)
 
   water_damage = site.water.total_damage()
+  unavoidable = best.water.total_damage()
+
+  // By this age both houses are dry.
+  spec age = max(site.water.age + site.water.leaked, best.water.age + best.water.leaked)
+  spec at_callout = site.fault.run_until_noticed(site.water.house).water
+  prove water_damage == site.water.damage_at(age) / 1_000
+  prove unavoidable == best.water.damage_at(age) / 1_000
+  prove best.water.damage_at(age) == at_callout.damage_at(age)
+  prove site.water.damage_at(age) >= at_callout.damage_at(age)
+
   holes = site.cost_of_holes()
   Bill {
     water_damage,
-    avoidable_damage: water_damage - best.water.total_damage(),
+    avoidable_damage: avoidable(water_damage, unavoidable),
     loss_of_use: site.loss_of_use,
     holes,
     total: water_damage + site.loss_of_use + holes,
   }
+}
+
+fn avoidable(damage: Pounds, with_repair_at_callout: Pounds) -> Pounds {
+  // No team can do better than that repair. One that did would get no report.
+  proved require damage >= with_repair_at_callout
+
+  damage - with_repair_at_callout
 }
 
 // The total has no floor, or a team that had reached it could cut holes for nothing.

@@ -39,3 +39,8 @@ test "a wrong answer leaves the leak running for the rest of the week" {
   (unattended_bill, unattended_score) = outcome([], week, leak)
   expect bill == unattended_bill and score.total == unattended_score.total - 500
 }
+
+test "shutting the leak off at the callout does just as well as repairing it then" {
+  (bill, _) = outcome([:shut(valve("stopcock"))], each(1, 100, week), leak)
+  expect bill.avoidable_damage == 0 and bill.water_damage == outcome([], 0, leak).0.water_damage
+}

@@ -27,11 +27,20 @@ pub type Site {
   claim @water.house.pipes.get(@fault.pipe) is some(pipe) and pipe.spot == @water.source
   claim @water.has_reached(@first_stain)
 
+  // Whatever a team does, the house ends up with at least the damage that it was bound to get at
+  // the callout.
+  claim if @fault.run_until_noticed(@water.house) returns callout {
+    @water.age == callout.water.age + @hour and every age: Int {
+      if age >= @water.age { @water.damage_at(age) >= callout.water.damage_at(age) }
+    }
+  }
+
   // No hole is paid for twice.
   claim every hole in @holes { @holes.count(other => other.spot == hole.spot) == 1 }
 
 pub fn Site.new(house: House, fault: Fault) -> Site {
   claim result.fault == fault and result.water.house == house
+  claim result.water == fault.run_until_noticed(house).water
 
   Callout { water, stain } = fault.run_until_noticed(house)
   Site { fault, water, first_stain: stain }
@@ -63,6 +72,11 @@ fn Site.pass_hour(edit self) {
 
 pub fn Site.wait_until(edit self, hour: Size) {
   require hour >= @hour
+
+  // Once the pipe is replaced, waiting adds nothing to the damage that's to come.
+  claim every age: Int {
+    if @is_repaired and age >= @water.age { @water.damage_at(age) == (old @water).damage_at(age) }
+  }
 
   while @hour < hour { @pass_hour() }
 }

@@ -1,5 +1,7 @@
 // The water that has escaped from one spot of a house, as it soaks, runs and dries hour by hour.
 // It knows nothing of valves, which only decide how much more escapes.
+part water_lemmas
+
 import ./house { House, Part, Pounds, SpotId }
 import ./seepage
 
@@ -79,19 +81,50 @@ pub fn Water.stains(self) -> List<SpotId> {
   List.filled_by(@patches.size, id => id).filter(id => @is_stained(id))
 }
 
+// What a spot's exposure will be when the leak is `age` hours old, if no more escapes.
+pub spec fn Water.exposure_at(self, age: Int, id: Int) -> Int {
+  (@patches.get(id)?.exposure else 0) + seepage.exposure_to_come(@house, @levels(), id, age - @age)
+}
+
+// The damage by then, in thousandths of a pound.
+pub spec fn Water.damage_at(self, age: Int) -> Int {
+  range_list(0, @house.spots.size)
+    .sum(id => @exposure_at(age, id) * (@house.spots.get(id)?.part.decay else 0))
+}
+
 // The damage so far, and all that's still to come as the house dries out if no more escapes.
 pub fn Water.total_damage(self) -> Pounds {
   claim terminates
 
+  // A house dries by at least a millilitre an hour, so by these ages all the damage is done.
+  claim every age: Int {
+    if age >= @age + @patches.sum(patch => patch.held) { result == @damage_at(age) / 1_000 }
+  }
+
   var drying = copy self
   while drying.held() > 0 {
+    invariant drying.house == @house
+    invariant drying.age + drying.patches.sum(patch => patch.held)
+      <= @age + @patches.sum(patch => patch.held)
+    invariant every age: Int {
+      if age >= drying.age { drying.damage_at(age) == @damage_at(age) }
+    }
+
     decreases drying.patches.sum(patch => patch.held)
 
     drying.pass_hour(0)
   }
 
   var damage = 0
-  for id, patch in drying.patches { damage += patch.exposure * @house.spots[id].part.decay }
+  for id, patch in drying.patches {
+    invariant damage == range_list(0, id).sum(
+      at => (drying.patches.get(at)?.exposure else 0) * (@house.spots.get(at)?.part.decay else 0)
+    )
+
+    damage += patch.exposure * @house.spots[id].part.decay
+  }
+
+  prove every age: Int { drying.damage_at(age) == damage } by { dry_water_is_done(drying, age) }
   damage / 1_000
 }
 
@@ -102,17 +135,23 @@ fn runoff(patch: Patch, part: Part) -> Millilitres {
   (patch.held - soaked(patch, part)).ceil_div(2)
 }
 
+// Whether each spot has the water that seepage.stet gives it, and has soaked in that for an hour.
+pub spec fn Water.is_hour_after(self, earlier: Water, escaping: Int) -> Bool {
+  @house == earlier.house and @age == earlier.age + 1 and every id, patch in @patches {
+    part = @house.spots[id].part
+    wet = seepage.after_running(@house, earlier.levels(), id)
+      + if id == @source { escaping } else { 0 }
+    patch.held == seepage.after_drying(part, wet)
+      and patch.exposure == earlier.patches[id].exposure + min(wet, part.capacity)
+  }
+}
+
 // Moves on by an hour, in which `escaping` more comes out of the source.
 pub fn Water.pass_hour(edit self, escaping: Millilitres) {
   claim @leaked == old @leaked + escaping
 
   // The water that had already escaped runs on and dries, whether or not any more escapes.
-  claim every id, patch in @patches {
-    part = @house.spots[id].part
-    wet = seepage.after_running(@house, (old self).levels(), id)
-      + if id == @source { escaping } else { 0 }
-    patch.held == seepage.after_drying(part, wet)
-  }
+  claim @is_hour_after(old self, escaping)
 
   // So water never waits at a full spot, and a house that's left alone dries out.
   claim every id, patch in old @patches {
@@ -124,7 +163,17 @@ pub fn Water.pass_hour(edit self, escaping: Millilitres) {
     @patches.sum(patch => patch.held) < (old @patches).sum(patch => patch.held)
   }
 
-  claim @source == old @source and @house == old @house
+  // Only a leak adds to the damage that's to come, and nothing takes any away.
+  claim every age: Int {
+    if age >= @age {
+      @damage_at(age) >= (old self).damage_at(age)
+        and (escaping > 0 or @damage_at(age) == (old self).damage_at(age))
+    }
+  } by {
+    hour_does_no_good(old self, self, escaping, age)
+  }
+
+  claim @source == old @source and @house == old @house and @age == old @age + 1
   claim every id: SpotId {
     if (old self).has_reached(id) { @has_reached(id) }
   }
@@ -142,6 +191,7 @@ pub fn Water.pass_hour(edit self, escaping: Millilitres) {
           + seepage.inflow(@house, levels, at, id)
     }
 
+    invariant every at, patch in @patches { patch.exposure == (old @patches)[at].exposure }
     invariant every at in 0..id {
       if runoffs[at] > 0 and @house.spots[at].runs_to is some(next) { @has_reached(next) }
     }
@@ -174,6 +224,11 @@ pub fn Water.pass_hour(edit self, escaping: Millilitres) {
     invariant @evaporated >= evaporated
     invariant @evaporated > evaporated or wet[..id].sum(patch => patch.held) == 0
     invariant every at, patch in @patches { patch.trail == wet[at].trail }
+    invariant every at, patch in @patches {
+      patch.exposure
+        == (old @patches)[at].exposure
+          + if at < id { min(wet[at].held, @house.spots[at].part.capacity) } else { 0 }
+    }
 
     @dry(id)
   }
