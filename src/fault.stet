@@ -17,9 +17,12 @@ pub data Callout { water: Water, stain: SpotId }
 pub fn Fault.run_until_noticed(self, house: House) -> Callout {
   claim result.water.house == house and result.water.source == house.pipes[@pipe].spot
   claim result.water.has_reached(result.stain)
+  claim result.water.leaked == @rate * result.water.age
 
   var water = Water(house, house.pipes[@pipe].spot)
   for _ in 0..1_000 {
+    invariant water.leaked == @rate * water.age
+
     water.pass_hour(@rate)
     if water.stains().first() is some(stain) { return Callout { water, stain } }
   }

@@ -4,6 +4,7 @@
 // The fault is private to this module. It leaves only in a reading, or from `final_site`.
 import server/store
 import ./fault { Fault }
+import ./history
 import ./house { House, PipeId, Pounds, SpotId, ValveId }
 import ./site { Action, Reading, Site }
 
@@ -35,6 +36,9 @@ pub fn Game.new(take house: House, fault: Fault, started: Moment) -> Game {
   Game { house, fault, started }
 }
 
+// Only claims can call this.
+pub spec fn Game.hidden_fault(self) -> Fault { @fault }
+
 // A game's time stops at its verdict, or at the end of the week. It never goes back past a move,
 // even if the machine's clock does.
 pub fn Game.hour_at(self, now: Moment) -> Hour {
@@ -55,14 +59,46 @@ pub fn Game.follows(self, earlier: Game) -> Bool {
 // A move, and what its player saw.
 pub data Entry { move: Move, readings: List<Reading> }
 
+// Whether the site is this game's, after the first `done` of its moves.
+spec fn Game.leads_to(self, site: Site, done: Int) -> Bool {
+  0 <= done <= @moves.size
+    and site.fault == @fault
+    and site.water.house == @house
+    and not site.is_repaired
+    and @house.pipes.get(@fault.pipe) is some(pipe)
+    and site.water.leaked
+      == @fault.rate
+        * (site.water.age - site.hour + history.hours_fed(@moves[..done], pipe, site.hour))
+    and every valve: ValveId {
+      every hour in site.hour..week + 1 {
+        history.is_shut(@moves[..done], valve, hour) == site.shut_valves.has(valve)
+      }
+    }
+}
+
 // Makes every move again, and then waits until `hour`.
 fn Game.replay(self, hour: Hour) -> (Site, List<Entry>) {
+  claim @leads_to(result.0, @moves.size) and result.0.hour == hour
+
   var site = Site(@house, @fault), entries = List<Entry>()
-  for move in @moves {
+  spec pipe = @house.pipes[@fault.pipe]
+  for done, move in @moves {
+    invariant @leads_to(site, done) and site.hour <= week
+
+    proof if site.hour <= move.hour {
+      history.hours_between_moves(@moves[..done], pipe, site.shut_valves, site.hour, move.hour)
+    }
+
     site.wait_until(move.hour)
+    prove @leads_to(site, done)
+    proof history.move_leaves_the_past(@moves, done, pipe, move.hour)
 
     // allow(slow-guard): this only scans the holes, and it would catch a damaged history.
     entries.push(Entry { move, readings: site.apply(move.action) })
+  }
+
+  proof if site.hour <= hour {
+    history.hours_between_moves(@moves, pipe, site.shut_valves, site.hour, hour)
   }
 
   site.wait_until(hour)
@@ -129,11 +165,23 @@ pub fn Game.status(self, now: Moment) -> Status {
   }
 }
 
+// The hours that the leak ran for, from its start to the end of the week. Until the verdict, only a
+// valve that feeds it stops it. From then on, only the repair of its own pipe does.
+pub spec fn Game.hours_leaked(self, hours_unnoticed: Int) -> Int {
+  (some(verdict), some(pipe)) = (@verdict, @house.pipes.get(@fault.pipe)) else return 0
+  hours_unnoticed
+    + history.hours_fed(@moves, pipe, verdict.hour)
+    + if verdict.named == @fault.pipe { 0 } else { week - verdict.hour }
+}
+
 // The house at the end of the week, after the pipe that the team named was replaced.
 pub fn Game.final_site(self) -> Site? {
   // The truth is told once the game is over, and not before.
   claim (result is none) == (@verdict is none)
   claim if result is some(site) { site.fault == @fault and site.water.house == @house }
+  claim if result is some(site) {
+    site.hour == week and site.water.leaked == @fault.rate * @hours_leaked(site.water.age - week)
+  }
 
   verdict = try @verdict
   var site = @replay(verdict.hour).0

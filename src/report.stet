@@ -36,6 +36,20 @@ pub fn on(game: Game) -> Report? {
   claim (result is none) == (game.verdict is none)
   claim if result?.water_ml is some(ml) { ml.leaked == ml.held + ml.drained + ml.evaporated }
 
+  // The answer is right only if it's the faulty pipe itself.
+  claim if result is some(report) {
+    report.is_right == (game.verdict?.named == game.hidden_fault().pipe)
+      and report.source == game.house.pipe_name(game.hidden_fault().pipe)
+      and report.leak_ml_per_hour == game.hidden_fault().rate
+  }
+
+  // The leak ran at its full rate whenever its own valves and its own repair didn't stop it.
+  claim if result is some(report) {
+    if game.hidden_fault().run_until_noticed(game.house) returns callout {
+      report.water_ml.leaked == report.leak_ml_per_hour * game.hours_leaked(callout.water.age)
+    }
+  }
+
   site = try game.final_site()
   (house, water, named) = (game.house, site.water, game.verdict?.named)
   is_right = named == site.fault.pipe

@@ -40,6 +40,7 @@ pub type Site {
 
 pub fn Site.new(house: House, fault: Fault) -> Site {
   claim result.fault == fault and result.water.house == house
+  claim result.water.leaked == fault.rate * result.water.age
   claim result.water == fault.run_until_noticed(house).water
 
   Callout { water, stain } = fault.run_until_noticed(house)
@@ -55,7 +56,7 @@ fn Site.is_leaking(self) -> Bool {
   not @is_repaired and not feeds.any(valve => @shut_valves.has(valve))
 }
 
-spec fn Site.is_cut_off(self) -> Bool {
+pub spec fn Site.is_cut_off(self) -> Bool {
   @water.house.pipes.get(@fault.pipe) is some(pipe)
     and any valve in @shut_valves { pipe.valves.has(valve) }
 }
@@ -72,6 +73,10 @@ fn Site.pass_hour(edit self) {
 
 pub fn Site.wait_until(edit self, hour: Size) {
   require hour >= @hour
+
+  claim @hour == hour
+  claim @water.leaked - old @water.leaked
+    == if @is_repaired or @is_cut_off() { 0 } else { @fault.rate * (hour - old @hour) }
 
   // Once the pipe is replaced, waiting adds nothing to the damage that's to come.
   claim every age: Int {
@@ -144,6 +149,10 @@ fn Site.reading(self, spot: SpotId) -> Reading? {
 
 // A plumber replaces the pipe that was named, if any, and turns everything back on.
 pub fn Site.hand_back(edit self, named: PipeId?) {
+  // Only the right pipe's repair stops the leak.
+  claim @is_repaired == (old @is_repaired or named == @fault.pipe)
+  claim @shut_valves.is_empty() and @water == old @water
+
   if named == @fault.pipe { @is_repaired = true }
   @shut_valves.clear()
 }
