@@ -65,6 +65,9 @@ spec fn Game.leads_to(self, site: Site, done: Int) -> Bool {
     and site.fault == @fault
     and site.water.house == @house
     and not site.is_repaired
+    and site.holes.map(hole => hole.spot) == history.cuts(@moves[..done])
+    and site.holes.sum(hole => hole.price) == history.cost_of_holes(@house, @moves[..done])
+    and site.loss_of_use == history.loss_of_use(@house, @moves[..done], site.hour)
     and @house.pipes.get(@fault.pipe) is some(pipe)
     and site.water.leaked
       == @fault.rate
@@ -86,19 +89,26 @@ fn Game.replay(self, hour: Hour) -> (Site, List<Entry>) {
     invariant @leads_to(site, done) and site.hour <= week
 
     proof if site.hour <= move.hour {
-      history.hours_between_moves(@moves[..done], pipe, site.shut_valves, site.hour, move.hour)
+      history.hours_between_moves(
+        @house,
+        @moves[..done],
+        pipe,
+        site.shut_valves,
+        site.hour,
+        move.hour,
+      )
     }
 
     site.wait_until(move.hour)
     prove @leads_to(site, done)
-    proof history.move_leaves_the_past(@moves, done, pipe, move.hour)
+    proof history.move_leaves_the_past(@house, @moves, done, pipe, move.hour)
 
     // allow(slow-guard): this only scans the holes, and it would catch a damaged history.
     entries.push(Entry { move, readings: site.apply(move.action) })
   }
 
   proof if site.hour <= hour {
-    history.hours_between_moves(@moves, pipe, site.shut_valves, site.hour, hour)
+    history.hours_between_moves(@house, @moves, pipe, site.shut_valves, site.hour, hour)
   }
 
   site.wait_until(hour)
@@ -181,6 +191,12 @@ pub fn Game.final_site(self) -> Site? {
   claim if result is some(site) { site.fault == @fault and site.water.house == @house }
   claim if result is some(site) {
     site.hour == week and site.water.leaked == @fault.rate * @hours_leaked(site.water.age - week)
+  }
+
+  claim if result is some(site) and @verdict is some(verdict) {
+    site.holes.map(hole => hole.spot) == history.cuts(@moves)
+      and site.holes.sum(hole => hole.price) == history.cost_of_holes(@house, @moves)
+      and site.loss_of_use == history.loss_of_use(@house, @moves, verdict.hour)
   }
 
   verdict = try @verdict

@@ -1,6 +1,7 @@
 // What a team is told when its game is over.
 import json { Json }
 import ./game { Game }
+import ./history
 import ./house { Pounds, SpotId }
 import ./score { Bill, Score }
 import ./site { Site }
@@ -48,6 +49,21 @@ pub fn on(game: Game) -> Report? {
     if game.hidden_fault().run_until_noticed(game.house) returns callout {
       report.water_ml.leaked == report.leak_ml_per_hour * game.hours_leaked(callout.water.age)
     }
+  }
+
+  // Each hole that was cut is billed once and costs points, and so does each hour of a shut valve.
+  claim if result is some(report) and game.verdict is some(verdict) {
+    cuts = history.cuts(game.moves)
+    report.bill.holes == history.cost_of_holes(game.house, game.moves)
+      and report.bill.loss_of_use == history.loss_of_use(game.house, game.moves, verdict.hour)
+      and report.bill.total
+        == report.bill.water_damage + report.bill.loss_of_use + report.bill.holes
+      and report.holes.size == cuts.size
+      and (every spot in cuts { cuts.count_of(spot) == 1 })
+      and 10 * report.score.total
+        <= 10 * ((if report.is_right { 1_000 } else { 500 }) - 25 * cuts.size)
+          - report.bill.avoidable_damage
+          - report.bill.loss_of_use
   }
 
   site = try game.final_site()

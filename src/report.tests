@@ -1,7 +1,8 @@
 import random
 import ./builder { HouseNumber, Style }
 import ./cottage { cottage, leak_in, pipe, spot }
-import ./fault
+import ./fault { Fault, LeakRate }
+import ./house { House, PipeId }
 import ./site { Action }
 
 const start = Moment.epoch()
@@ -50,6 +51,53 @@ test "any game's report lists all the water that's held, and where it came from"
   expect report.source.starts_with(report.path[0]) and report.wetted[0].spot == report.path[0]
   for at in 1..report.wetted.size {
     expect report.wetted[..at].any(earlier => report.wetted[at].wetted_from == earlier.spot)
+  }
+}
+
+type Work = cut(u8) | shut(u8) | reopen(u8) | wait(hours: u8)
+
+fn report_after(house: House, hidden: Fault, work: [Work], named: PipeId) -> Report {
+  var game = Game(house, hidden, start), now = start
+  for step in work {
+    action: Action = match step {
+      :cut(n) => :cut(house.pipes[n % house.pipes.size].spot)
+      :shut(n) => :shut(n % house.valves.size)
+      :reopen(n) => :reopen(n % house.valves.size)
+      :wait(hours) => {
+        now += 1h * (hours % 30)
+        continue
+      }
+    }
+
+    _ = game.play("bo", action, now) catch _ { continue }
+  }
+
+  game.finish(named, now) catch _ { panic("the game has no verdict yet") }
+  on(game) else panic("the game is over")
+}
+
+test "in any game, the holes cost their price and their points, and change nothing else" (
+  style: Style,
+  number: HouseNumber,
+  leak: u8,
+  rate: LeakRate,
+  work: List<Work>,
+  is_right: Bool,
+) {
+  house = builder.build(style, number)
+  hidden = Fault { pipe: leak % house.pipes.size, rate }
+  named = if is_right { hidden.pipe } else { (hidden.pipe + 1) % house.pipes.size }
+  holed = report_after(house, hidden, work, named)
+  whole = report_after(house, hidden, work.filter(step => step is not :cut(_)), named)
+  expect holed.wetted == whole.wetted and holed.water_ml == whole.water_ml
+  expect holed.bill.total == whole.bill.total + holed.holes.sum(hole => hole.price)
+  expect holed.score.total
+    == whole.score.total - holed.holes.sum(hole => if hole.is_needless { 75 } else { 25 })
+
+  // A hole is needless just if the report has no water reaching its spot by then.
+  for hole in holed.holes {
+    expect hole.is_needless
+      == not holed.wetted.any(wetted => wetted.spot == hole.spot and wetted.hour <= hole.hour)
   }
 }
 

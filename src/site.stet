@@ -61,13 +61,24 @@ pub spec fn Site.is_cut_off(self) -> Bool {
     and any valve in @shut_valves { pipe.valves.has(valve) }
 }
 
+pub spec fn cost_per_hour(house: House, shut: Set<ValveId>) -> Int {
+  range_list(0, house.valves.size).sum(id => {
+    if shut.has(id) { house.valves.get(id)?.hourly_cost else 0 } else { 0 }
+  })
+}
+
 fn Site.pass_hour(edit self) {
+  claim @loss_of_use == old @loss_of_use + cost_per_hour(@water.house, @shut_valves)
+
   // The leak stops if a valve that feeds it is shut, and no other valve so much as slows it.
   claim @water.leaked - old @water.leaked
     == if @is_repaired or @is_cut_off() { 0 } else { @fault.rate }
 
   @water.pass_hour(if @is_leaking() { @fault.rate } else { 0 })
-  for valve in @shut_valves { @loss_of_use += @water.house.valves[valve].hourly_cost }
+  for id, valve in @water.house.valves {
+    if @shut_valves.has(id) { @loss_of_use += valve.hourly_cost }
+  }
+
   @hour += 1
 }
 
@@ -75,6 +86,8 @@ pub fn Site.wait_until(edit self, hour: Size) {
   require hour >= @hour
 
   claim @hour == hour
+  claim @loss_of_use - old @loss_of_use
+    == cost_per_hour(@water.house, @shut_valves) * (hour - old @hour)
   claim @water.leaked - old @water.leaked
     == if @is_repaired or @is_cut_off() { 0 } else { @fault.rate * (hour - old @hour) }
 
