@@ -4,9 +4,10 @@ import tasks
 import server/access_test { Customer }
 import server/request_search
 import server/scenarios {
-  Reply, TestClient, anonymous, as_user, becomes_true, day, kill, move_clock, power_loss, start,
-  wait,
+  Reply, TestClient, anonymous, as_user, becomes_true, day, kill, move_clock, power_loss,
+  served_routes, start, wait,
 }
+import server/two_worlds
 import server/verbs { Verbs }
 import ./fault { Fault, LeakRate }
 import ./games { PickedHouse }
@@ -371,6 +372,165 @@ test "a saved game has the notebook and the report that it always had" with scen
     start([])
     expect ann.get("{game}/notebook").body.replace(bo_id, "bo") == pinned_notebook.replace("\n", "")
     expect ann.get("{game}/report").body == report.replace("\n", "")
+  })
+}
+
+// Two games in one house that differ only in their faults. Ann coaches Bo in both.
+data Twins { ann: TestClient, bo: TestClient, ids: List<Text>, week_ends: List<Text> }
+
+fn set_up_twins(leaks: [(Str, LeakRate)]) -> Twins {
+  (ann, bo) = (sign_up("ann"), sign_up("bo"))
+  house = PickedHouse { style: :cottage, number: 1 }
+  started = leaks.map(((pipe, rate)) => plant_game(ann, house, pipe, rate))
+  twins = Twins {
+    ann,
+    bo,
+    ids: started.map(reply => reply.text_at("id")),
+    week_ends: started.map(reply => reply.text_at("week_ends")),
+  }
+
+  expect twins.masked(started[0].body) == twins.masked(started[1].body)
+  expect twins.post(ann, "players", `{"name":"bo"}`).status() == 200
+  twins
+}
+
+// The text without the two things that the games are meant to differ in.
+fn Twins.masked(self, text: Str) -> Text {
+  var masked = copy text
+  for id in @ids { masked = masked.replace(id, "ID") }
+  for time in @week_ends { masked = masked.replace(time, "TIME") }
+  masked
+}
+
+// Sends the request to both games, and expects the same reply, apart from when it was sent.
+fn Twins.call(self, client: TestClient, method: Str, route: Str, body: Str) -> Reply {
+  replies = @ids.map(id => client.call(method, route.replace(":id", id), body))
+  texts = replies.map(reply => {
+    headers = reply.header_text.replace(reply.header("date"), "DATE")
+    @masked("{reply.status()} {headers} {reply.body}")
+  })
+
+  expect texts[0] == texts[1]
+  replies[0]
+}
+
+fn Twins.post(self, client: TestClient, route: Str, body: Str) -> Reply {
+  @call(client, "POST", "/games/:id/{route}", body)
+}
+
+fn Twins.turn(self, valve: Str, position: Str) -> Reply {
+  @post(@bo, "valves", json.object().put("valve", valve).put("position", position).finish())
+}
+
+fn Twins.cut(self, spot: Str) -> Reply {
+  @post(@bo, "holes", json.object().put("spot", spot).finish())
+}
+
+fn Twins.read(self, room: Str) -> Reply {
+  @post(@bo, "readings", json.object().put("room", room).finish())
+}
+
+// Reads every route of a game, including any that are added later, and the list of games.
+fn Twins.look_around(self) {
+  routes = served_routes().filter(((method, path)) => method == "GET" and path.contains(":id"))
+  expect routes.size >= 5
+  for client in [@ann, @bo] {
+    for (_, path) in routes {
+      expect @call(client, "GET", path, "").status()
+        == if path.ends_with("/report") { 409 } else { 200 }
+    }
+
+    listing = client.get("/games")
+    expect @masked(listing.json_at("games.0")) == @masked(listing.json_at("games.1"))
+  }
+}
+
+// Asks for things that are refused, at and near the pipe landing-beam-hot.
+fn Twins.be_refused(self) {
+  expect @post(@ann, "verdict", `{"source":"landing-beam-hot"}`).status() == 403
+  expect @post(@bo, "verdict", `{"source":"landing-beam"}`).status() == 400
+  expect @post(@bo, "close", "").status() == 403
+  expect @post(@ann, "holes", `{"spot":"landing-beam"}`).status() == 403
+  expect @cut("landing-beam-hot").status() == 400
+  expect @cut("landing-ceiling").text_at("error") is "not_hidden" | "week_over"
+  expect @turn("hot-first", "open").status() == 409
+}
+
+// Ends both games, to show that they did have different faults.
+fn Twins.sources(self) -> List<Text> {
+  @ids.map(id => @ann.post("/games/{id}/close", "").text_at("source"))
+}
+
+test "all week, no reply tells two pipes in one beam apart unless one is seen to drip"
+    with scenarios {
+  with_planting(() => {
+    twins = set_up_twins([("landing-beam-hot", 400), ("landing-beam-cold", 400)])
+    for (valve, spot) in [("heating-main", "hall-beam"), ("cold-ground", "bathroom-cavity")] {
+      twins.look_around()
+      twins.be_refused()
+      expect twins.turn(valve, "shut").status() == 201 and twins.cut(spot).status() == 201
+      move_clock(2 * day)
+      for room in ["landing", "bathroom", "lounge"] { expect twins.read(room).status() == 201 }
+    }
+
+    // The stopcock feeds both pipes, so a hole at the source now shows only that it's wet.
+    expect twins.turn("stopcock", "shut").status() == 201
+    expect twins.cut("landing-beam").int_at("readings.0.moisture_percent") == 100
+    expect twins.cut("landing-beam").text_at("error") == "already_cut"
+    twins.look_around()
+
+    move_clock(4 * day)
+    twins.be_refused()
+    expect twins.read("landing").text_at("error") == "week_over"
+    twins.look_around()
+    expect twins.sources() == ["landing-beam-hot", "landing-beam-cold"]
+  })
+}
+
+test "no reply tells how far away a leak is, or how fast, until its damp is measured"
+    with scenarios {
+  other = each("lounge-beam-heating", "nursery-beam-roof")
+  with_planting(() => {
+    twins = set_up_twins([("landing-beam-hot", 400), (other, 250)])
+    twins.look_around()
+    twins.be_refused()
+
+    // This valve feeds only the first leak, but it takes hours for that to show.
+    expect twins.turn("hot-main", "shut").status() == 201
+    move_clock(2h)
+
+    // The first leak is just above this room, and neither has reached this cavity.
+    expect twins.read("landing").status() == 201 and twins.cut("hall-cavity").status() == 201
+    twins.look_around()
+    expect twins.sources() == ["landing-beam-hot", other]
+  })
+}
+
+test "another team's game looks as if it didn't exist" with scenarios {
+  set_time_limit(5m)
+
+  // Bo tries Ann's own login, whose token is random.
+  two_worlds.run(with_server, except: ["POST /login"], worlds => {
+    (ann, bo) = (sign_up("ann"), sign_up("bo"))
+    _ = worlds.secretly(owner: ann, outsiders: [bo, anonymous()], () => {
+      ann.post("/games", cottage_one)
+    })
+  })
+}
+
+test "whatever fails, a team that has seen the source has used up its answer" with scenarios {
+  with_server(() => {
+    Session { ann, bo, cy, game } = set_up_game()
+    replies = simulate(() => tasks.map_index(2, at => {
+      if at == 0 { name_source(bo, game, "hall-beam-hot") } else { cy.get("{game}/report") }
+    }))
+
+    power_loss()
+    start([])
+    if replies.any(reply => reply.body.contains("leak_ml_per_hour")) {
+      expect ann.get("{game}/report").text_at("named") == "hall-beam-hot"
+      expect name_source(cy, game, "hall-beam-cold").text_at("error") == "game_over"
+    }
   })
 }
 
