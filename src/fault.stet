@@ -16,7 +16,7 @@ pub data Callout { water: Water, stain: SpotId }
 
 pub fn Fault.run_until_noticed(self, house: House) -> Callout {
   claim result.water.house == house and result.water.source == house.pipes[@pipe].spot
-  claim result.water.has_reached(result.stain)
+  claim result.water.has_reached(result.stain) and not house.spots[result.stain].part.is_hidden
   claim result.water.leaked == @rate * result.water.age
 
   var water = Water(house, house.pipes[@pipe].spot)

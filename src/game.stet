@@ -162,6 +162,20 @@ pub data Status {
 }
 
 pub fn Game.status(self, now: Moment) -> Status {
+  // Only the stains depend on the fault, and they're all on surfaces.
+  claim result.hour == @hour_at(now) and result.holes == history.cuts(@moves)
+  claim result.cost_of_holes == history.cost_of_holes(@house, @moves)
+  claim result.loss_of_use == history.loss_of_use(@house, @moves, result.hour)
+  claim every valve: ValveId {
+    result.shut_valves.has(valve) == history.is_shut(@moves, valve, week)
+  }
+
+  claim every later in 0..result.shut_valves.size {
+    every earlier in 0..later { result.shut_valves[earlier] < result.shut_valves[later] }
+  }
+
+  claim every spot in result.stains + [result.first_stain] { not @house.spots[spot].part.is_hidden }
+
   hour = @hour_at(now)
   site = @replay(hour).0
   Status {

@@ -24,11 +24,17 @@ pub fn add_routes(edit router: http.Router<Text>) {
 pub data PickedHouse is Json { style: Style, number: HouseNumber }
 
 // `week_over` means that there's nothing left to do but name the source.
-type Stage = under_way | week_over | finished
+pub type Stage = under_way | week_over | finished
 
-data Summary is Json { id: Text, house: PickedHouse, stage: Stage, hour: Hour, week_ends: Moment }
+pub data Summary is Json {
+  id: Text,
+  house: PickedHouse,
+  stage: Stage,
+  hour: Hour,
+  week_ends: Moment,
+}
 
-fn summarize(id: Str, exercise: Exercise, game: Game, now: Moment) -> Summary {
+pub fn summarize(id: Str, exercise: Exercise, game: Game, now: Moment) -> Summary {
   hour = game.hour_at(now)
   Summary {
     id,
@@ -89,7 +95,7 @@ fn list(caller: SignedIn<Text>, request: Request, wanted: Wanted) -> Listing {
 }
 
 // The water damage is left out until the report, since it would tell how far the water has spread.
-data Overview is Json {
+pub data Overview is Json {
   summary: format.Flat<Summary>,
   first_stain: Text,
   stains: List<Text>,
@@ -98,24 +104,34 @@ data Overview is Json {
   bill_so_far: BillSoFar,
 }
 
-data BillSoFar { holes: Pounds, loss_of_use: Pounds }
+pub data BillSoFar { holes: Pounds, loss_of_use: Pounds }
+
+// secrecy.stet proves what this, `summarize` and `marked_sketch` give away, so keep logic out of
+// their handlers.
+pub fn overview(id: Str, exercise: Exercise, game: Game, now: Moment) -> Overview {
+  status = game.status(now)
+  Overview {
+    summary: format.Flat(summarize(id, exercise, game, now)),
+    first_stain: game.house.spot_name(status.first_stain),
+    stains: status.stains.map(spot => game.house.spot_name(spot)),
+    holes: status.holes.map(spot => game.house.spot_name(spot)),
+    shut_valves: status.shut_valves.map(valve => game.house.valves[valve].name),
+    bill_so_far: BillSoFar { holes: status.cost_of_holes, loss_of_use: status.loss_of_use },
+  }
+}
 
 fn show(caller: SignedIn<Text>, request: Request, id: Str) -> Overview {
   now = Clock.now()
   database.read(request, state => {
     viewer = access.viewer_for(caller)
     exercise = access.exercise(state, viewer, id, :watch)
-    game = access.game_in(viewer, exercise)
-    status = game.status(now)
-    Overview {
-      summary: format.Flat(summarize(id, exercise, game, now)),
-      first_stain: game.house.spot_name(status.first_stain),
-      stains: status.stains.map(spot => game.house.spot_name(spot)),
-      holes: status.holes.map(spot => game.house.spot_name(spot)),
-      shut_valves: status.shut_valves.map(valve => game.house.valves[valve].name),
-      bill_so_far: BillSoFar { holes: status.cost_of_holes, loss_of_use: status.loss_of_use },
-    }
+    overview(id, exercise, access.game_in(viewer, exercise), now)
   })
+}
+
+pub fn marked_sketch(game: Game, now: Moment) -> Text {
+  status = game.status(now)
+  sketch.draw(game.house, sketch.Marks { stains: status.stains, holes: status.holes })
 }
 
 fn show_sketch(caller: SignedIn<Text>, request: Request, id: Str) -> Response {
@@ -123,9 +139,7 @@ fn show_sketch(caller: SignedIn<Text>, request: Request, id: Str) -> Response {
   database.read(request, state => {
     viewer = access.viewer_for(caller)
     game = access.game_in(viewer, access.exercise(state, viewer, id, :watch))
-    status = game.status(now)
-    marks = sketch.Marks { stains: status.stains, holes: status.holes }
-    http.text(200, sketch.draw(game.house, marks))
+    http.text(200, marked_sketch(game, now))
   })
 }
 

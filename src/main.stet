@@ -11,8 +11,10 @@ import server/private_rows
 import server/saved_state
 import ./access
 import ./accounts
+import ./game
 import ./games
 import ./houses
+import ./secrecy
 import ./state { database }
 import ./teams
 import ./verdicts
@@ -20,6 +22,9 @@ import ./visits
 
 // No route can look inside a saved game, except for someone whom `access.game_in` lets in.
 claim never uses private_rows.read_as except [access.game_in, state.State.rules]
+
+// Ending a game unlocks its report, so no route may end a copy of one and not save it.
+claim never uses game.Game.finish except [verdicts.finish]
 
 fn add_routes(edit router: http.Router<Text>) {
   accounts.add_routes(edit router)

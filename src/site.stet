@@ -25,7 +25,7 @@ pub type Site {
 }
   // The water's paths lead back to the faulty pipe.
   claim @water.house.pipes.get(@fault.pipe) is some(pipe) and pipe.spot == @water.source
-  claim @water.has_reached(@first_stain)
+  claim @water.has_reached(@first_stain) and not @water.house.spots[@first_stain].part.is_hidden
 
   // Whatever a team does, the house ends up with at least the damage that it was bound to get at
   // the callout.
