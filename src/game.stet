@@ -79,14 +79,28 @@ spec fn Game.leads_to(self, site: Site, done: Int) -> Bool {
     }
 }
 
+// Whether the entry is of the move `at`, and shows only spots that were open to view by then. A
+// drip is only ever from the faulty pipe, at its own spot.
+spec fn Game.is_fair(self, entry: Entry, at: Int) -> Bool {
+  0 <= at < @moves.size and entry.move == @moves[at] and every reading in entry.readings {
+    (@house.spots.get(reading.spot)?.part is some(:ceiling | :wall | :floor)
+        or history.cuts(@moves[..at + 1]).has(reading.spot))
+      and if reading.dripping is some(pipe) {
+        pipe == @fault.pipe and @house.pipes.get(pipe)?.spot == reading.spot
+      }
+  }
+}
+
 // Makes every move again, and then waits until `hour`.
 fn Game.replay(self, hour: Hour) -> (Site, List<Entry>) {
   claim @leads_to(result.0, @moves.size) and result.0.hour == hour
+  claim result.1.size == @moves.size and every at, entry in result.1 { @is_fair(entry, at) }
 
   var site = Site(@house, @fault), entries = List<Entry>()
   spec pipe = @house.pipes[@fault.pipe]
   for done, move in @moves {
     invariant @leads_to(site, done) and site.hour <= week
+    invariant entries.size == done and every at, entry in entries { @is_fair(entry, at) }
 
     proof if site.hour <= move.hour {
       history.hours_between_moves(
@@ -105,6 +119,10 @@ fn Game.replay(self, hour: Hour) -> (Site, List<Entry>) {
 
     // allow(slow-guard): this only scans the holes, and it would catch a damaged history.
     entries.push(Entry { move, readings: site.apply(move.action) })
+    prove site.holes.map(hole => hole.spot) == history.cuts(@moves[..done + 1])
+    prove site.holes.sum(hole => hole.price) == history.cost_of_holes(@house, @moves[..done + 1])
+    prove @leads_to(site, done + 1)
+    prove @is_fair(entries[done], done)
   }
 
   proof if site.hour <= hour {
@@ -115,7 +133,11 @@ fn Game.replay(self, hour: Hour) -> (Site, List<Entry>) {
   (site, entries)
 }
 
-pub fn Game.notebook(self) -> List<Entry> { @replay(@moves.last()?.hour else 0).1 }
+pub fn Game.notebook(self) -> List<Entry> {
+  claim result.size == @moves.size and every at, entry in result { @is_fair(entry, at) }
+
+  @replay(@moves.last()?.hour else 0).1
+}
 
 pub fn Game.play(edit self, player: Str, action: Action, now: Moment) -> Entry {
   claim if fails { self == old self }
@@ -125,6 +147,16 @@ pub fn Game.play(edit self, player: Str, action: Action, now: Moment) -> Entry {
 
   claim if succeeds { old @verdict is none and result.move.hour < week }
   claim @fault == old @fault and @verdict == old @verdict
+  claim if succeeds {
+    @is_fair(result, @moves.size - 1) and result.move.player == player
+  }
+
+  // Every move that makes sense is taken, wherever the fault is.
+  claim succeeds
+    == (old @verdict is none
+      and (old self).hour_at(now) < week
+      and old @moves.size < max_moves
+      and history.is_possible(@house, old @moves, action))
 
   hour = @hour_at(now)
   if @verdict is not none { fail Refusal.game_over }

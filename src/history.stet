@@ -2,7 +2,7 @@
 // report.stet. None of this is built.
 import ./game { Move, week }
 import ./house { House, Pipe, SpotId, ValveId }
-import ./site
+import ./site { Action }
 
 // Whether the valve was shut when this hour ended.
 pub spec fn is_shut(moves: [Move], valve: ValveId, hour: Int) -> Bool {
@@ -42,6 +42,16 @@ pub spec fn cost_of_holes(house: House, moves: [Move]) -> Int {
     } else {
       0
     }
+}
+
+// Whether the action would do anything after these moves.
+pub spec fn is_possible(house: House, moves: [Move], action: Action) -> Bool {
+  match action {
+    :take_readings(_) => true
+    :cut(spot) => house.spots.get(spot)?.part is some(:beam | :cavity) and not cuts(moves).has(spot)
+    :shut(valve) => not is_shut(moves, valve, week)
+    :reopen(valve) => is_shut(moves, valve, week)
+  }
 }
 
 pub proof fn move_leaves_the_past(house: House, moves: [Move], done: Int, pipe: Pipe, hours: Int) {

@@ -1,6 +1,6 @@
 // Proves that a game's replies tell nothing of its fault but what can be seen in the house. Nothing
 // calls this code. A new reply about a game needs a claim here.
-import ./game { Game }
+import ./game { Game, Refusal }
 import ./games
 import ./site { Action, Site }
 import ./state { Exercise }
@@ -42,4 +42,60 @@ pub fn overview_and_sketch_tell_only_stains(
   prove seen == other_seen
   games.overview(id, exercise, one, now) == games.overview(id, exercise, other, now)
     and games.marked_sketch(one, now) == games.marked_sketch(other, now)
+}
+
+fn refusal(edit game: Game, player: Str, action: Action, now: Moment) -> Refusal? {
+  _ = game.play(player, action, now) catch reason { return reason }
+  none
+}
+
+pub fn refusals_tell_nothing(
+  edit one: Game,
+  edit other: Game,
+  player: Str,
+  action: Action,
+  now: Moment,
+) -> Bool fails nothing {
+  proved require are_twins(one, other)
+  claim result
+
+  reason = refusal(edit one, player, action, now)
+  reason == refusal(edit other, player, action, now)
+}
+
+// A move's readings don't depend on the fault, or on the water in any spot that's still hidden,
+// unless there's a hole at the source.
+pub fn readings_tell_only_what_is_exposed(
+  edit one: Site,
+  edit other: Site,
+  action: Action,
+) -> ProofOnly<Bool> fails nothing {
+  require one.refusal(action) is none and other.refusal(action) is none
+  proved require one.water.house == other.water.house
+  proved require one.holes.map(hole => hole.spot) == other.holes.map(hole => hole.spot)
+  claim result
+
+  (seen, other_seen) = (one.apply(action), other.apply(action))
+  spec looks_alike = every spot in 0..one.water.patches.size {
+    if one.is_exposed(spot) {
+      spot != one.water.source
+        and spot != other.water.source
+        and one.water.patches[spot].held == other.water.patches[spot].held
+    }
+  }
+
+  proof same_holes_show_the_same_spots(one, other, action)
+  prove seen.map(reading => reading.spot) == other_seen.map(reading => reading.spot)
+  prove if looks_alike {
+    every at, reading in seen { reading == other_seen[at] }
+  }
+
+  proof_only(not looks_alike or seen == other_seen)
+}
+
+proof fn same_holes_show_the_same_spots(one: Site, other: Site, action: Action) {
+  require one.water.house == other.water.house
+  require one.holes.map(hole => hole.spot) == other.holes.map(hole => hole.spot)
+
+  claim one.spots_seen(action) == other.spots_seen(action)
 }

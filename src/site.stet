@@ -49,6 +49,24 @@ pub fn Site.new(house: House, fault: Fault) -> Site {
 
 pub fn Site.has_hole(self, spot: SpotId) -> Bool { @holes.any(hole => hole.spot == spot) }
 
+// Whether a meter can reach the spot.
+pub spec fn Site.is_exposed(self, spot: SpotId) -> Bool {
+  @water.house.spots.get(spot)?.part is some(:ceiling | :wall | :floor)
+    or @holes.map(hole => hole.spot).has(spot)
+}
+
+// Whether the reading shows an exposed spot's own water, and a drip just if the pipe leaks there.
+pub spec fn Site.is_true(self, reading: Reading) -> Bool {
+  (some(spot), some(patch)) =
+    (@water.house.spots.get(reading.spot), @water.patches.get(reading.spot)) else return false
+  is_dripping = reading.spot == @water.source and not @is_repaired and not @is_cut_off()
+  @is_exposed(reading.spot)
+    and reading.moisture_percent
+      == (100 * min(patch.held, spot.part.capacity)).ceil_div(spot.part.capacity)
+    and reading.is_running == (patch.held > spot.part.capacity)
+    and if is_dripping { reading.dripping == @fault.pipe } else { reading.dripping is none }
+}
+
 pub fn Site.cost_of_holes(self) -> Pounds { @holes.sum(hole => hole.price) }
 
 fn Site.is_leaking(self) -> Bool {
@@ -109,6 +127,16 @@ pub fn Site.refusal(self, action: Action) -> Refusal? {
   }
 }
 
+// An assessor sees every exposed spot of the room, or the new hole, and nothing else.
+pub spec fn Site.spots_seen(self, action: Action) -> [SpotId] {
+  match action {
+    :take_readings(room) => range_list(0, @water.house.spots.size)
+      .filter(id => @water.house.spots.get(id)?.room == room and @is_exposed(id))
+    :cut(spot) => [spot]
+    :shut(_) | :reopen(_) => []
+  }
+}
+
 // Does the action, and returns what the assessor sees.
 pub fn Site.apply(edit self, action: Action) -> List<Reading> {
   require @refusal(action) is none
@@ -123,6 +151,9 @@ pub fn Site.apply(edit self, action: Action) -> List<Reading> {
     @holes == old @holes
   }
 
+  claim result.map(reading => reading.spot) == @spots_seen(action)
+  claim every reading in result { @is_true(reading) }
+
   claim every valve: ValveId {
     @shut_valves.has(valve)
       == (action == :shut(valve) or (old @shut_valves).has(valve) and action != :reopen(valve))
@@ -130,8 +161,15 @@ pub fn Site.apply(edit self, action: Action) -> List<Reading> {
 
   match action {
     :take_readings(room) => {
-      spots = List.filled_by(@water.house.spots.size, id => id)
-      return spots.filter(id => @water.house.spots[id].room == room).filter_map(id => @reading(id))
+      var readings = List<Reading>()
+      for id, spot in @water.house.spots {
+        invariant readings.map(reading => reading.spot) == range_list(0, id)
+          .filter(at => @water.house.spots.get(at)?.room == room and @is_exposed(at))
+
+        if spot.room == room and @reading(id) is some(reading) { readings.push(reading) }
+      }
+
+      return readings
     }
     :cut(spot) => {
       price = @water.house.spots[spot].part.hole_price() else panic("a hidden spot has a price")
@@ -149,6 +187,7 @@ pub fn Site.apply(edit self, action: Action) -> List<Reading> {
 // Returns none for a spot that's still hidden.
 fn Site.reading(self, spot: SpotId) -> Reading? {
   claim (result is none) == (@water.house.spots[spot].part.is_hidden and not @has_hole(spot))
+  claim if result is some(reading) { reading.spot == spot and @is_true(reading) }
   claim if result?.dripping is some(pipe) { pipe == @fault.pipe and spot == @water.source }
 
   if @water.house.spots[spot].part.is_hidden and not @has_hole(spot) { return none }
