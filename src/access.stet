@@ -34,6 +34,14 @@ fn may(viewer: Viewer, found: Exercise, activity: Activity) -> Bool {
 
 // Another team's game gets 404, as if it didn't exist.
 pub fn exercise(state: State, viewer: Viewer, id: Str, activity: Activity) -> Exercise {
+  claim succeeds
+    == (state.exercises.row(id) is some(row) and match activity {
+      :watch => viewer.id == row.coach or row.players.has(viewer.id)
+      :play => row.players.has(viewer.id)
+      :coach => viewer.id == row.coach
+      :remove(player) => viewer.id == row.coach or viewer.id == player and row.players.has(player)
+    })
+
   found = error.found(state.exercises.get(id))
   if not may(viewer, found, :watch) { fail error.not_found() }
   if not may(viewer, found, activity) { fail error.forbidden(code: "not_your_role") }

@@ -48,6 +48,15 @@ pub fn Game.hour_at(self, now: Moment) -> Hour {
 
 // Whether this is the `earlier` game played on, with nothing in its past changed.
 pub fn Game.follows(self, earlier: Game) -> Bool {
+  claim if result {
+    @fault == earlier.fault
+      and @house == earlier.house
+      and @started == earlier.started
+      and (every at, move in earlier.moves { @moves.get(at) == move })
+      and (earlier.verdict is none
+        or @verdict == earlier.verdict and @moves.size == earlier.moves.size)
+  }
+
   if earlier.verdict is not none { return self == earlier }
   @house == earlier.house
     and @fault == earlier.fault

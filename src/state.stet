@@ -26,6 +26,10 @@ pub data ExerciseIndexes { coach: store.Index<Text>, member: store.Index<Text> }
 
 pub ExerciseIndexes is store.Indexes<Text, Exercise> {
   fn add_keys(edit self, _id: Text, exercise: Exercise) {
+    claim every key: Text {
+      @coach.has(key) == ((old @coach).has(key) or key == exercise.coach)
+    }
+
     @coach.add(exercise.coach)
     @member.add(exercise.coach)
     for player in exercise.players { @member.add(player) }
@@ -72,27 +76,36 @@ pub State is saved_state.Stored {
       }
     })
 
-    tx.guard_rule("only its coach starts or deletes a game, and it keeps that coach", by_coach)
+    kept_by_coach =
+      tx.keeps_rule("only its coach starts or deletes a game, and it keeps that coach", by_coach)
+    proved require kept_by_coach
 
     past_is_kept = exercises.all_changes(before.exercises, (_, earlier, later) => {
       (some(was), some(is_now)) = (earlier, later) else return true
+      if is_now.style != was.style or is_now.number != was.number { return false }
+      if is_now.game == was.game { return true }
       reader = private_rows.read_as(was.coach)
       was.game.read(reader) is some(old_game)
         and is_now.game.read(reader) is some(new_game)
         and new_game.follows(old_game)
     })
 
-    tx.guard_rule("a game's fault, moves and verdict are never rewritten", past_is_kept)
+    kept_past =
+      tx.keeps_rule("a game's house, fault, moves and verdict are never rewritten", past_is_kept)
+    proved require kept_past
 
     played_by_team = exercises.all_changes(before.exercises, (_, earlier, later) => {
       (some(was), some(is_now)) = (earlier, later) else return true
+      if is_now.game == was.game { return true }
       reader = private_rows.read_as(was.coach)
       was.game.read(reader) is some(old_game)
         and is_now.game.read(reader) is some(new_game)
         and may_make_change(tx.user_id, was, old_game, new_game)
     })
 
-    tx.guard_rule("only its players play a game, and only its coach closes it", played_by_team)
+    kept_played_by_team =
+      tx.keeps_rule("only its players play a game, and only its coach closes it", played_by_team)
+    proved require kept_played_by_team
 
     team_by_coach = exercises.all_changes(before.exercises, (_, earlier, later) => {
       (some(was), some(is_now)) = (earlier, later) else return true
@@ -101,7 +114,9 @@ pub State is saved_state.Stored {
         or is_now.players == was.players.filter(player => player != tx.user_id)
     })
 
-    tx.guard_rule("only its coach changes a team, though a player may leave", team_by_coach)
+    kept_team_by_coach =
+      tx.keeps_rule("only its coach changes a team, though a player may leave", team_by_coach)
+    proved require kept_team_by_coach
 
     team_fits = exercises.all_new_values(
       before.exercises,

@@ -9,9 +9,9 @@ fn coached_by(coach: Str, game: Game = new_game()) -> Exercise {
 }
 
 // Returns whether the rules let `user_id` make this edit, when Ann coaches Bo and Cy in "g".
-fn is_allowed(user_id: Str, make_edit: fn(edit State)) -> Bool {
+fn is_allowed(user_id: Str, from: Game = new_game(), make_edit: fn(edit State)) -> Bool {
   var before = State {}
-  before.exercises.insert("g", coached_by("ann"))
+  before.exercises.insert("g", coached_by("ann", from))
   var after = copy before, tx = saved_state.fake_tx(user_id, Moment.epoch())
   make_edit(edit after)
   saved_state.run_rules(before, after, edit tx)
@@ -26,9 +26,24 @@ test "only its coach starts or deletes a game, and it keeps that coach" {
   expect not is_allowed(each("ann", "bo"), state => state.exercises.put("g", coached_by("bo")))
 }
 
-test "a game's fault, moves and verdict are never rewritten" {
-  moved = coached_by("ann", new_game("hall-beam-cold"))
+test "a game's house and fault are never rewritten" {
+  moved = each(
+    coached_by("ann", new_game("hall-beam-cold")),
+    Exercise { ..coached_by("ann"), style: :manor },
+    Exercise { ..coached_by("ann"), number: 2 },
+    Exercise { ..coached_by("ann"), game: Private("bo", new_game()) },
+  )
+
   expect not is_allowed("ann", state => state.exercises.put("g", moved))
+}
+
+test "a game's moves and verdict are never taken back" {
+  var played = new_game(), finished = new_game()
+  _ = played.play("bo", :shut(0), Moment.epoch())
+  finished.finish(none, Moment.epoch())
+  for game in [played, finished] {
+    expect not is_allowed("ann", from: game, state => state.exercises.put("g", coached_by("ann")))
+  }
 }
 
 fn add_move(edit state: State, player: Str) {
