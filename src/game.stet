@@ -215,6 +215,10 @@ pub fn Game.status(self, now: Moment) -> Status {
     every earlier in 0..later { result.shut_valves[earlier] < result.shut_valves[later] }
   }
 
+  claim if @replay(result.hour) returns replayed {
+    result.first_stain == replayed.0.first_stain and result.stains == replayed.0.water.stains()
+  }
+
   claim every spot in result.stains + [result.first_stain] { not @house.spots[spot].part.is_hidden }
 
   hour = @hour_at(now)
