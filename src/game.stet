@@ -261,6 +261,11 @@ pub fn Game.final_site(self) -> Site? {
   verdict = try @verdict
   var site = @replay(verdict.hour).0
   site.hand_back(verdict.named)
+
+  // No valve is shut now, so only the repair can stop the leak.
+  prove not site.is_cut_off() and site.is_repaired == (verdict.named == @fault.pipe)
+  spec at_verdict = site.water
   site.wait_until(week)
+  prove site.water.age - week == at_verdict.age - verdict.hour
   site
 }

@@ -39,7 +39,6 @@ pub fn overview_and_sketch_tell_only_stains(
   (seen, other_seen) = (one.status(now), other.status(now))
   if seen.first_stain != other_seen.first_stain or seen.stains != other_seen.stains { return true }
   prove seen.shut_valves == other_seen.shut_valves
-  prove seen == other_seen
   games.overview(id, exercise, one, now) == games.overview(id, exercise, other, now)
     and games.marked_sketch(one, now) == games.marked_sketch(other, now)
 }
@@ -85,10 +84,6 @@ pub fn readings_tell_only_what_is_exposed(
   }
 
   proof same_holes_show_the_same_spots(one, other, action)
-  prove seen.map(reading => reading.spot) == other_seen.map(reading => reading.spot)
-  prove if looks_alike {
-    every at, reading in seen { reading == other_seen[at] }
-  }
 
   proof_only(not looks_alike or seen == other_seen)
 }

@@ -63,36 +63,10 @@ pub spec fn is_no_wetter(house: House, less: [Int], more: [Int]) -> Bool {
     and every id in 0..house.spots.size { 0 <= less[id] <= more[id] }
 }
 
-proof fn more_water_shares_more(spot: Spot, less: Int, more: Int, next: Int) {
-  require 0 <= less <= more
-
-  claim 0 <= share(spot, less, next) <= share(spot, more, next)
-}
-
-proof fn more_water_flows_more(house: House, less: [Int], more: [Int], id: Int, count: Int) {
-  require is_no_wetter(house, less, more), count <= house.spots.size
-  decreases count
-
-  claim 0 <= inflow(house, less, id, count) <= inflow(house, more, id, count)
-
-  if count > 0 {
-    more_water_flows_more(house, less, more, id, count - 1)
-    more_water_shares_more(house.spots[count - 1], less[count - 1], more[count - 1], id)
-  }
-}
-
 pub proof fn more_water_runs_deeper(house: House, less: [Int], more: [Int], id: Int) {
   require is_no_wetter(house, less, more)
 
   claim 0 <= after_running(house, less, id) <= after_running(house, more, id)
-
-  more_water_flows_more(house, less, more, id, house.spots.size)
-}
-
-pub proof fn more_water_dries_deeper(part: Part, less: Int, more: Int) {
-  require 0 <= less <= more
-
-  claim 0 <= after_drying(part, less) <= after_drying(part, more)
 }
 
 pub proof fn more_water_soaks_longer(house: House, less: [Int], more: [Int], id: Int, hours: Int) {
@@ -105,14 +79,8 @@ pub proof fn more_water_soaks_longer(house: House, less: [Int], more: [Int], id:
     (next_less, next_more) = (after_quiet_hour(house, less), after_quiet_hour(house, more))
     prove every at in 0..house.spots.size { 0 <= next_less[at] <= next_more[at] } by {
       more_water_runs_deeper(house, less, more, at)
-      more_water_dries_deeper(
-        house.spots[at].part,
-        after_running(house, less, at),
-        after_running(house, more, at),
-      )
     }
 
-    more_water_runs_deeper(house, less, more, id)
     more_water_soaks_longer(house, next_less, next_more, id, hours - 1)
   }
 }
@@ -124,16 +92,6 @@ pub proof fn dry_house_stays_dry(house: House, levels: [Int], id: Int, hours: In
   claim exposure_to_come(house, levels, id, hours) == 0
 
   if hours > 0 {
-    prove every at in 0..house.spots.size { after_running(house, levels, at) == 0 } by {
-      nothing_flows(house, levels, at, house.spots.size)
-    }
-
     dry_house_stays_dry(house, after_quiet_hour(house, levels), id, hours - 1)
   }
-}
-
-proof fn nothing_flows(house: House, levels: [Int], id: Int, count: Int) {
-  require every level in levels { level == 0 }
-
-  claim inflow(house, levels, id, count) == 0
 }

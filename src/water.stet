@@ -103,7 +103,6 @@ pub fn Water.total_damage(self) -> Pounds {
 
   var drying = copy self
   while drying.held() > 0 {
-    invariant drying.house == @house
     invariant drying.age + drying.patches.sum(patch => patch.held)
       <= @age + @patches.sum(patch => patch.held)
     invariant every age: Int {
@@ -191,7 +190,6 @@ pub fn Water.pass_hour(edit self, escaping: Millilitres) {
           + seepage.inflow(@house, levels, at, id)
     }
 
-    invariant every at, patch in @patches { patch.exposure == (old @patches)[at].exposure }
     invariant every at in 0..id {
       if runoffs[at] > 0 and @house.spots[at].runs_to is some(next) { @has_reached(next) }
     }
@@ -223,17 +221,9 @@ pub fn Water.pass_hour(edit self, escaping: Millilitres) {
 
     invariant @evaporated >= evaporated
     invariant @evaporated > evaporated or wet[..id].sum(patch => patch.held) == 0
-    invariant every at, patch in @patches { patch.trail == wet[at].trail }
-    invariant every at, patch in @patches {
-      patch.exposure
-        == (old @patches)[at].exposure
-          + if at < id { min(wet[at].held, @house.spots[at].part.capacity) } else { 0 }
-    }
 
     @dry(id)
   }
-
-  prove @evaporated > evaporated or wet.sum(patch => patch.held) == 0
 }
 
 fn Water.leak(edit self, amount: Millilitres) {

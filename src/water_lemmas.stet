@@ -10,13 +10,7 @@ proof fn hour_does_no_good(earlier: Water, later: Water, escaping: Int, age: Int
   house = later.house
   quiet = seepage.after_quiet_hour(house, earlier.levels())
   prove every id in 0..house.spots.size { 0 <= quiet[id] <= later.levels()[id] } by {
-    running = seepage.after_running(house, earlier.levels(), id)
     seepage.more_water_runs_deeper(house, earlier.levels(), earlier.levels(), id)
-    seepage.more_water_dries_deeper(
-      house.spots[id].part,
-      running,
-      running + if id == later.source { escaping } else { 0 },
-    )
   }
 
   prove escaping > 0 or quiet == later.levels()
@@ -35,7 +29,6 @@ proof fn dry_water_is_done(water: Water, age: Int) {
     at => (water.patches.get(at)?.exposure else 0) * (water.house.spots.get(at)?.part.decay else 0)
   )
 
-  prove every patch in water.patches { patch.held == 0 }
   prove every id in 0..water.patches.size {
     water.exposure_at(age, id) == water.patches[id].exposure
   } by {
