@@ -88,6 +88,9 @@ pub spec fn cost_per_hour(house: House, shut: Set<ValveId>) -> Int {
 fn Site.pass_hour(edit self) {
   claim @loss_of_use == old @loss_of_use + cost_per_hour(@water.house, @shut_valves)
 
+  // Whichever valves are shut, the water that has escaped moves on.
+  claim @water.is_hour_after(old @water, @water.leaked - old @water.leaked)
+
   // The leak stops if a valve that feeds it is shut, and no other valve so much as slows it.
   claim @water.leaked - old @water.leaked
     == if @is_repaired or @is_cut_off() { 0 } else { @fault.rate }
