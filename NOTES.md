@@ -17,7 +17,9 @@
    house. A team gets one answer.
 5. Every hole adds to the bill, once, and never helps the score.
 6. Only a game's coach and players can see it, and only its players can work on the house.
-7. What a team has done stays done: the fault never moves, and no move is lost or rewritten.
+7. What a team has done stays done: the fault never moves, and no move is lost or rewritten. A later
+   version of the service gives a saved game the same plan, notebook and report.
+8. Every finished game has a report, and no team does better than a repair at hour 0.
 
 ## Other rules
 - A game's hours are counted from when the coach starts it. A valve counts as shut for an hour if

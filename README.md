@@ -91,22 +91,52 @@ A refusal has an `error` code and a `message`. To retry a write safely, send an 
 ## What's proved, and what isn't
 
 Proved, for any house and any moves:
-- Every spot that is or was damp has a path from the source, by steps that the plan allows, and the
-  report's path is one of those. Turning its spots into names is only tested.
-- The water that leaked equals what's held, drained and evaporated, after every hour and in the report.
-- Until it's repaired, a leak stops in just those hours when a valve that feeds it is shut, and
-  otherwise runs at its full rate. No move changes the water that has escaped. That this water keeps
-  moving, and that each pipe is given the right valves, are only tested.
-- A hole adds to the bill, and no spot is billed twice. All else being equal, one more hole lowers
-  the score, and more damage never raises it.
-- There's no report before the verdict, and a second verdict is refused. A reading shows a drip only
-  from the faulty pipe. That other replies don't give the pipe away is only tested.
-- A route can only read a game's house, moves and fault for its coach or a player. That trusts sign-in.
+- **Paths.** Every spot that is or was damp has a path from the source, by steps that the plan
+  allows, and the report's path is one of those. Turning its spots into names is only tested.
+- **The total.** The water that leaked equals what's held, drained and evaporated, after every hour
+  and in the report.
+- **Escaped water keeps moving.** Every hour, whichever valves are shut, each spot's water runs on
+  and dries just as the plain model in src/seepage.stet says, and a house that's left alone dries
+  out. No move changes that water. The model shares each spot's capacity and drying rate with the
+  code, so those numbers are only tested.
+- **Valves and repairs.** The report's `leaked` is the full rate for every hour, except those before
+  the verdict in which a valve that feeds the pipe was shut, and those after a verdict that named
+  that very pipe. That each pipe is given the right valves is only tested.
+- **The bill.** The report bills each hole that was cut once, at its price, and each hour that a
+  valve was shut. Each hole costs at least 25 points. All else being equal, one more hole lowers the
+  score, and more damage never raises it. That a hole changes nothing else in a report is only
+  tested.
+- **Avoidable damage** is never negative: no team can do better than a repair at hour 0.
+- **The answer.** There's no report before the verdict, a second verdict is refused, and only the
+  faulty pipe is judged right.
+- **The secret.** Take two games that differ only in their faults. They have the same entry in the
+  list, and refuse the same moves for the same reasons. If they have the same stains and first
+  stain, they have the same overview and sketch. Readings are only of surfaces and holes, and depend
+  only on the water there, unless a hole is at the source. A drip is only from the faulty pipe.
+  This is proved of the functions that the handlers call, in src/secrecy.stet. That the routes send
+  just that, the wording of notes and refusals, and when a surface stains, are only tested. Nothing
+  checks how long a reply takes.
+- **Moves.** Until the verdict, the end of the week or a full notebook, a game takes every move that
+  would do something, and its notebook has every move in order.
+- **Access.** A route can only read a game's house, moves and fault for its coach or a player. That
+  trusts sign-in.
 
-Checked before every change is saved: a game's fault, moves and verdict are never rewritten, only its
-players play, and only its coach picks the team, closes it or deletes it.
+Proved for every route, and also checked before each change is saved: a game's house, fault, moves
+and verdict are never rewritten, only its players play, only its coach closes it or deletes it, and
+only its coach changes the team, though a player may leave. That trusts the store.
 
-Only tested: the generated houses, how fast water moves and dries, the clock, replaying a game from
-its saved moves, judging the answer, the amounts in the bill and the score, that following the damp
-finds the source, which route each role may use, players acting at once, and that a move survives a
-crash.
+The proofs are about calls that return. That no request panics is only tested.
+
+Only checked before each change is saved: the limits of 50 players and 200 games.
+
+Only tested: the generated houses, the clock, finding a room, spot, valve or pipe by its name, which
+holes are needless, the exact score, that a note keeps the readings that its player saw, that
+following the damp finds the source, that an outsider can't tell that a game exists, players acting
+at once, and that a move or a verdict survives a crash.
+
+## Changing the rules
+
+A game is saved as its moves, and its notebook and report are worked out again each time. Its plan
+is generated again from the house's number. So a new price, drying rate or generator would rewrite
+saved games. Tests pin one whole game, in src/pinned/, and the plans of 150 houses. If one fails,
+keep the old rule for the games that were played by it, and don't update what's pinned.
