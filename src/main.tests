@@ -111,6 +111,24 @@ test "a coach picks the team, and a player can only leave it" with scenarios {
   })
 }
 
+fn join_as(name: Str) -> Reply {
+  anonymous().post("/join", json.object().put("name", name).put("password", "a long one").finish())
+}
+
+// The service sends no mail, so it could never confirm an address.
+test "nobody joins under an email address, which no coach could add" with scenarios {
+  with_server(() => {
+    refusal = join_as("dee@example.com")
+    expect refusal.status() == 400 and refusal.text_at("field") == "name"
+    expect anonymous().post("/login", "name=dee@example.com&password=a+long+one", :form).status()
+      == 401
+
+    ann = sign_up("ann")
+    expect join_as("Dee Smith").text_at("name") == "Dee Smith"
+    expect add_player(ann, start_game(ann), "dee smith").text_at("players.0.name") == "Dee Smith"
+  })
+}
+
 data Session { ann: TestClient, bo: TestClient, cy: TestClient, game: Text }
 
 // Ann coaches Bo and Cy.
