@@ -129,6 +129,22 @@ test "nobody joins under an email address, which no coach could add" with scenar
   })
 }
 
+const name_parts: List<Text> = [
+  "a", "Z", "7", " ", "@", ".", "+", "/", "%", "'", "é", "İ", "ß", "Σ", "李", "😀",
+]
+
+test "whoever can join can be put on a team by the name that they typed" (parts: [u8; 4])
+    with scenarios {
+  name = parts.map(part => name_parts[part % name_parts.size]).join("")
+  with_server(() => {
+    ann = sign_up("ann")
+    joined = join_as(name)
+    if joined.status() == 400 { return }
+    team = add_player(ann, start_game(ann), name)
+    expect team.status() == 200 and team.text_at("players.0.id") == joined.text_at("id")
+  })
+}
+
 data Session { ann: TestClient, bo: TestClient, cy: TestClient, game: Text }
 
 // Ann coaches Bo and Cy.
