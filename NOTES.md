@@ -34,6 +34,8 @@
 - A game that the coach closes is scored as a wrong answer.
 - A verdict that isn't the name of a pipe is refused, and doesn't use up the team's answer.
 - Cutting a hole twice, or turning a valve to where it already is, is refused and costs nothing.
+- A name can't have an @ after its first character, since nothing confirms an email address. An
+  account that already has one can coach, but can't be added to a team.
 - A coach can't play in their own game. Another team's game looks as if it didn't exist.
 - A coach has at most 200 games, a team 50 players, and a notebook 2,000 moves. A team whose notebook
   is full can still name the source.
