@@ -332,8 +332,8 @@ fn add_routes_with_planting(edit router: http.Router<Text>) {
   router.write("POST /plant", plant)
 }
 
-fn serve_with_planting() {
-  with saved_state.Store = database.open() {
+fn serve_with_planting(options: saved_state.Options = saved_state.Options {}) {
+  with saved_state.Store = database.open(options) {
     http.serve(
       "127.0.0.1",
       scenarios.port,
@@ -355,6 +355,29 @@ fn with_planting(scenario: fn()) { scenarios.run(main_with_planting, scenario) }
 
 fn plant_game(coach: TestClient, house: PickedHouse, pipe: Str, rate: LeakRate) -> Reply {
   coach.post("/plant", json.encode(Planted { house, pipe, rate }))
+}
+
+// The real limit is 64 MiB, which takes tens of thousands of games, or hundreds of full notebooks.
+fn main_with_small_changes() -> u8 {
+  serve_with_planting(saved_state.Options { max_change_bytes: 100_000 }) catch _ { return 1 }
+  0
+}
+
+test "an account is deleted even if its games are too many to change at once" with scenarios {
+  scenarios.run(main_with_small_changes, () => {
+    (ann, bo) = (sign_up("ann"), sign_up("bo"))
+    coached = start_game(bo)
+    _ = add_player(bo, coached, "ann")
+    played = List.filled_by(200, _ => start_game(ann))
+    for game in played { expect add_player(ann, game, "bo").status() == 200 }
+
+    expect bo.delete("/me").status() == 204
+    kill()
+    start([])
+    wait(1m)
+    expect ann.get(coached).status() == 404
+    for game in played { expect ann.get("{game}/team").int_at("players.size") == 0 }
+  })
 }
 
 // This leak fills every kind of spot, seeps through a wall, and drains out of the house.
