@@ -8,6 +8,9 @@ import ./game { Game }
 pub const max_games_coached = 200
 pub const max_players = 50
 
+// A change rewrites the whole of each game that it touches, and other writers wait for it.
+const max_games_per_change = 50
+
 // A game, and the people who take part in it, by their members' ids. The game's owner is its
 // coach, and it can only be read through access.stet.
 pub data Exercise {
@@ -124,6 +127,14 @@ pub State is saved_state.Stored {
       size => size <= max_players,
     )
     tx.guard_rule("a team has at most 50 players", team_fits, message: "The team is full.")
+
+    var games_changed = 0
+    _ = exercises.all_changes(before.exercises, (_, _, _) => {
+      games_changed += 1
+      true
+    })
+
+    tx.guard_rule("a change touches at most 50 games", games_changed <= max_games_per_change)
 
     within_quota = exercises.count_by(it => it.coach, tx.user_id) <= max_games_coached
     tx.guard_rule(

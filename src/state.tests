@@ -12,6 +12,10 @@ fn coached_by(coach: Str, game: Game = new_game()) -> Exercise {
 fn is_allowed(user_id: Str, from: Game = new_game(), make_edit: fn(edit State)) -> Bool {
   var before = State {}
   before.exercises.insert("g", coached_by("ann", from))
+  is_allowed_in(before, user_id, make_edit)
+}
+
+fn is_allowed_in(before: State, user_id: Str, make_edit: fn(edit State)) -> Bool {
   var after = copy before, tx = saved_state.fake_tx(user_id, Moment.epoch())
   make_edit(edit after)
   saved_state.run_rules(before, after, edit tx)
@@ -93,8 +97,36 @@ fn add_games(edit state: State, count: Int) {
 }
 
 test "a coach has at most 200 games" {
-  expect is_allowed("ann", state => add_games(edit state, 199))
-  expect not is_allowed("ann", state => add_games(edit state, 200))
+  var before = State {}
+  count = each(199, 200)
+  add_games(edit before, count)
+  expect is_allowed_in(before, "ann", state => state.exercises.insert("g", coached_by("ann")))
+    == (count == 199)
+}
+
+test "a change touches at most 50 games" {
+  expect is_allowed("ann", state => add_games(edit state, 50))
+  expect not is_allowed("ann", state => add_games(edit state, 51))
+}
+
+type GameCount = Int where 0 <= it <= 200
+
+test "the rules let a member be removed from any number of games, and nobody else is" (
+  coached: GameCount,
+  played: GameCount,
+) {
+  var state = State {}, tx = saved_state.fake_tx("bo", Moment.epoch())
+  (own, joined) = (Exercise { ..coached_by("bo"), players: ["cy"] }, coached_by("ann"))
+  for number in 0..coached { state.exercises.insert("coached {number}", own) }
+  for number in 0..played { state.exercises.insert("played {number}", joined) }
+
+  before = copy state
+  state.remove_member(edit tx, "bo")
+  saved_state.run_rules(before, state, edit tx)
+  expect tx.broken_rule is none
+
+  expect state.exercises.all().values()
+    == List.filled(played, Exercise { ..joined, players: ["cy"] })
 }
 
 test "a removed member's games are deleted, and they leave the ones that they played in" {
