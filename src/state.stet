@@ -47,14 +47,21 @@ pub State is store.Tables
 
 pub const database = saved_state.Database<State>.new()
 
-// Deletes the games that a removed member coached, and takes them off their teams. Their moves stay
-// in the notebooks. The library calls this as that member.
-pub fn State.remove_member(edit self, edit tx: Tx, _member_id: Str) {
+// Deletes some of the games that a removed member coached, or else takes them off some teams. Their
+// moves stay in the notebooks. Any coach can add anyone, so there's no limit to a member's games.
+// The library calls this as that member, in one change after another, until it returns false.
+pub fn State.remove_member(edit self, edit tx: Tx, _member_id: Str) -> Bool {
   State { exercises: _ } = self  // A new table won't compile until it's listed here.
-  for id in @exercises.all_with_key(it => it.coach, tx.user_id).keys() { @exercises.remove(id) }
-  for id in @exercises.all_with_key(it => it.member, tx.user_id).keys() {
+  coached = @exercises.all_with_key(it => it.coach, tx.user_id).limit(max_games_per_change).keys()
+  for id in coached { @exercises.remove(id) }
+  if not coached.is_empty() { return true }
+
+  played = @exercises.all_with_key(it => it.member, tx.user_id).limit(max_games_per_change).keys()
+  for id in played {
     _ = @exercises.update(id, exercise => exercise.players.retain(player => player != tx.user_id))
   }
+
+  not played.is_empty()
 }
 
 fn may_make_change(user_id: Str, exercise: Exercise, earlier: Game, later: Game) -> Bool {

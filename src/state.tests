@@ -120,10 +120,13 @@ test "the rules let a member be removed from any number of games, and nobody els
   for number in 0..coached { state.exercises.insert("coached {number}", own) }
   for number in 0..played { state.exercises.insert("played {number}", joined) }
 
-  before = copy state
-  state.remove_member(edit tx, "bo")
-  saved_state.run_rules(before, state, edit tx)
-  expect tx.broken_rule is none
+  loop {
+    before = copy state
+    has_more = state.remove_member(edit tx, "bo")
+    saved_state.run_rules(before, state, edit tx)
+    expect tx.broken_rule is none
+    if not has_more { break }
+  }
 
   expect state.exercises.all().values()
     == List.filled(played, Exercise { ..joined, players: ["cy"] })
@@ -133,7 +136,7 @@ test "a removed member's games are deleted, and they leave the ones that they pl
   var state = State {}, tx = saved_state.fake_tx("bo", Moment.epoch())
   state.exercises.insert("played", coached_by("ann"))
   state.exercises.insert("coached", Exercise { ..coached_by("bo"), players: ["cy"] })
-  state.remove_member(edit tx, "bo")
+  while state.remove_member(edit tx, "bo") {}
   expect state.exercises.all().keys() == ["played"]
   expect state.exercises.get("played")?.players == ["cy"]
 }
