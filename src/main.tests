@@ -269,6 +269,26 @@ test "a coach can close a game that has no answer" with scenarios {
   })
 }
 
+test "a finished game shows its valves open, and bills the hours that they were shut"
+    with scenarios {
+  is_answered = each(true, false)
+  with_server(() => {
+    Session { ann, bo, game, .. } = set_up_game()
+    _ = bo.post("{game}/valves", shut_stopcock)
+    wait(5h)
+    _ = if is_answered {
+      name_source(bo, game, "hall-beam-hot")
+    } else {
+      ann.post("{game}/close", "")
+    }
+
+    wait(5h)
+    overview = ann.get(game)
+    expect overview.text_at("stage") == "finished" and overview.json_at("shut_valves") == "[]"
+    expect overview.int_at("bill_so_far.loss_of_use") == 30
+  })
+}
+
 test "when players answer and cut at once, the one report has every hole" with scenarios {
   with_server(() => {
     Session { ann, bo, cy, game } = set_up_game()
