@@ -207,8 +207,10 @@ pub fn Game.status(self, now: Moment) -> Status {
   claim result.hour == @hour_at(now) and result.holes == history.cuts(@moves)
   claim result.cost_of_holes == history.cost_of_holes(@house, @moves)
   claim result.loss_of_use == history.loss_of_use(@house, @moves, result.hour)
+
+  // A valve stays as the team left it, until the verdict opens them all.
   claim every valve: ValveId {
-    result.shut_valves.has(valve) == history.is_shut(@moves, valve, week)
+    result.shut_valves.has(valve) == (@verdict is none and history.is_shut(@moves, valve, week))
   }
 
   claim every later in 0..result.shut_valves.size {
