@@ -29,6 +29,7 @@
   likelier.
 - Water damage is counted until the house has dried out, and is only shown in the report. What a
   repair at hour 0 wouldn't have prevented is billed, but costs no points.
+- A finished game's overview and sketch stay as at the verdict, with the valves open.
 - The report's water is as at the end of the week, however early the verdict came.
 - The report's `path` ends at the first stain. `wetted` has every other spot that water reached.
 - A game that the coach closes is scored as a wrong answer.

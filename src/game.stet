@@ -230,7 +230,7 @@ pub fn Game.status(self, now: Moment) -> Status {
     first_stain: site.first_stain,
     stains: site.water.stains(),
     holes: site.holes.map(hole => hole.spot),
-    shut_valves: site.shut_valves.keys().sorted(),
+    shut_valves: if @verdict is none { site.shut_valves.keys().sorted() } else { [] },
     cost_of_holes: site.cost_of_holes(),
     loss_of_use: site.loss_of_use,
   }
