@@ -160,6 +160,14 @@ pub fn Game.play(edit self, player: Str, action: Action, now: Moment) -> Entry {
     @is_fair(result, @moves.size - 1) and result.move.player == player
   }
 
+  // The move is made now, and its player is told the truth about the house as it is now.
+  claim if succeeds { result.move.hour == (old self).hour_at(now) }
+  claim if succeeds {
+    if (old self).replay(result.move.hour) returns replayed {
+      every reading in result.readings { replayed.0.is_true(reading) }
+    }
+  }
+
   // Every move that makes sense is taken, wherever the fault is.
   claim succeeds
     == (old @verdict is none
@@ -185,6 +193,7 @@ pub fn Game.finish(edit self, named: PipeId?, now: Moment) {
   claim fails == (old @verdict is not none)
   claim if fails { self == old self }
   claim if succeeds { @verdict is some(verdict) and verdict.named == named }
+  claim if succeeds { @verdict?.hour == (old self).hour_at(now) }
   claim @fault == old @fault and @moves == old @moves
 
   if @verdict is not none { fail Refusal.game_over }

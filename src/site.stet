@@ -55,13 +55,12 @@ pub spec fn Site.is_exposed(self, spot: SpotId) -> Bool {
     or @holes.map(hole => hole.spot).has(spot)
 }
 
-// Whether the reading shows an exposed spot's own water, and a drip just if the pipe leaks there.
+// Whether the reading shows its spot's own water, and a drip just if the pipe leaks there.
 pub spec fn Site.is_true(self, reading: Reading) -> Bool {
   (some(spot), some(patch)) =
     (@water.house.spots.get(reading.spot), @water.patches.get(reading.spot)) else return false
   is_dripping = reading.spot == @water.source and not @is_repaired and not @is_cut_off()
-  @is_exposed(reading.spot)
-    and reading.moisture_percent
+  reading.moisture_percent
       == (100 * min(patch.held, spot.part.capacity)).ceil_div(spot.part.capacity)
     and reading.is_running == (patch.held > spot.part.capacity)
     and if is_dripping { reading.dripping == @fault.pipe } else { reading.dripping is none }
@@ -155,7 +154,8 @@ pub fn Site.apply(edit self, action: Action) -> List<Reading> {
   }
 
   claim result.map(reading => reading.spot) == @spots_seen(action)
-  claim every reading in result { @is_true(reading) }
+  claim every reading in result { @is_exposed(reading.spot) and @is_true(reading) }
+  claim every reading in result { (old self).is_true(reading) }
 
   claim every valve: ValveId {
     @shut_valves.has(valve)
@@ -190,7 +190,10 @@ pub fn Site.apply(edit self, action: Action) -> List<Reading> {
 // Returns none for a spot that's still hidden.
 fn Site.reading(self, spot: SpotId) -> Reading? {
   claim (result is none) == (@water.house.spots[spot].part.is_hidden and not @has_hole(spot))
-  claim if result is some(reading) { reading.spot == spot and @is_true(reading) }
+  claim if result is some(reading) {
+    reading.spot == spot and @is_exposed(spot) and @is_true(reading)
+  }
+
   claim if result?.dripping is some(pipe) { pipe == @fault.pipe and spot == @water.source }
 
   if @water.house.spots[spot].part.is_hidden and not @has_hole(spot) { return none }
