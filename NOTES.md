@@ -1,13 +1,28 @@
 # Notes
 
 ## Open questions
+- **Does it matter that a reply's timing hints at the fault?** It's a gap in rule 4. Each reply works
+  out the hours before the callout again, at about 1 µs each, and a far leak has more of them. On the
+  server's own machine, 20 requests give a rough distance, and 1,000 give the leak's age to about an
+  hour. Nothing hides that. Holding every reply for a fixed time would blur it, and slow them all.
+- **Should free readings be able to fill the notebook?** They count toward its 2,000 moves, which 50
+  players reach on their third round of a manor. The team then can't cut a hole or turn a valve, and
+  pays for any that are shut until it answers. Readings could have a limit of their own.
+- **Should a removed player's retries be refused?** For a day, repeating an `idempotency-key` gets
+  the reply that was stored for it, even for someone who has left the team, and even if it names an
+  account that has been deleted. It shows nothing newer than that reply.
+- **Should removing someone who isn't on the team be refused?** It gets 204, so that it's safe to
+  repeat. But so does a coach who gives a player's name in place of their id, and that player stays.
+- **Should the end of the week be final?** It's read from the machine's clock, so setting that back
+  reopens a week. And a move that's made while the clock is fast keeps the game at that later hour.
 - **Do the players share a house?** The spec doesn't say. Here a game has one house, one fault, one
   bill and one answer, for the whole team. To compare trainees, a coach starts a game for each with
   the same house. Each game draws its own fault, so nobody can pass the answer on.
 - **Who is a coach?** Anyone with an account may start a game, and is its coach. A coach adds
-  players by name, without asking them, and a player can leave.
+  players by name, without asking them, and a player can leave. So strangers can fill someone's list
+  with any number of games.
 - **What makes a hole needless?** Here, that the leak's water had never reached the spot when the
-  hole was cut.
+  hole was cut. So a hole in a damp spot isn't needless, even once the team has seen the pipe drip.
 
 ## What must always hold
 1. Every damp spot has a real path back to the source.
@@ -30,6 +45,7 @@
 - Water damage is counted until the house has dried out, and is only shown in the report. What a
   repair at hour 0 wouldn't have prevented is billed, but costs no points.
 - A finished game's overview and sketch stay as at the verdict, with the valves open.
+- The points for damage and valves are rounded up, so £1 in all costs a point.
 - The report's water is as at the end of the week, however early the verdict came.
 - The report's `path` ends at the first stain. `wetted` has every other spot that water reached.
 - A game that the coach closes is scored as a wrong answer.
@@ -40,4 +56,5 @@
 - A coach can't play in their own game. Another team's game looks as if it didn't exist.
 - A coach has at most 200 games, a team 50 players, and a notebook 2,000 moves. A team whose notebook
   is full can still name the source.
-- Deleting an account deletes the games that it coached. Its moves in other games stay, with no name.
+- Deleting an account deletes the games that it coached, and takes it off its teams, shortly after
+  the reply. Its moves in other games stay, with no name.

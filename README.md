@@ -68,7 +68,7 @@ leak could be in any beam of the house:
 
 | Route | Who | What it does |
 |-|-|-|
-| `POST /join`, `POST /login` | Anyone | Takes a `name` and a `password`, and returns a bearer `token` |
+| `POST /join`, `POST /login` | Anyone | Takes a `name`, which isn't an email address, and a `password`, and returns a bearer `token` |
 | `POST /logout`, `DELETE /me` | Members | Ends the session, or deletes the account |
 | `GET /houses/:style/:number` | Anyone | The plan of a `cottage`, `townhouse` or `manor`, numbered 1 to 999,999 |
 | `GET /houses/:style/:number/sketch` | Anyone | Its sketch |
@@ -90,36 +90,39 @@ A refusal has an `error` code and a `message`. To retry a write safely, send an 
 
 ## What's proved, and what isn't
 
-Proved, for any house and any moves:
+These are proved of the game's functions, for any house and any moves. That a route saves each move,
+and sends just what those functions return, is only tested.
 - **Paths.** Every spot that is or was damp has a path from the source, by steps that the plan
-  allows, and the report's path is one of those. Turning its spots into names is only tested.
+  allows. That the report's `path` and `wetted` show those paths is only tested.
 - **The total.** The water that leaked equals what's held, drained and evaporated, after every hour
-  and in the report.
+  and in the report. That the report gives each of the three its own share is only tested.
 - **Escaped water keeps moving.** Every hour, whichever valves are shut, each spot's water runs on
   and dries just as the plain model in src/seepage.stet says, and a house that's left alone dries
   out. No move changes that water. The model shares each spot's capacity and drying rate with the
   code, so those numbers are only tested.
 - **Valves and repairs.** The report's `leaked` is the full rate for every hour, except those before
-  the verdict in which a valve that feeds the pipe was shut, and those after a verdict that named
+  the verdict that ended with a valve that feeds the pipe shut, and those after a verdict that named
   that very pipe. That each pipe is given the right valves is only tested.
-- **The bill.** The report bills each hole that was cut once, at its price, and each hour that a
-  valve was shut. Each hole costs at least 25 points. All else being equal, one more hole lowers the
-  score, and more damage never raises it. That a hole changes nothing else in a report is only
+- **The bill.** The report bills each hole that was cut once, at its price, and each hour that ended
+  with a valve shut. Each hole costs at least 25 points. All else being equal, one more hole lowers
+  the score, and more damage never raises it. That a hole changes nothing else in a report is only
   tested.
-- **Avoidable damage** is never negative: no team can do better than a repair at hour 0.
+- **Avoidable damage** is never negative: no team can do better than a repair at hour 0. The amounts
+  of damage in the report are only tested.
 - **The answer.** There's no report before the verdict, a second verdict is refused, and only the
   faulty pipe is judged right.
 - **The secret.** Take two games that differ only in their faults. They have the same entry in the
   list, and refuse the same moves for the same reasons. If they have the same stains and first
-  stain, they have the same overview and sketch. Readings are only of surfaces and holes, and depend
-  only on the water there, unless a hole is at the source. A drip is only from the faulty pipe.
-  This is proved of the functions that the handlers call, in src/secrecy.stet. That the routes send
-  just that, the wording of notes and refusals, and when a surface stains, are only tested. Nothing
-  checks how long a reply takes.
+  stain, they have the same overview and sketch. Each reading that a move returns is of a surface or
+  a hole, and shows only the water there and any drip from the faulty pipe. The wording of notes and
+  refusals, and when a surface stains, are only tested. How long a reply takes does hint at the
+  fault (see NOTES.md).
 - **Moves.** Until the verdict, the end of the week or a full notebook, a game takes every move that
-  would do something, and its notebook has every move in order.
-- **Access.** A route can only read a game's house, moves and fault for its coach or a player. That
-  trusts sign-in.
+  would do something, and its notebook has every move in order. A move or a verdict is dated at the
+  game's current hour.
+- **Access.** A route can only read a game's moves and fault for its coach or a player. That trusts
+  sign-in, and that the route checks the saved team. That nobody else sees who's on the team, or
+  which house it's in, is only tested.
 
 Proved for every route, and also checked before each change is saved: a game's house, fault, moves
 and verdict are never rewritten, only its players play, only its coach closes it or deletes it, and
@@ -127,12 +130,14 @@ only its coach changes the team, though a player may leave. That trusts the stor
 
 The proofs are about calls that return. That no request panics is only tested.
 
-Only checked before each change is saved: the limits of 50 players and 200 games.
+Only checked before each change is saved: the limits of 50 players and 200 games, and that one change
+touches at most 50 games.
 
 Only tested: the generated houses, the clock, finding a room, spot, valve or pipe by its name, which
 holes are needless, the exact score, that a note keeps the readings that its player saw, that
 following the damp finds the source, that an outsider can't tell that a game exists, players acting
-at once, and that a move or a verdict survives a crash.
+at once, that a move or a verdict survives a crash, that whoever can join can be put on a team, and
+that a deleted account leaves all of its games.
 
 ## Changing the rules
 
