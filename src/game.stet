@@ -128,6 +128,13 @@ fn Game.replay(self, hour: Hour) -> (Site, List<Entry>) {
 
     // allow(slow-guard): this only scans the holes, and it would catch a damaged history.
     entries.push(Entry { move, readings: site.apply(move.action) })
+    prove history.cuts(@moves[..done + 1])
+      == if move.action is :cut(spot) {
+        history.cuts(@moves[..done]) + [spot]
+      } else {
+        history.cuts(@moves[..done])
+      }
+
     prove site.holes.map(hole => hole.spot) == history.cuts(@moves[..done + 1])
     prove site.holes.sum(hole => hole.price) == history.cost_of_holes(@house, @moves[..done + 1])
     prove @leads_to(site, done + 1)

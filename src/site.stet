@@ -153,6 +153,10 @@ pub fn Site.apply(edit self, action: Action) -> List<Reading> {
     @holes == old @holes
   }
 
+  claim if action is :cut(spot) {
+    @holes.map(hole => hole.spot) == (old @holes).map(hole => hole.spot) + [spot]
+  }
+
   claim result.map(reading => reading.spot) == @spots_seen(action)
   claim every reading in result { @is_exposed(reading.spot) and @is_true(reading) }
   claim every reading in result { (old self).is_true(reading) }
