@@ -24,11 +24,13 @@ pub fn bill_for(site: Site) -> Bill {
   water_damage = site.water.total_damage()
   unavoidable = best.water.total_damage()
 
-  // By this age both houses are dry. The repaired one has just the damage that it was bound to get
-  // at the callout, and the team's has at least that.
+  // By this age both houses are dry.
   spec age = max(site.water.age + site.water.leaked, best.water.age + best.water.leaked)
   spec bound_to_get = site.fault.run_until_noticed(site.water.house).water.damage_at(age) / 1_000
   prove water_damage == site.water.damage_at(age) / 1_000
+
+  // The repaired house has just the damage that it was bound to get at the callout, and the team's
+  // has at least that.
   prove unavoidable == bound_to_get and bound_to_get <= water_damage
 
   holes = site.cost_of_holes()
