@@ -19,10 +19,11 @@ fn sign_up(name: Str) -> TestClient {
 }
 
 const cottage_one = `{"style":"cottage","number":1}`
+const manor_one = `{"style":"manor","number":1}`
 
 // Returns the new game's path.
-fn start_game(coach: TestClient) -> Text {
-  "/games/{coach.post("/games", cottage_one).text_at("id")}"
+fn start_game(coach: TestClient, house: Str = cottage_one) -> Text {
+  "/games/{coach.post("/games", house).text_at("id")}"
 }
 
 fn add_player(coach: TestClient, game: Str, name: Str) -> Reply {
@@ -148,9 +149,9 @@ test "whoever can join can be put on a team by the name that they typed" (parts:
 data Session { ann: TestClient, bo: TestClient, cy: TestClient, game: Text }
 
 // Ann coaches Bo and Cy.
-fn set_up_game() -> Session {
+fn set_up_game(house: Str = cottage_one) -> Session {
   (ann, bo, cy) = (sign_up("ann"), sign_up("bo"), sign_up("cy"))
-  game = start_game(ann)
+  game = start_game(ann, house)
   for name in ["bo", "cy"] { _ = add_player(ann, game, name) }
   Session { ann, bo, cy, game }
 }
@@ -257,6 +258,43 @@ test "nobody gets the report until a player names a pipe" with scenarios {
     expect cy.get("{game}/report").body == report.body
     expect ann.get(game).text_at("stage") == "finished"
     expect name_source(cy, game, report.text_at("source")).text_at("error") == "game_over"
+  })
+}
+
+fn read_room(player: TestClient, game: Str, room: Str) -> Reply {
+  player.post("{game}/readings", json.object().put("room", room).finish())
+}
+
+fn turn(player: TestClient, game: Str, valve: Str, position: Str) -> Reply {
+  player.post("{game}/valves", json.object().put("valve", valve).put("position", position).finish())
+}
+
+// In manor 1, Bo shuts the stopcock and then reads the hall this many times.
+fn set_up_readings(count: Int) -> Session {
+  session = set_up_game(manor_one)
+  expect turn(session.bo, session.game, "stopcock", "shut").status() == 201
+  for _ in 0..count {
+    expect read_room(session.bo, session.game, "hall").status() == 201
+  }
+
+  session
+}
+
+// Such as "409 game_over".
+fn refusal_in(reply: Reply) -> Text { "{reply.status()} {reply.text_at("error")}" }
+
+test "a saved game with 1,999 readings takes one more, and its other work goes on" with scenarios {
+  set_time_limit(120s)
+  with_server(() => {
+    Session { bo, game, .. } = set_up_readings(1_999)
+    notebook = bo.get("{game}/notebook")
+    kill()
+    start([])
+    expect bo.get("{game}/notebook").body == notebook.body
+    expect turn(bo, game, "stopcock", "open").status() == 201
+    expect cut(bo, game, "hall-beam").status() == 201
+    expect read_room(bo, game, "hall").status() == 201
+    expect refusal_in(read_room(bo, game, "hall")) == "409 notebook_full"
   })
 }
 
