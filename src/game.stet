@@ -175,6 +175,13 @@ pub fn Game.play(edit self, player: Str, action: Action, now: Moment) -> Entry {
     }
   }
 
+  // However many moves a team has made, it can open a valve that's shut and cut a new hole.
+  claim if old @verdict is none and (old self).hour_at(now) < week {
+    if action is :reopen(_) | :cut(_) and history.is_possible(@house, old @moves, action) {
+      succeeds
+    }
+  }
+
   // Every move that makes sense is taken, wherever the fault is.
   claim succeeds
     == (old @verdict is none
