@@ -5,9 +5,6 @@
   out the hours before the callout again, at about 1 µs each, and a far leak has more of them. On the
   server's own machine, 20 requests give a rough distance, and 1,000 give the leak's age to about an
   hour. Nothing hides that. Holding every reply for a fixed time would blur it, and slow them all.
-- **Should free readings be able to fill the notebook?** They count toward its 2,000 moves, which 50
-  players reach on their third round of a manor. The team then can't cut a hole or turn a valve, and
-  pays for any that are shut until it answers. Readings could have a limit of their own.
 - **Should a removed player's retries be refused?** For a day, repeating an `idempotency-key` gets
   the reply that was stored for it, even for someone who has left the team, and even if it names an
   account that has been deleted. It shows nothing newer than that reply.
@@ -35,6 +32,8 @@
 7. What a team has done stays done: the fault never moves, and no move is lost or rewritten. A later
    version of the service gives a saved game the same plan, notebook and report.
 8. Every finished game has a report, and no team does better than a repair at hour 0.
+9. Until the verdict or the end of the week, a team can always open a valve that's shut and cut a
+   hole that isn't cut yet, however many moves it has made.
 
 ## Other rules
 - A game's hours are counted from when the coach starts it. A valve counts as shut for an hour if
@@ -54,7 +53,8 @@
 - A name can't have an @ after its first character, since nothing confirms an email address. An
   account that already has one can coach, but can't be added to a team.
 - A coach can't play in their own game. Another team's game looks as if it didn't exist.
-- A coach has at most 200 games, a team 50 players, and a notebook 2,000 moves. A team whose notebook
-  is full can still name the source.
+- A coach has at most 200 games, and a team 50 players.
+- `game_over` and `week_over` come before `notebook_full`, which comes before `already_shut`. A saved
+  game keeps all of its moves, and they count toward its limits, even if it's already past one.
 - Deleting an account deletes the games that it coached, and takes it off its teams, shortly after
   the reply. Its moves in other games stay, with no name.

@@ -59,6 +59,9 @@ leak could be in any beam of the house:
   The stopcock doesn't feed the heating, and nothing stops the rain in the roof or the downpipe.
 - **A hole** costs £300 in a beam and £200 in a cavity. One at the source shows which pipe it is, as
   long as it's still dripping. A hole is needless if water had never reached that spot.
+- **Limits.** A game takes 2,000 readings of a room, and 1,000 shuttings over all of its valves. One
+  more gets 409 `notebook_full`, isn't noted and costs nothing. Cutting a hole and opening a valve
+  count toward neither, and have no limit.
 - **The verdict** replaces the pipe that's named, and opens the valves. If it's the wrong pipe, the
   leak runs for the rest of the week. After 168 hours, the verdict is the only move left.
 - **The score** starts at 1,000, and can go below 0. It loses 500 for the wrong pipe, 25 for a hole
@@ -117,9 +120,11 @@ and sends just what those functions return, is only tested.
   a hole, and shows only the water there and any drip from the faulty pipe. The wording of notes and
   refusals, and when a surface stains, are only tested. How long a reply takes does hint at the
   fault (see NOTES.md).
-- **Moves.** Until the verdict, the end of the week or a full notebook, a game takes every move that
-  would do something, and its notebook has every move in order. A move or a verdict is dated at the
-  game's current hour.
+- **Moves.** Until the verdict or the end of the week, a game takes every move that would do
+  something, except that it refuses a reading once it has 2,000 and a shutting once it has 1,000. So
+  a team can always open a shut valve and cut a new hole. A refused move changes nothing, and the
+  notebook has every other move in order. A move or a verdict is dated at the game's current hour.
+  Which reason a refusal gives is only tested.
 - **Access.** A route can only read a game's moves and fault for its coach or a player. That trusts
   sign-in, and that the route checks the saved team. That nobody else sees who's on the team, or
   which house it's in, is only tested.

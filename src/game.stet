@@ -9,7 +9,10 @@ import ./house { House, PipeId, Pounds, SpotId, ValveId }
 import ./site { Action, Reading, Site }
 
 pub const week = 168
-pub const max_moves = 2_000
+
+// Only these moves need a limit. A spot is cut once, and a valve is opened once for each shutting.
+pub const max_readings = 2_000
+pub const max_shuttings = 1_000
 
 // The whole hours since the game started.
 pub type Hour = Int where 0 <= it <= week
@@ -19,7 +22,12 @@ pub data Move { hour: Hour, player: Text, action: Action }
 // `named` is none if the coach closed the game without an answer.
 pub data Verdict { hour: Hour, named: PipeId? }
 
-pub type Refusal = game_over | week_over | notebook_full | on_site(site.Refusal)
+pub type Refusal =
+  | game_over
+  | week_over
+  | too_many_readings
+  | too_many_shuttings
+  | on_site(site.Refusal)
 
 pub type Game {
   pub readonly house: House,
@@ -155,6 +163,16 @@ pub fn Game.notebook(self) -> List<Entry> {
   @replay(@moves.last()?.hour else 0).1
 }
 
+fn Game.limit_refusal(self, action: Action) -> Refusal? {
+  match action {
+    :take_readings(_) if @moves.count(move => move.action is :take_readings(_)) >= max_readings =>
+      :too_many_readings
+    :shut(_) if @moves.count(move => move.action is :shut(_)) >= max_shuttings =>
+      :too_many_shuttings
+    :take_readings(_) | :shut(_) | :cut(_) | :reopen(_) => none
+  }
+}
+
 pub fn Game.play(edit self, player: Str, action: Action, now: Moment) -> Entry {
   claim if fails { self == old self }
   claim if succeeds {
@@ -182,17 +200,17 @@ pub fn Game.play(edit self, player: Str, action: Action, now: Moment) -> Entry {
     }
   }
 
-  // Every move that makes sense is taken, wherever the fault is.
+  // Every move that makes sense and is within its limit is taken, wherever the fault is.
   claim succeeds
     == (old @verdict is none
       and (old self).hour_at(now) < week
-      and old @moves.size < max_moves
+      and history.is_within_limit(old @moves, action)
       and history.is_possible(@house, old @moves, action))
 
   hour = @hour_at(now)
   if @verdict is not none { fail Refusal.game_over }
   if hour == week { fail Refusal.week_over }
-  if @moves.size >= max_moves { fail Refusal.notebook_full }
+  if @limit_refusal(action) is some(refusal) { fail refusal }
 
   var site = @replay(hour).0
   if site.refusal(action) is some(refusal) { fail Refusal.on_site(refusal) }

@@ -47,12 +47,35 @@ test "nothing more happens after the verdict" {
   expect game.status(start + 100h) == new_game().status(start + 5h)
 }
 
-test "a team with a full notebook can still answer" {
-  move = Move { hour: 0, player: "bo", action: :take_readings(0) }
-  var game = Game { ..new_game(), moves: List.filled(1_999, move) }
+fn game_after(actions: [Action]) -> Game {
+  Game { ..new_game(), moves: actions.map(action => Move { hour: 0, player: "bo", action }) }
+}
+
+// Shuts and opens each of the valves in turn.
+fn turns(shuttings: Int) -> List<Action> {
+  List.filled_by(2 * shuttings, at => {
+    id = at / 2 % cottage.valves.size
+    if at % 2 == 0 { Action.shut(id) } else { Action.reopen(id) }
+  })
+}
+
+test "a team that has reached both limits can still open a valve, cut a hole and answer" {
+  var game = game_after(List.filled(1_999, Action.take_readings(0)) + turns(999))
+  _ = game.play("bo", :cut(spot("hall-beam")), start)
   _ = game.play("bo", :shut(0), start)
-  expect game.play("bo", :reopen(0), start) fails :notebook_full
+  _ = game.play("bo", :take_readings(1), start)
+  expect game.play("cy", :take_readings(2), start) fails :too_many_readings
+  expect game.play("cy", :shut(each(0, 1)), start) fails :too_many_shuttings
+  _ = game.play("bo", :reopen(0), start)
+  _ = game.play("bo", :cut(spot("hall-cavity")), start)
+  expect game.play("bo", :reopen(0), start) fails :on_site(:already_open)
   game.finish(none, start)
+}
+
+test "a game that was saved with over 1,000 shuttings takes no more, but its valves open" {
+  var game = game_after(turns(998) + [:shut(0), :shut(1), :shut(2), :shut(3)])
+  for id in 0..4 { _ = game.play("bo", :reopen(id), start) }
+  expect game.play("bo", :shut(0), start) fails :too_many_shuttings
 }
 
 test "with no hole and no valve, two pipes in one spot can't be told apart" {

@@ -54,6 +54,15 @@ pub spec fn is_possible(house: House, moves: [Move], action: Action) -> Bool {
   }
 }
 
+// Whether a game has room for the action after these moves.
+pub spec fn is_within_limit(moves: [Move], action: Action) -> Bool {
+  match action {
+    :take_readings(_) => moves.count(move => move.action is :take_readings(_)) < 2_000
+    :shut(_) => moves.count(move => move.action is :shut(_)) < 1_000
+    :cut(_) | :reopen(_) => true
+  }
+}
+
 pub proof fn move_leaves_the_past(house: House, moves: [Move], done: Int, pipe: Pipe, hours: Int) {
   require 0 <= done < moves.size, hours <= moves[done].hour
 

@@ -298,6 +298,63 @@ test "a saved game with 1,999 readings takes one more, and its other work goes o
   })
 }
 
+test "after 2,000 readings, only readings are refused" with scenarios {
+  set_time_limit(120s)
+  with_server(() => {
+    Session { cy, game, .. } = set_up_readings(2_000)
+    refusal = read_room(cy, game, "lounge")
+    expect refusal_in(refusal) == "409 notebook_full"
+    expect refusal.text_at("message") == "This game has reached its limit of 2000 readings."
+
+    expect turn(cy, game, "stopcock", "open").status() == 201
+    hole = cut(cy, game, "hall-beam")
+    expect hole.status() == 201 and hole.text_at("readings.0.spot") == "hall-beam"
+    expect turn(cy, game, "hot-main", "shut").status() == 201
+    expect cy.get("{game}/notebook").int_at("notes.size") == 2_004
+    expect cy.get(game).int_at("bill_so_far.holes") == 300
+  })
+}
+
+test "after 1,000 shuttings, only shuttings are refused" with scenarios {
+  set_time_limit(120s)
+  with_server(() => {
+    Session { bo, game, .. } = set_up_game()
+    for _ in 0..999 {
+      for position in ["shut", "open"] {
+        expect turn(bo, game, "hot-first", position).status() == 201
+      }
+    }
+
+    expect turn(bo, game, "hot-first", "shut").status() == 201
+    refusal = turn(bo, game, "cold-first", "shut")
+    expect refusal_in(refusal) == "409 notebook_full"
+    expect refusal.text_at("message")
+      == "This game has reached its limit of 1000 shuttings of a valve."
+
+    expect turn(bo, game, "hot-first", "open").status() == 201
+    expect refusal_in(turn(bo, game, "hot-first", "shut")) == "409 notebook_full"
+    expect read_room(bo, game, "lounge").status() == 201
+    expect cut(bo, game, "landing-beam").status() == 201
+    expect bo.get("{game}/notebook").int_at("notes.size") == 2_002
+  })
+}
+
+test "two players can't share the last reading, and the game's end comes before its limit"
+    with scenarios {
+  set_time_limit(120s)
+  with_server(() => {
+    Session { bo, cy, game, .. } = set_up_readings(1_999)
+    statuses = tasks.map([bo, cy], player => read_room(player, game, "hall").status())
+    expect statuses.sorted() == [201, 409]
+
+    move_clock(168h)
+    expect refusal_in(read_room(bo, game, "hall")) == "409 week_over"
+    expect refusal_in(turn(bo, game, "stopcock", "open")) == "409 week_over"
+    expect name_source(bo, game, "attic-beam-roof").status() == 200
+    expect refusal_in(read_room(bo, game, "hall")) == "409 game_over"
+  })
+}
+
 test "a coach can close a game that has no answer" with scenarios {
   with_server(() => {
     Session { ann, bo, game, .. } = set_up_game()

@@ -5,7 +5,7 @@ import server/http { Created, Reply, Request, Response, SignedIn }
 import server/members { Members }
 import server/verbs { Verbs }
 import ./access
-import ./game { Entry, Refusal }
+import ./game { Entry, max_readings, max_shuttings, Refusal }
 import ./house { House }
 import ./site { Action }
 import ./state { database }
@@ -68,8 +68,14 @@ pub fn explain(refusal: Refusal) -> error.Error {
   match refusal {
     :game_over => error.conflict("The game is over.", code: "game_over")
     :week_over => error.conflict("The week is over. Name the source.", code: "week_over")
-    :notebook_full =>
-      error.conflict("The notebook is full. Name the source.", code: "notebook_full")
+    :too_many_readings => error.conflict(
+      "This game has reached its limit of {max_readings} readings.",
+      code: "notebook_full",
+    )
+    :too_many_shuttings => error.conflict(
+      "This game has reached its limit of {max_shuttings} shuttings of a valve.",
+      code: "notebook_full",
+    )
     :on_site(:not_hidden) =>
       error.bad_request("Only a beam or a cavity needs a hole.", code: "not_hidden")
     :on_site(:already_cut) => error.conflict("That hole is already cut.", code: "already_cut")

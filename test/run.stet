@@ -1,6 +1,6 @@
-// Plays the largest game on the built server: a manor with every hole cut and a full notebook. It
-// runs in an empty folder, with the program's path in PROGRAM, a free port in PORT, and its address
-// in URL.
+// Plays the largest game on the built server: a manor with every reading, shutting and hole that it
+// takes. It runs in an empty folder, with the program's path in PROGRAM, a free port in PORT, and
+// its address in URL.
 import exec
 import json { Json }
 import settings
@@ -17,7 +17,8 @@ data Bill is Json { holes: Int }
 data Ledger is Json { leaked: Int, held: Int, drained: Int, evaporated: Int }
 data Report is Json { bill: Bill, water_ml: Ledger }
 
-const max_moves = 2_000
+const max_readings = 2_000
+const max_shuttings = 1_000
 
 // Starts the server, and waits until it says that it's ready.
 fn start() -> exec.Child {
@@ -52,15 +53,24 @@ fn main() {
     )
   }
 
-  for _ in hidden.size..max_moves {
+  for _ in 0..max_readings {
     _ = player.post_json<json.RawJson>("/games/{id}/readings", `{"room":"kitchen"}`)
+  }
+
+  for _ in 0..max_shuttings {
+    for position in ["shut", "open"] {
+      _ = player.post_json<json.RawJson>(
+        "/games/{id}/valves",
+        json.object().put("valve", "stopcock").put("position", position).finish(),
+      )
+    }
   }
 
   // The moves are really on the disk.
   _ = exec.stop(server, :kill, 0s)
   server = start()
   notes = coach.get_json<Notebook>("/games/{id}/notebook").notes
-  if notes.size != max_moves { panic("moves are lost") }
+  if notes.size != hidden.size + max_readings + 2 * max_shuttings { panic("moves are lost") }
   if not notes.any(note => note.text().contains("dripping")) { panic("no hole shows the leak") }
 
   report = player.post_json<Report>("/games/{id}/verdict", `{"source":"attic-beam-roof"}`)
