@@ -400,6 +400,63 @@ test "when players answer and cut at once, the one report has every hole" with s
   })
 }
 
+fn remove(client: TestClient, game: Str, player: Str) -> Reply {
+  client.delete("{game}/players/{player}")
+}
+
+fn player_ids(coach: TestClient, game: Str) -> List<Text> {
+  team = coach.get("{game}/team")
+  List.filled_by(team.int_at("players.size"), at => team.text_at("players.{at}.id"))
+}
+
+test "a coach is told when they remove someone who isn't on the team" with scenarios {
+  with_server(() => {
+    Session { ann, game, .. } = set_up_game()
+    (_, other) = (sign_up("dee"), start_game(ann))
+    dee_id = add_player(ann, other, "dee").text_at("players.0.id")
+    team = ann.get("{game}/team")
+    for player in ["bo", team.text_at("coach.id"), dee_id] {
+      refusal = remove(ann, game, player)
+      expect refusal.status() == 404 and refusal.text_at("error") == "not_on_team"
+      expect refusal.text_at("message").contains("GET /games/:id/team")
+    }
+
+    expect ann.get("{game}/team").body == team.body and player_ids(ann, other) == [dee_id]
+  })
+}
+
+test "a second removal is refused, unless it repeats the first one's key" with scenarios {
+  with_server(() => {
+    Session { ann, bo, game, .. } = set_up_game()
+    bo_id = player_ids(ann, game)[0]
+    for _ in 0..2 {
+      expect remove(ann.with_header("idempotency-key", "k"), game, bo_id).status() == 204
+    }
+
+    again = remove(ann, game, bo_id)
+    expect again.status() == 404 and again.text_at("error") == "not_on_team"
+    expect refusal_in(bo.get(game)) == "404 not_found"
+  })
+}
+
+test "only the coach is told that someone isn't on the team" with scenarios {
+  with_server(() => {
+    Session { ann, bo, game, .. } = set_up_game()
+    (dee, ids) = (sign_up("dee"), player_ids(ann, game))
+    for player in ["bo", ids[1], "m0123456789abcdef0123456789abcdef"] {
+      expect refusal_in(remove(bo, game, player)) == "403 not_your_role"
+    }
+
+    for player in ["bo", ids[0]] {
+      refusal = remove(dee, game, player)
+      expect refusal_in(refusal) == "404 not_found"
+      expect refusal.body == remove(dee, "/games/0123456789abcdef0123456789abcdef", player).body
+    }
+
+    expect remove(bo, game, ids[0]).status() == 204
+  })
+}
+
 test "another coach can't spoil a player's retry by removing them" with scenarios {
   with_server(() => {
     Session { bo, cy, game, .. } = set_up_game()
