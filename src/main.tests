@@ -457,6 +457,30 @@ test "only the coach is told that someone isn't on the team" with scenarios {
   })
 }
 
+test "when a player leaves as the coach removes them, only one of the two is told it worked"
+    with scenarios {
+  with_server(() => {
+    Session { ann, bo, game, .. } = set_up_game()
+    ids = player_ids(ann, game)
+    statuses = simulate(
+      only: [],
+      () => tasks.map([ann, bo], client => remove(client, game, ids[0]).status()),
+    )
+    expect statuses.sorted() == [204, 404] and player_ids(ann, game) == [ids[1]]
+  })
+}
+
+test "a removal goes by id, even if that's another player's name" with scenarios {
+  with_server(() => {
+    Session { ann, game, .. } = set_up_game()
+    ids = player_ids(ann, game)
+    namesake = join_as(ids[0]).text_at("id")
+    expect add_player(ann, game, ids[0]).status() == 200
+    expect [remove(ann, game, ids[0]).status(), remove(ann, game, ids[0]).status()] == [204, 404]
+    expect player_ids(ann, game) == [ids[1], namesake]
+  })
+}
+
 test "another coach can't spoil a player's retry by removing them" with scenarios {
   with_server(() => {
     Session { bo, cy, game, .. } = set_up_game()

@@ -50,6 +50,16 @@ fn add_player(caller: SignedIn<Text>, request: Request, id: Str, new: NewPlayer)
 
 fn remove_player(caller: SignedIn<Text>, request: Request, id: Str, player: Str) -> Response {
   database.write(request, caller, (state, tx) => {
+    // A removal only succeeds if that person was a player, and now isn't. Everyone else stays.
+    claim if succeeds {
+      (old state).exercises.row(id) is some(was)
+        and state.exercises.row(id) is some(is_now)
+        and was.players.has(player)
+        and every member: Text {
+          is_now.players.has(member) == (was.players.has(member) and member != player)
+        }
+    }
+
     var exercise = access.exercise(state, access.writer_for(tx), id, :remove(player))
     exercise.players.retain(other => other != player)
     state.exercises.put(id, exercise)
