@@ -8,8 +8,6 @@
 - **Should a removed player's retries be refused?** For a day, repeating an `idempotency-key` gets
   the reply that was stored for it, even for someone who has left the team, and even if it names an
   account that has been deleted. It shows nothing newer than that reply.
-- **Should removing someone who isn't on the team be refused?** It gets 204, so that it's safe to
-  repeat. But so does a coach who gives a player's name in place of their id, and that player stays.
 - **Should the end of the week be final?** It's read from the machine's clock, so setting that back
   reopens a week. And a move that's made while the clock is fast keeps the game at that later hour.
 - **Do the players share a house?** The spec doesn't say. Here a game has one house, one fault, one
@@ -34,6 +32,8 @@
 8. Every finished game has a report, and no team does better than a repair at hour 0.
 9. Until the verdict or the end of the week, a team can always open a valve that's shut and cut a
    hole that isn't cut yet, however many moves it has made.
+10. Except for a retry by its key, a removal gets 204 only if that person was a player in the game
+    just before, and isn't one just after.
 
 ## Other rules
 - A game's hours are counted from when the coach starts it. A valve counts as shut for an hour if
@@ -52,6 +52,8 @@
 - Cutting a hole twice, or turning a valve to where it already is, is refused and costs nothing.
 - A name can't have an @ after its first character, since nothing confirms an email address. An
   account that already has one can coach, but can't be added to a team.
+- A removal takes only an id, since one member's name can be another's id. Only the coach gets
+  `not_on_team`. A player gets 403 for anything but their own id, and an outsider 404 `not_found`.
 - A coach can't play in their own game. Another team's game looks as if it didn't exist.
 - A coach has at most 200 games, and a team 50 players.
 - `game_over` and `week_over` come before `notebook_full`, which comes before `already_shut`. A saved

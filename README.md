@@ -80,7 +80,7 @@ leak could be in any beam of the house:
 | `GET /games/:id` | Coach, players | The hour, stains, holes, shut valves and bill so far |
 | `GET /games/:id/sketch`, `/team`, `/notebook` | Coach, players | The marked sketch, the people, and every move with its readings |
 | `POST /games/:id/players` | Coach | Adds the player with this `name` |
-| `DELETE /games/:id/players/:player` | Coach, that player | Removes the player with this id |
+| `DELETE /games/:id/players/:player` | Coach, that player | Removes the player with this id, from `/team`. For anything else, the coach gets 404 `not_on_team` |
 | `POST /games/:id/readings` | Players | Reads a `room` |
 | `POST /games/:id/valves` | Players | Turns a `valve` to the `position` `shut` or `open` |
 | `POST /games/:id/holes` | Players | Cuts into a `spot` |
@@ -125,6 +125,9 @@ and sends just what those functions return, is only tested.
   a team can always open a shut valve and cut a new hole. A refused move changes nothing, and the
   notebook has every other move in order. A move or a verdict is dated at the game's current hour.
   Which reason a refusal gives is only tested.
+- **Removals.** A removal only succeeds if that person was a player in the game, and it takes them
+  and nobody else off the team. That a rightful one is accepted, and what a refusal or a retry gets,
+  are only tested.
 - **Access.** A route can only read a game's moves and fault for its coach or a player. That trusts
   sign-in, and that the route checks the saved team. That nobody else sees who's on the team, or
   which house it's in, is only tested.

@@ -108,7 +108,7 @@ test "a coach picks the team, and a player can only leave it" with scenarios {
     expect bo.delete(each(game, cy_path)).status() == 403
     expect bo.delete(bo_path).status() == 204 and ann.delete(cy_path).status() == 204
     expect bo.get(game).status() == 404 and cy.get("/games").int_at("games.size") == 0
-    expect ann.delete(cy_path).status() == 204  // Like adding, removing is safe to repeat.
+    expect refusal_in(ann.delete(cy_path)) == "404 not_on_team"
   })
 }
 
@@ -436,6 +436,7 @@ test "a second removal is refused, unless it repeats the first one's key" with s
     again = remove(ann, game, bo_id)
     expect again.status() == 404 and again.text_at("error") == "not_on_team"
     expect refusal_in(bo.get(game)) == "404 not_found"
+    expect refusal_in(remove(bo, game, each(bo_id, player_ids(ann, game)[0]))) == "404 not_found"
   })
 }
 
@@ -787,7 +788,7 @@ test "whatever fails, a team that has seen the source has used up its answer" wi
   })
 }
 
-// The next two tests find each route by themselves, starting from the requests that this sends.
+// The next three tests find each route by themselves, starting from the requests that this sends.
 fn set_up_customer(name: Str) -> Customer {
   (coach, player, spare) = (sign_up(name), sign_up("{name}-player"), sign_up("{name}-spare"))
   game = start_game(coach)
@@ -806,12 +807,26 @@ fn set_up_customer(name: Str) -> Customer {
   }
 }
 
+const open_to_all: List<access_test.Exception> = [
+  :shared("/houses/*"),
+  :shared_input("POST /games/:id/players", "name"),  // Any coach may ask for any member.
+]
+
+fn set_up_without_leavers(name: Str) -> Customer {
+  Customer { ..set_up_customer(name), leavers: [] }
+}
+
 test "each route keeps teams apart" with scenarios {
   set_time_limit(5m)
-  access_test.run(with_server, set_up_customer, [
-    :shared("/houses/*"),
-    :shared_input("POST /games/:id/players", "name"),  // Any coach may ask for any member.
-  ])
+  access_test.run(with_server, set_up_without_leavers, open_to_all)
+}
+
+// Before it removes a leaver, the test tries each write on them. So it has to leave the route that
+// removes them alone, or its own removal would be a second one. The test above covers that route.
+test "each route keeps a removed player out" with scenarios {
+  set_time_limit(5m)
+  except = open_to_all + [:untested("DELETE /games/:id/players/:player")]
+  access_test.run(with_server, set_up_customer, except)
 }
 
 test "no sequence of requests breaks a rule" (seed: request_search.Seed) with scenarios {

@@ -61,6 +61,14 @@ fn remove_player(caller: SignedIn<Text>, request: Request, id: Str, player: Str)
     }
 
     var exercise = access.exercise(state, access.writer_for(tx), id, :remove(player))
+    if not exercise.players.has(player) {
+      fail error.new(
+        404,
+        "No player in this game has that id. The ids are at GET /games/:id/team.",
+        code: "not_on_team",
+      )
+    }
+
     exercise.players.retain(other => other != player)
     state.exercises.put(id, exercise)
     http.empty(204)
