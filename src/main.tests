@@ -355,6 +355,16 @@ test "two players can't share the last reading, and the game's end comes before 
   })
 }
 
+test "a refusal for the wrong role says who may do it" with scenarios {
+  with_server(() => {
+    Session { ann, bo, game, .. } = set_up_game()
+    (reading, closing) = (read_room(ann, game, "hall"), bo.post("{game}/close", ""))
+    for refusal in [reading, closing] { expect refusal_in(refusal) == "403 not_your_role" }
+    expect reading.text_at("message") == "Only a player may do that."
+    expect closing.text_at("message") == "Only the coach may do that."
+  })
+}
+
 test "a coach can close a game that has no answer" with scenarios {
   with_server(() => {
     Session { ann, bo, game, .. } = set_up_game()
