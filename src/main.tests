@@ -365,6 +365,44 @@ test "a refusal for the wrong role says who may do it" with scenarios {
   })
 }
 
+const bodies: List<Text> = [
+  "",
+  `{"name":"ann"}`,
+  `{"room":"hall"}`,
+  `{"spot":"hall-floor"}`,
+  `{"spot":"hall-beam"}`,
+  `{"valve":"stopcock","position":"open"}`,
+  `{"valve":"stopcock","position":"shut"}`,
+  `{"source":"hall-beam-hot"}`,
+]
+
+// Each body is sent twice, so that some are refused as repeats.
+test "a game's routes all refuse in words, and a 403 names the role that the caller lacks"
+    with scenarios {
+  (caller, hours) = (each("coach", "player", "outsider"), each(0, 168))
+  with_server(() => {
+    Session { ann, bo, .. } = set_up_game()
+    client = if caller == "coach" { ann } else if caller == "player" { bo } else { sign_up("dee") }
+    for (method, route) in served_routes().filter(((_, path)) => path.contains(":id")) {
+      game = start_game(ann)
+      _ = add_player(ann, game, "bo")
+      move_clock(1h * hours)
+      path = route.replace("/games/:id", game).replace(":player", "nobody")
+      for body in bodies + bodies {
+        reply = client.call(method, path, body)
+        if reply.status() < 400 { continue }
+        message = reply.text_at("message")
+        expect message.contains(" ")
+        if reply.status() == 403 {
+          expect message.starts_with(
+            if caller == "coach" { "Only a player " } else { "Only the coach " }
+          )
+        }
+      }
+    }
+  })
+}
+
 test "a coach can close a game that has no answer" with scenarios {
   with_server(() => {
     Session { ann, bo, game, .. } = set_up_game()
