@@ -89,7 +89,8 @@ leak could be in any beam of the house:
 | `GET /games/:id/report` | Coach, players | The report, once the game is over |
 | `DELETE /games/:id` | Coach | Deletes the game |
 
-A refusal has an `error` code and a `message`. To retry a write safely, send an `idempotency-key`.
+A refusal has an `error` code and a `message`, which for 403 `not_your_role` says who may do that. To
+retry a write safely, send an `idempotency-key`.
 
 ## What's proved, and what isn't
 

@@ -32,6 +32,13 @@ fn may(viewer: Viewer, found: Exercise, activity: Activity) -> Bool {
   }
 }
 
+table who_may(activity: Activity) -> error.Sentence {
+  :watch     => "Only the coach or a player may do that."
+  :play      => "Only a player may do that."
+  :coach     => "Only the coach may do that."
+  :remove(_) => "Only the coach may remove a player, though a player may leave by their own id."
+}
+
 // Another team's game gets 404, as if it didn't exist.
 pub fn exercise(state: State, viewer: Viewer, id: Str, activity: Activity) -> Exercise {
   claim succeeds
@@ -44,7 +51,10 @@ pub fn exercise(state: State, viewer: Viewer, id: Str, activity: Activity) -> Ex
 
   found = error.found(state.exercises.get(id))
   if not may(viewer, found, :watch) { fail error.not_found() }
-  if not may(viewer, found, activity) { fail error.forbidden(code: "not_your_role") }
+  if not may(viewer, found, activity) {
+    fail error.forbidden(who_may(activity), code: "not_your_role")
+  }
+
   found
 }
 

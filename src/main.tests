@@ -383,11 +383,12 @@ test "a game's routes all refuse in words, and a 403 names the role that the cal
   with_server(() => {
     Session { ann, bo, .. } = set_up_game()
     client = if caller == "coach" { ann } else if caller == "player" { bo } else { sign_up("dee") }
-    for (method, route) in served_routes().filter(((_, path)) => path.contains(":id")) {
-      game = start_game(ann)
-      _ = add_player(ann, game, "bo")
-      move_clock(1h * hours)
-      path = route.replace("/games/:id", game).replace(":player", "nobody")
+    routes = served_routes().filter(((_, path)) => path.contains(":id"))
+    started = routes.map(_ => start_game(ann))
+    for game in started { _ = add_player(ann, game, "bo") }
+    move_clock(1h * hours)
+    for at, (method, route) in routes {
+      path = route.replace("/games/:id", started[at]).replace(":player", "nobody")
       for body in bodies + bodies {
         reply = client.call(method, path, body)
         if reply.status() < 400 { continue }
