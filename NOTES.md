@@ -1,30 +1,15 @@
 # Notes
 
 ## Open questions
-- **Does it matter that a reply's timing hints at the fault?** It's a gap in rule 4. Each reply works
-  out the hours before the callout again, at about 1 µs each, and a far leak has more of them. On the
-  server's own machine, 20 requests give a rough distance, and 1,000 give the leak's age to about an
-  hour. Nothing hides that. Holding every reply for a fixed time would blur it, and slow them all.
-- **Should a removed player's retries be refused?** For a day, repeating an `idempotency-key` gets
-  the reply that was stored for it, even for someone who has left the team, and even if it names an
-  account that has been deleted. It shows nothing newer than that reply.
-- **Should the end of the week be final?** It's read from the machine's clock, so setting that back
-  reopens a week. And a move that's made while the clock is fast keeps the game at that later hour.
-- **Do the players share a house?** The spec doesn't say. Here a game has one house, one fault, one
-  bill and one answer, for the whole team. To compare trainees, a coach starts a game for each with
-  the same house. Each game draws its own fault, so nobody can pass the answer on.
-- **Who is a coach?** Anyone with an account may start a game, and is its coach. A coach adds
-  players by name, without asking them, and a player can leave. So strangers can fill someone's list
-  with any number of games.
-- **What makes a hole needless?** Here, that the leak's water had never reached the spot when the
-  hole was cut. So a hole in a damp spot isn't needless, even once the team has seen the pipe drip.
+None.
 
 ## What must always hold
 1. Every damp spot has a real path back to the source.
 2. Closing a valve stops only leaks fed through that valve, and water already escaped keeps moving.
 3. All leaked water is accounted for as held, drained or evaporated.
 4. Nobody, not even the coach, learns the source before the game is over, except by inspecting the
-   house. A team gets one answer.
+   house. A team gets one answer. This is about what replies say, and not how long they take, so
+   replies aren't padded.
 5. Every hole adds to the bill, once, and never helps the score.
 6. Only a game's coach and players can see it, and only its players can work on the house.
 7. What a team has done stays done: the fault never moves, and no move is lost or rewritten. A later
@@ -36,9 +21,17 @@
     just before, and isn't one just after.
 
 ## Other rules
+- A game has one house, fault, bill and answer for its whole team. Each game draws its own fault,
+  even in the same house.
+- Anyone with an account may start a game, and is its coach. A coach adds players without asking
+  them, and a player can leave. So strangers can fill someone's list with any number of games.
+- For a day, a retry by its `idempotency-key` gets the reply that was stored for it, even for a
+  player who has since left, and even if it names a deleted account. It shows nothing newer.
+- A hole is needless only if water had never reached its spot when it was cut. So one in a damp spot
+  isn't, even once the team has seen the pipe drip.
 - A game's hours are counted from when the coach starts it. A valve counts as shut for an hour if
   it's shut when that hour ends, both for the leak and for the bill.
-- If the machine's clock is set back, a game's hour doesn't go back past its last move.
+- The service trusts the machine's clock, and README.md says what a wrong one does to a week.
 - A leak loses a steady 250 to 600 ml an hour. Any pipe may leak, but those far from their stain are
   likelier.
 - Water damage is counted until the house has dried out, and is only shown in the report. What a

@@ -13,6 +13,11 @@ time. Then it names the pipe, and gets the water's true path, the bill and a sco
 It listens on 127.0.0.1:8080 and saves its data in data/. `HOST`, `PORT` and `DATA` change those,
 and `HOSTS` lists the names that it answers to.
 
+It trusts the machine's clock. Setting that forward makes the hours pass, with their damage and the
+bill for shut valves, and can end a week early. Setting it back undoes those hours, and reopens a
+week that had ended without a verdict. But a game never goes back past its last move or its verdict,
+so one that's made while the clock is fast keeps the game at that later hour.
+
 ## A game
 
 Ann coaches, and Bo plays. This needs curl and jq.
@@ -120,7 +125,8 @@ and sends just what those functions return, is only tested.
   stain, they have the same overview and sketch. Each reading that a move returns is of a surface or
   a hole, and shows only the water there and any drip from the faulty pipe. The wording of notes and
   refusals, and when a surface stains, are only tested. How long a reply takes does hint at the
-  fault (see NOTES.md).
+  fault, since a far leak has more hours before the callout to work out. On the server's own
+  machine, 20 requests give a rough distance, and 1,000 give the leak's age to about an hour.
 - **Moves.** Until the verdict or the end of the week, a game takes every move that would do
   something, except that it refuses a reading once it has 2,000 and a shutting once it has 1,000. So
   a team can always open a shut valve and cut a new hole. A refused move changes nothing, and the

@@ -16,6 +16,14 @@ test "setting the machine's clock back doesn't put a move in the past" {
   expect game.play("bo", :reopen(0), start + 2h).move.hour == 30
 }
 
+test "setting the clock back reopens a week that has ended, unless it has a verdict" {
+  var game = new_game()
+  expect game.play("bo", :shut(0), start + 200h) fails :week_over
+  expect game.play("bo", :shut(0), start + 2h).move.hour == 2
+  game.finish(none, start + 200h)
+  expect game.hour_at(start + 3h) == 168
+}
+
 test "stains spread between visits" {
   game = new_game()
   expect game.status(start).stains == [spot("lounge-ceiling")]

@@ -543,6 +543,16 @@ test "another coach can't spoil a player's retry by removing them" with scenario
   })
 }
 
+test "a retry gets its stored reply, even for a player who has since left" with scenarios {
+  with_server(() => {
+    Session { ann, bo, game, .. } = set_up_game()
+    retrying = bo.with_header("idempotency-key", "k")
+    hole = cut(retrying, game, "hall-beam")
+    expect remove(ann, game, hole.text_at("player.id")).status() == 204
+    expect cut(retrying, game, "hall-beam").body == hole.body and bo.get(game).status() == 404
+  })
+}
+
 test "a player who deletes their account leaves their notes, but not their name" with scenarios {
   with_server(() => {
     Session { ann, bo, game, .. } = set_up_game()
