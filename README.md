@@ -133,8 +133,8 @@ and sends just what those functions return, is only tested.
   notebook has every other move in order. A move or a verdict is dated at the game's current hour.
   Which reason a refusal gives is only tested.
 - **Removals.** A removal only succeeds if that person was a player in the game, and it takes them
-  and nobody else off the team. That a rightful one is accepted, and what a refusal or a retry gets,
-  are only tested.
+  and nobody else off the team. That trusts the store. That a rightful removal is accepted, and what
+  a refusal or a retry gets, are only tested.
 - **Access.** A route can only read a game's moves and fault for its coach or a player. That trusts
   sign-in, and that the route checks the saved team. That nobody else sees who's on the team, or
   which house it's in, is only tested.
