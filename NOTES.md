@@ -13,12 +13,21 @@ None.
 5. Every hole adds to the bill, once, and never helps the score.
 6. Only a game's coach and players can see it, and only its players can work on the house.
 7. What a team has done stays done: the fault never moves, and no move is lost or rewritten. A later
-   version of the service gives a saved game the same plan, notebook and report.
+   version of the service gives a saved game the same plan, notebook and report. Setting the clock
+   back undoes a builder's cut only where it undoes that hour.
 8. Every finished game has a report, and no team does better than a repair at hour 0.
-9. Until the verdict or the end of the week, a team can always open a valve that's shut and cut a
-   hole that isn't cut yet, however many moves it has made.
+9. Until the verdict or the end of the week, a team can always open a valve that's shut, however
+   many moves it has made. In an `at_once` game it can always cut a hole that isn't cut yet, and in
+   a booked game it can always book one while a call is left for it.
 10. Except for a retry by its key, a removal gets 204 only if that person was a player in the game
     just before, and isn't one just after.
+11. A game's `cutting` never changes. One that was saved without it is `at_once`.
+12. A booking that's still waiting when its hour comes is cut exactly once, at that hour. A booked
+    game has no other holes, and never two from one call.
+13. A booked game's readings and report are those of an `at_once` game with the same fault, valve
+    turns and verdict, whose team cut the same holes as those hours began. It makes no difference
+    when anyone looks.
+14. Until its hole is cut, a booking tells nothing about the fault.
 
 ## Other rules
 - A game has one house, fault, bill and answer for its whole team. Each game draws its own fault,
@@ -51,5 +60,9 @@ None.
 - A coach has at most 200 games, and a team 50 players.
 - `game_over` and `week_over` come before `notebook_full`, which comes before `already_shut`. A saved
   game keeps all of its moves, and they count toward its limits, even if it's already past one.
+- Booking or cutting a spot that isn't in the house gets 400 before any 409, in either kind of game.
+  Cancelling one gets `not_booked`, after `game_over`, `week_over` and `no_builder`.
+- Only a `booked_hole` note has a `due_hour`. It stays in the notebook if its booking is cancelled
+  or dropped.
 - Deleting an account deletes the games that it coached, and takes it off its teams, shortly after
   the reply. Its moves in other games stay, with no name.
