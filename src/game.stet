@@ -17,6 +17,9 @@ pub const max_shuttings = 1_000
 // The whole hours since the game started.
 pub type Hour = Int where 0 <= it <= week
 
+// Whether a team cuts its own holes, or has to book the builder.
+pub type Cutting = at_once | booked
+
 pub data Move { hour: Hour, player: Text, action: Action }
 
 // `named` is none if the coach closed the game without an answer.
@@ -25,6 +28,7 @@ pub data Verdict { hour: Hour, named: PipeId? }
 pub type Refusal =
   | game_over
   | week_over
+  | must_book
   | too_many_readings
   | too_many_shuttings
   | on_site(site.Refusal)
@@ -35,13 +39,19 @@ pub type Game {
   pub readonly started: Moment,
   pub readonly moves: List<Move> = [],
   pub readonly verdict: Verdict? = none,
+  pub readonly cutting: Cutting = :at_once,
 }
 
 pub Game is store.Row
 pub Game is Equal
 
-pub fn Game.new(take house: House, fault: Fault, started: Moment) -> Game {
-  Game { house, fault, started }
+pub fn Game.new(
+  take house: House,
+  fault: Fault,
+  started: Moment,
+  cutting: Cutting = :at_once,
+) -> Game {
+  Game { house, fault, started, cutting }
 }
 
 // Only claims can call this.
@@ -60,6 +70,7 @@ pub fn Game.follows(self, earlier: Game) -> Bool {
     @fault == earlier.fault
       and @house == earlier.house
       and @started == earlier.started
+      and @cutting == earlier.cutting
       and (every at, move in earlier.moves { @moves.get(at) == move })
       and (earlier.verdict is none
         or @verdict == earlier.verdict and @moves.size == earlier.moves.size)
@@ -69,6 +80,7 @@ pub fn Game.follows(self, earlier: Game) -> Bool {
   @house == earlier.house
     and @fault == earlier.fault
     and @started == earlier.started
+    and @cutting == earlier.cutting
     and @moves.size >= earlier.moves.size
     and @moves[..earlier.moves.size] == earlier.moves
 }
@@ -163,6 +175,11 @@ pub fn Game.notebook(self) -> List<Entry> {
   @replay(@moves.last()?.hour else 0).1
 }
 
+table cutting_refusal(cutting: Cutting, action: Action) -> Refusal? {
+  :booked | :cut(_) => :must_book
+  _       | _       => none
+}
+
 fn Game.limit_refusal(self, action: Action) -> Refusal? {
   match action {
     :take_readings(_) if @moves.count(move => move.action is :take_readings(_)) >= max_readings =>
@@ -210,6 +227,7 @@ pub fn Game.play(edit self, player: Str, action: Action, now: Moment) -> Entry {
   hour = @hour_at(now)
   if @verdict is not none { fail Refusal.game_over }
   if hour == week { fail Refusal.week_over }
+  if cutting_refusal(@cutting, action) is some(refusal) { fail refusal }
   if @limit_refusal(action) is some(refusal) { fail refusal }
 
   var site = @replay(hour).0

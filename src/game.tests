@@ -103,6 +103,7 @@ test "a game follows only its own past" {
   expect played.follows(first) and not first.follows(played) and not other.follows(played)
   expect not Game { ..first, fault: leak_in("landing-beam-cold") }.follows(first)
   expect not Game { ..first, started: start + 1h }.follows(first)
+  expect not Game { ..first, cutting: :booked }.follows(first)
 
   var finished = copy played
   finished.finish(0, start)

@@ -8,7 +8,7 @@ import server/verbs { Verbs }
 import ./access
 import ./builder { HouseNumber, Style }
 import ./fault { Fault }
-import ./game { Game, Hour, week }
+import ./game { Cutting, Game, Hour, week }
 import ./house { House, Pounds }
 import ./sketch
 import ./state { database, Exercise }
@@ -29,6 +29,7 @@ pub type Stage = under_way | week_over | finished
 pub data Summary is Json {
   id: Text,
   house: PickedHouse,
+  cutting: Cutting,
   stage: Stage,
   hour: Hour,
   week_ends: Moment,
@@ -39,6 +40,7 @@ pub fn summarize(id: Str, exercise: Exercise, game: Game, now: Moment) -> Summar
   Summary {
     id,
     house: PickedHouse { style: exercise.style, number: exercise.number },
+    cutting: game.cutting,
     stage: if game.verdict is not none {
       :finished
     } else if hour == week {
@@ -51,7 +53,9 @@ pub fn summarize(id: Str, exercise: Exercise, game: Game, now: Moment) -> Summar
   }
 }
 
-fn start(caller: SignedIn<Text>, request: Request, picked: PickedHouse) -> Response {
+pub data NewGame is Json { style: Style, number: HouseNumber, cutting: Cutting = :at_once }
+
+fn start(caller: SignedIn<Text>, request: Request, picked: NewGame) -> Response {
   // The fault has a seed of its own, since everyone knows the house's.
   var rng = random.new(Random.bytes(8).load_le64(0))
   start_with(caller, request, picked, house => fault.choose(house, edit rng))
@@ -60,15 +64,15 @@ fn start(caller: SignedIn<Text>, request: Request, picked: PickedHouse) -> Respo
 pub fn start_with(
   caller: SignedIn<Text>,
   request: Request,
-  picked: PickedHouse,
+  picked: NewGame,
   fault_in: fn(House) -> Fault,
 ) -> Response {
-  PickedHouse { style, number } = picked
+  NewGame { style, number, cutting } = picked
   house = builder.build(style, number)
   hidden = fault_in(house)
   database.write(request, caller, (state, tx) => {
     id = tx.new_id()
-    game = Game(house, hidden, tx.now)
+    game = Game(house, hidden, tx.now, cutting)
     exercise = Exercise { coach: tx.user_id, style, number, game: Private(tx.user_id, game) }
     state.exercises.insert(id, exercise)
     Created(summarize(id, exercise, game, tx.now)).respond()

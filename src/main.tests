@@ -10,7 +10,7 @@ import server/scenarios {
 import server/two_worlds
 import server/verbs { Verbs }
 import ./fault { Fault, LeakRate }
-import ./games { PickedHouse }
+import ./games { NewGame }
 
 fn with_server(scenario: fn()) { scenarios.run(main, scenario) }
 
@@ -573,10 +573,10 @@ test "an old session needs the password to delete the account" with scenarios {
   })
 }
 
-data Planted is Json { house: PickedHouse, pipe: Text, rate: LeakRate }
+data Planted is Json { game: NewGame, pipe: Text, rate: LeakRate }
 
 fn plant(caller: http.SignedIn<Text>, request: http.Request, planted: Planted) -> http.Response {
-  games.start_with(caller, request, planted.house, house => Fault {
+  games.start_with(caller, request, planted.game, house => Fault {
     pipe: house.find_pipe(planted.pipe) else panic("no such pipe"),
     rate: planted.rate,
   })
@@ -609,8 +609,8 @@ fn main_with_planting() -> u8 {
 
 fn with_planting(scenario: fn()) { scenarios.run(main_with_planting, scenario) }
 
-fn plant_game(coach: TestClient, house: PickedHouse, pipe: Str, rate: LeakRate) -> Reply {
-  coach.post("/plant", json.encode(Planted { house, pipe, rate }))
+fn plant_game(coach: TestClient, game: NewGame, pipe: Str, rate: LeakRate) -> Reply {
+  coach.post("/plant", json.encode(Planted { game, pipe, rate }))
 }
 
 // The real limit is 64 MiB, which takes tens of thousands of games, or hundreds of full notebooks.
@@ -637,7 +637,7 @@ test "an account is deleted even if its games are too many to change at once" wi
 }
 
 // This leak fills every kind of spot, seeps through a wall, and drains out of the house.
-const pinned_house = PickedHouse { style: :townhouse, number: 1 }
+const pinned_house = NewGame { style: :townhouse, number: 1 }
 const pinned_leak = "shower-beam-hot"
 
 // Each is the hours to wait, a route and its body.
@@ -688,12 +688,47 @@ test "a saved game has the notebook and the report that it always had" with scen
   })
 }
 
+const booked_cottage = `{"style":"cottage","number":1,"cutting":"booked"}`
+
+test "a coach chooses how holes are cut, and it's at once unless they say" with scenarios {
+  (body, cutting) = each(
+    (booked_cottage, "booked"),
+    (`{"style":"cottage","number":1,"cutting":"at_once"}`, "at_once"),
+    (cottage_one, "at_once"),
+  )
+
+  with_server(() => {
+    ann = sign_up("ann")
+    started = ann.post("/games", body)
+    expect started.text_at("cutting") == cutting and started.json_at("house") == cottage_one
+    kill()
+    start([])
+    expect ann.get("/games").text_at("games.0.cutting") == cutting
+    expect ann.get("/games/{started.text_at("id")}").text_at("cutting") == cutting
+
+    refusal = ann.post("/games", booked_cottage.replace("booked", "later"))
+    expect refusal.status() == 400 and refusal.text_at("field") == "cutting"
+  })
+}
+
+test "a booked game's team can't cut its own holes" with scenarios {
+  with_server(() => {
+    Session { bo, game, .. } = set_up_game(booked_cottage)
+    for spot in ["hall-beam", "hall-floor"] {
+      expect refusal_in(cut(bo, game, spot)) == "409 must_book"
+    }
+
+    expect cut(bo, game, "moat").text_at("field") == "spot"
+    expect bo.get("{game}/notebook").int_at("notes.size") == 0
+  })
+}
+
 // Two games in one house that differ only in their faults. Ann coaches Bo in both.
 data Twins { ann: TestClient, bo: TestClient, ids: List<Text>, week_ends: List<Text> }
 
 fn set_up_twins(leaks: [(Str, LeakRate)]) -> Twins {
   (ann, bo) = (sign_up("ann"), sign_up("bo"))
-  house = PickedHouse { style: :cottage, number: 1 }
+  house = NewGame { style: :cottage, number: 1 }
   started = leaks.map(((pipe, rate)) => plant_game(ann, house, pipe, rate))
   twins = Twins {
     ann,

@@ -9,6 +9,7 @@ import ./state { Exercise }
 spec fn are_twins(one: Game, other: Game) -> Bool {
   one.house == other.house
     and one.started == other.started
+    and one.cutting == other.cutting
     and one.moves == other.moves
     and one.verdict == other.verdict
 }

@@ -30,9 +30,10 @@ test "only its coach starts or deletes a game, and it keeps that coach" {
   expect not is_allowed(each("ann", "bo"), state => state.exercises.put("g", coached_by("bo")))
 }
 
-test "a game's house and fault are never rewritten" {
+test "a game's house, fault and way of cutting are never rewritten" {
   moved = each(
     coached_by("ann", new_game("hall-beam-cold")),
+    coached_by("ann", Game(cottage, leak_in("hall-beam-hot"), Moment.epoch(), :booked)),
     Exercise { ..coached_by("ann"), style: :manor },
     Exercise { ..coached_by("ann"), number: 2 },
     Exercise { ..coached_by("ann"), game: Private("bo", new_game()) },

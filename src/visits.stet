@@ -68,6 +68,10 @@ pub fn explain(refusal: Refusal) -> error.Error {
   match refusal {
     :game_over => error.conflict("The game is over.", code: "game_over")
     :week_over => error.conflict("The week is over. Name the source.", code: "week_over")
+    :must_book => error.conflict(
+      "In this game only the builder cuts holes, so book this one.",
+      code: "must_book",
+    )
     :too_many_readings => error.conflict(
       "This game has reached its limit of {max_readings} readings.",
       code: "notebook_full",
