@@ -3,6 +3,7 @@
 //
 // The fault is private to this module. It leaves only in a reading, or from `final_site`.
 import server/store
+import ./diary { Booking }
 import ./fault { Fault }
 import ./history
 import ./house { House, PipeId, Pounds, SpotId, ValveId }
@@ -20,7 +21,8 @@ pub type Hour = Int where 0 <= it <= week
 // Whether a team cuts its own holes, or has to book the builder.
 pub type Cutting = at_once | booked
 
-pub data Move { hour: Hour, player: Text, action: Action }
+// Only a booking has a `due_hour`, which is the call that it was given.
+pub data Move { hour: Hour, player: Text, action: Action, due_hour: Hour? = none }
 
 // `named` is none if the coach closed the game without an answer.
 pub data Verdict { hour: Hour, named: PipeId? }
@@ -29,9 +31,12 @@ pub type Refusal =
   | game_over
   | week_over
   | must_book
+  | no_builder
   | too_many_readings
   | too_many_shuttings
   | on_site(site.Refusal)
+  | already_booked
+  | no_call_left
 
 pub type Game {
   pub readonly house: House,
@@ -85,56 +90,61 @@ pub fn Game.follows(self, earlier: Game) -> Bool {
     and @moves[..earlier.moves.size] == earlier.moves
 }
 
+// All that has been done in the house by this hour, by the team and by the builder.
+pub fn Game.timeline(self, hour: Hour) -> List<Move> { diary.with_cuts(@moves, hour) }
+
 // A move, and what its player saw.
 pub data Entry { move: Move, readings: List<Reading> }
 
-// Whether the site is this game's, after the first `done` of its moves.
-spec fn Game.leads_to(self, site: Site, done: Int) -> Bool {
-  0 <= done <= @moves.size
+// Whether the site is this game's, after the first `done` of the moves.
+spec fn Game.leads_to(self, moves: [Move], site: Site, done: Int) -> Bool {
+  0 <= done <= moves.size
     and site.fault == @fault
     and site.water.house == @house
     and not site.is_repaired
-    and site.holes.map(hole => hole.spot) == history.cuts(@moves[..done])
-    and site.holes.sum(hole => hole.price) == history.cost_of_holes(@house, @moves[..done])
-    and site.loss_of_use == history.loss_of_use(@house, @moves[..done], site.hour)
+    and site.holes.map(hole => hole.spot) == history.cuts(moves[..done])
+    and site.holes.sum(hole => hole.price) == history.cost_of_holes(@house, moves[..done])
+    and site.loss_of_use == history.loss_of_use(@house, moves[..done], site.hour)
     and @house.pipes.get(@fault.pipe) is some(pipe)
     and site.water.leaked
       == @fault.rate
-        * (site.water.age - site.hour + history.hours_fed(@moves[..done], pipe, site.hour))
+        * (site.water.age - site.hour + history.hours_fed(moves[..done], pipe, site.hour))
     and every valve: ValveId {
       every hour in site.hour..week + 1 {
-        history.is_shut(@moves[..done], valve, hour) == site.shut_valves.has(valve)
+        history.is_shut(moves[..done], valve, hour) == site.shut_valves.has(valve)
       }
     }
 }
 
 // Whether the entry is of the move `at`, and shows only spots that were open to view by then. A
 // drip is only ever from the faulty pipe, at its own spot.
-spec fn Game.is_fair(self, entry: Entry, at: Int) -> Bool {
-  0 <= at < @moves.size and entry.move == @moves[at] and every reading in entry.readings {
+spec fn Game.is_fair(self, moves: [Move], entry: Entry, at: Int) -> Bool {
+  0 <= at < moves.size and entry.move == moves[at] and every reading in entry.readings {
     (@house.spots.get(reading.spot)?.part is some(:ceiling | :wall | :floor)
-        or history.cuts(@moves[..at + 1]).has(reading.spot))
+        or history.cuts(moves[..at + 1]).has(reading.spot))
       and if reading.dripping is some(pipe) {
         pipe == @fault.pipe and @house.pipes.get(pipe)?.spot == reading.spot
       }
   }
 }
 
-// Makes every move again, and then waits until `hour`.
-fn Game.replay(self, hour: Hour) -> (Site, List<Entry>) {
-  claim @leads_to(result.0, @moves.size) and result.0.hour == hour
-  claim result.1.size == @moves.size and every at, entry in result.1 { @is_fair(entry, at) }
+// Makes every move of a timeline again, and then waits until `hour`.
+fn Game.replay(self, moves: [Move], hour: Hour) -> (Site, List<Entry>) {
+  from self
+
+  claim @leads_to(moves, result.0, moves.size) and result.0.hour == hour
+  claim result.1.size == moves.size and every at, entry in result.1 { @is_fair(moves, entry, at) }
 
   var site = Site(@house, @fault), entries = List<Entry>()
   spec pipe = @house.pipes[@fault.pipe]
-  for done, move in @moves {
-    invariant @leads_to(site, done) and site.hour <= week
-    invariant entries.size == done and every at, entry in entries { @is_fair(entry, at) }
+  for done, move in moves {
+    invariant @leads_to(moves, site, done) and site.hour <= week
+    invariant entries.size == done and every at, entry in entries { @is_fair(moves, entry, at) }
 
     proof if site.hour <= move.hour {
       history.hours_between_moves(
         @house,
-        @moves[..done],
+        moves[..done],
         pipe,
         site.shut_valves,
         site.hour,
@@ -143,41 +153,47 @@ fn Game.replay(self, hour: Hour) -> (Site, List<Entry>) {
     }
 
     site.wait_until(move.hour)
-    prove @leads_to(site, done)
-    proof history.move_leaves_the_past(@house, @moves, done, pipe, move.hour)
+    prove @leads_to(moves, site, done)
+    proof history.move_leaves_the_past(@house, moves, done, pipe, move.hour)
 
     // allow(slow-guard): this only scans the holes, and it would catch a damaged history.
     entries.push(Entry { move, readings: site.apply(move.action) })
-    prove history.cuts(@moves[..done + 1])
+    prove history.cuts(moves[..done + 1])
       == if move.action is :cut(spot) {
-        history.cuts(@moves[..done]) + [spot]
+        history.cuts(moves[..done]) + [spot]
       } else {
-        history.cuts(@moves[..done])
+        history.cuts(moves[..done])
       }
 
-    prove site.holes.map(hole => hole.spot) == history.cuts(@moves[..done + 1])
-    prove site.holes.sum(hole => hole.price) == history.cost_of_holes(@house, @moves[..done + 1])
-    prove @leads_to(site, done + 1)
-    prove @is_fair(entries[done], done)
+    prove site.holes.map(hole => hole.spot) == history.cuts(moves[..done + 1])
+    prove site.holes.sum(hole => hole.price) == history.cost_of_holes(@house, moves[..done + 1])
+    prove @leads_to(moves, site, done + 1)
+    prove @is_fair(moves, entries[done], done)
   }
 
   proof if site.hour <= hour {
-    history.hours_between_moves(@house, @moves, pipe, site.shut_valves, site.hour, hour)
+    history.hours_between_moves(@house, moves, pipe, site.shut_valves, site.hour, hour)
   }
 
   site.wait_until(hour)
   (site, entries)
 }
 
-pub fn Game.notebook(self) -> List<Entry> {
-  claim result.size == @moves.size and every at, entry in result { @is_fair(entry, at) }
+fn Game.site_at(self, hour: Hour) -> Site { @replay(@timeline(hour), hour).0 }
 
-  @replay(@moves.last()?.hour else 0).1
+pub fn Game.notebook(self, now: Moment) -> List<Entry> {
+  claim if @timeline(@hour_at(now)) returns moves {
+    result.size == moves.size and every at, entry in result { @is_fair(moves, entry, at) }
+  }
+
+  timeline = @timeline(@hour_at(now))
+  @replay(timeline, timeline.last()?.hour else 0).1
 }
 
 table cutting_refusal(cutting: Cutting, action: Action) -> Refusal? {
-  :booked | :cut(_) => :must_book
-  _       | _       => none
+  :booked  | :cut(_)  => :must_book
+  :at_once | :book(_) => :no_builder
+  _        | _        => none
 }
 
 fn Game.limit_refusal(self, action: Action) -> Refusal? {
@@ -186,8 +202,14 @@ fn Game.limit_refusal(self, action: Action) -> Refusal? {
       :too_many_readings
     :shut(_) if @moves.count(move => move.action is :shut(_)) >= max_shuttings =>
       :too_many_shuttings
-    :take_readings(_) | :shut(_) | :cut(_) | :reopen(_) => none
+    :take_readings(_) | :shut(_) | :cut(_) | :reopen(_) | :book(_) => none
   }
+}
+
+fn Game.call_for(self, spot: SpotId, hour: Hour) -> Hour {
+  booked = diary.bookings(@moves)
+  if booked.any(booking => booking.spot == spot) { fail Refusal.already_booked }
+  diary.free_call(booked, hour) else fail Refusal.no_call_left
 }
 
 pub fn Game.play(edit self, player: Str, action: Action, now: Moment) -> Entry {
@@ -198,15 +220,18 @@ pub fn Game.play(edit self, player: Str, action: Action, now: Moment) -> Entry {
 
   claim if succeeds { old @verdict is none and result.move.hour < week }
   claim @fault == old @fault and @verdict == old @verdict
+  claim if succeeds { result.move.player == player }
   claim if succeeds {
-    @is_fair(result, @moves.size - 1) and result.move.player == player
+    if (old self).timeline(result.move.hour) returns done {
+      @is_fair(done + [result.move], result, done.size)
+    }
   }
 
   // The move is made now, and its player is told the truth about the house as it is now.
   claim if succeeds { result.move.hour == (old self).hour_at(now) }
   claim if succeeds {
-    if (old self).replay(result.move.hour) returns replayed {
-      every reading in result.readings { replayed.0.is_true(reading) }
+    if (old self).site_at(result.move.hour) returns site {
+      every reading in result.readings { site.is_true(reading) }
     }
   }
 
@@ -230,9 +255,10 @@ pub fn Game.play(edit self, player: Str, action: Action, now: Moment) -> Entry {
   if cutting_refusal(@cutting, action) is some(refusal) { fail refusal }
   if @limit_refusal(action) is some(refusal) { fail refusal }
 
-  var site = @replay(hour).0
+  var site = @site_at(hour)
   if site.refusal(action) is some(refusal) { fail Refusal.on_site(refusal) }
-  entry = Entry { move: Move { hour, player, action }, readings: site.apply(action) }
+  due_hour = if action is :book(spot) { @call_for(spot, hour) } else { none }
+  entry = Entry { move: Move { hour, player, action, due_hour }, readings: site.apply(action) }
   @moves.push(entry.move)
   entry
 }
@@ -250,12 +276,21 @@ pub fn Game.finish(edit self, named: PipeId?, now: Moment) {
   @verdict = Verdict { hour: @hour_at(now), named }
 }
 
+// These are earliest first. A verdict drops them all.
+fn Game.waiting_bookings(self, hour: Hour) -> List<Booking> {
+  if @verdict is not none { return [] }
+  diary.bookings(@moves)
+    .filter(booking => booking.is_waiting(hour))
+    .sorted_by(booking => booking.due_hour)
+}
+
 // What anyone can see on walking in.
 pub data Status {
   hour: Hour,
   first_stain: SpotId,
   stains: List<SpotId>,
   holes: List<SpotId>,
+  bookings: List<Booking>,
   shut_valves: List<ValveId>,
   cost_of_holes: Pounds,
   loss_of_use: Pounds,
@@ -276,19 +311,20 @@ pub fn Game.status(self, now: Moment) -> Status {
     every earlier in 0..later { result.shut_valves[earlier] < result.shut_valves[later] }
   }
 
-  claim if @replay(result.hour) returns replayed {
-    result.first_stain == replayed.0.first_stain and result.stains == replayed.0.water.stains()
+  claim if @site_at(result.hour) returns site {
+    result.first_stain == site.first_stain and result.stains == site.water.stains()
   }
 
   claim every spot in result.stains + [result.first_stain] { not @house.spots[spot].part.is_hidden }
 
   hour = @hour_at(now)
-  site = @replay(hour).0
+  site = @site_at(hour)
   Status {
     hour,
     first_stain: site.first_stain,
     stains: site.water.stains(),
     holes: site.holes.map(hole => hole.spot),
+    bookings: @waiting_bookings(hour),
     shut_valves: if @verdict is none { site.shut_valves.keys().sorted() } else { [] },
     cost_of_holes: site.cost_of_holes(),
     loss_of_use: site.loss_of_use,
@@ -320,7 +356,7 @@ pub fn Game.final_site(self) -> Site? {
   }
 
   verdict = try @verdict
-  var site = @replay(verdict.hour).0
+  var site = @site_at(verdict.hour)
   site.hand_back(verdict.named)
 
   // No valve is shut now, so only the repair can stop the leak.

@@ -137,6 +137,6 @@ test "the notebook has just what the players saw, and looking changes no water" 
     if action is :shut(_) | :reopen(_) { _ = valves_only.play("bo", action, now) }
   }
 
-  expect game.notebook() == seen
-  expect game.replay(week).0.water.patches == valves_only.replay(week).0.water.patches
+  expect game.notebook(now) == seen
+  expect game.site_at(week).water.patches == valves_only.site_at(week).water.patches
 }

@@ -104,10 +104,12 @@ pub data Overview is Json {
   first_stain: Text,
   stains: List<Text>,
   holes: List<Text>,
+  bookings: List<WaitingBooking>,
   shut_valves: List<Text>,
   bill_so_far: BillSoFar,
 }
 
+pub data WaitingBooking { spot: Text, due_hour: Hour }
 pub data BillSoFar { holes: Pounds, loss_of_use: Pounds }
 
 // secrecy.stet proves what this, `summarize` and `marked_sketch` give away, so keep logic out of
@@ -119,6 +121,10 @@ pub fn overview(id: Str, exercise: Exercise, game: Game, now: Moment) -> Overvie
     first_stain: game.house.spot_name(status.first_stain),
     stains: status.stains.map(spot => game.house.spot_name(spot)),
     holes: status.holes.map(spot => game.house.spot_name(spot)),
+    bookings: status.bookings.map(booking => WaitingBooking {
+      spot: game.house.spot_name(booking.spot),
+      due_hour: booking.due_hour,
+    }),
     shut_valves: status.shut_valves.map(valve => game.house.valves[valve].name),
     bill_so_far: BillSoFar { holes: status.cost_of_holes, loss_of_use: status.loss_of_use },
   }

@@ -723,6 +723,159 @@ test "a booked game's team can't cut its own holes" with scenarios {
   })
 }
 
+const booked_game = NewGame { style: :cottage, number: 1, cutting: :booked }
+
+// Ann coaches Bo and Cy in a game whose fault is known.
+fn set_up_planted(
+  new: NewGame = booked_game,
+  pipe: Str = "landing-beam-hot",
+  rate: LeakRate = 400,
+) -> Session {
+  (ann, bo, cy) = (sign_up("ann"), sign_up("bo"), sign_up("cy"))
+  game = "/games/{plant_game(ann, new, pipe, rate).text_at("id")}"
+  for name in ["bo", "cy"] { _ = add_player(ann, game, name) }
+  Session { ann, bo, cy, game }
+}
+
+fn book(player: TestClient, game: Str, spot: Str) -> Reply {
+  player.post("{game}/bookings", json.object().put("spot", spot).finish())
+}
+
+// Such as "24 bo cut_hole hall-beam".
+fn notes_in(client: TestClient, game: Str) -> List<Text> {
+  notebook = client.get("{game}/notebook")
+  List.filled_by(notebook.int_at("notes.size"), at => {
+    words = ["player.name", "did", "at"].map(field => notebook.text_at("notes.{at}.{field}"))
+    "{notebook.int_at("notes.{at}.hour")} {words.join(" ")}"
+  })
+}
+
+test "a booked hole is cut at its hour, though nobody visits" with scenarios {
+  with_planting(() => {
+    Session { ann, bo, cy, game } = set_up_planted()
+    twin = plant_game(ann, NewGame { ..booked_game, cutting: :at_once }, "landing-beam-hot", 400)
+    at_once = "/games/{twin.text_at("id")}"
+    _ = add_player(ann, at_once, "bo")
+
+    booking = book(bo, game, "landing-beam")
+    expect booking.status() == 201 and booking.text_at("did") == "booked_hole"
+    expect booking.int_at("due_hour") == 24 and booking.json_at("readings") == "[]"
+
+    move_clock(23h)
+    waiting = ann.get(game)
+    expect waiting.json_at("bookings") == `[{"spot":"landing-beam","due_hour":24}]`
+    expect waiting.json_at("holes") == "[]" and waiting.int_at("bill_so_far.holes") == 0
+    expect read_room(bo, game, "landing").int_at("readings.size") == 3
+
+    move_clock(1h)
+    expect cut(bo, at_once, "landing-beam").int_at("hour") == 24
+    kill()
+    move_clock(6h)
+    start([])
+    notebook = ann.get("{game}/notebook")
+    expect notes_in(ann, game)[2..] == ["24 bo cut_hole landing-beam"]
+    expect notebook.json_at("notes.0") == booking.body
+    expect notebook.json_at("notes.2.readings")
+      == `[{"spot":"landing-beam","moisture_percent":100,"is_running":true,"dripping":"landing-beam-hot"}]`
+
+    overview = ann.get(game)
+    expect overview.json_at("bookings") == "[]" and overview.int_at("bill_so_far.holes") == 300
+    report = name_source(cy, game, "landing-beam-hot")
+    expect report.int_at("bill.water_damage") == 1_696
+    expect report.int_at("bill.avoidable_damage") == 548 and report.int_at("score.total") == 920
+    expect name_source(bo, at_once, "landing-beam-hot").body == report.body
+  })
+}
+
+test "a cut comes before the moves of its hour" with scenarios {
+  with_planting(() => {
+    Session { ann, bo, cy, game } = set_up_planted()
+    _ = book(bo, game, "landing-beam")
+    _ = turn(bo, game, "hot-main", "shut")
+    move_clock(24h)
+    _ = turn(cy, game, "hot-main", "open")
+    expect read_room(cy, game, "landing").json_at("readings.0")
+      == `{"spot":"landing-beam","moisture_percent":82,"is_running":false,"dripping":"landing-beam-hot"}`
+
+    expect ann.get("{game}/notebook").json_at("notes.2.readings")
+      == `[{"spot":"landing-beam","moisture_percent":82,"is_running":false}]`
+
+    expect notes_in(ann, game) == [
+      "0 bo booked_hole landing-beam",
+      "0 bo shut_valve hot-main",
+      "24 bo cut_hole landing-beam",
+      "24 cy opened_valve hot-main",
+      "24 cy took_readings landing",
+    ]
+  })
+}
+
+// Bo books the first three calls, and leaves the team.
+fn set_up_three_bookings() -> Session {
+  session = set_up_planted()
+  Session { ann, bo, game, .. } = session
+  booked = ["pantry-cavity", "kitchen-beam", "hall-beam"].map(spot => book(bo, game, spot))
+  expect booked.map(reply => reply.int_at("due_hour")) == [24, 48, 72]
+  expect remove(bo, game, player_ids(ann, game)[0]).status() == 204
+  session
+}
+
+test "bookings stand when their player leaves, until the verdict drops them" with scenarios {
+  with_planting(() => {
+    Session { ann, cy, game, .. } = set_up_three_bookings()
+    move_clock(48h)
+    report = name_source(cy, game, "landing-beam-hot")
+    expect report.int_at("holes.size") == 2 and report.int_at("bill.holes") == 500
+    expect [0, 1].map(at => report.json_at("holes.{at}.is_needless")) == ["true", "false"]
+    expect report.int_at("score.total") == 817
+
+    move_clock(7 * day)
+    expect notes_in(ann, game)[3..]
+      == ["24 bo cut_hole pantry-cavity", "48 bo cut_hole kitchen-beam"]
+    overview = ann.get(game)
+    expect overview.json_at("holes") == `["pantry-cavity","kitchen-beam"]`
+    expect overview.json_at("bookings") == "[]" and ann.get("{game}/report").body == report.body
+  })
+}
+
+test "closing a game drops its waiting bookings" with scenarios {
+  with_planting(() => {
+    Session { ann, game, .. } = set_up_three_bookings()
+    move_clock(47h)
+    report = ann.post("{game}/close", "")
+    expect report.int_at("holes.size") == 1 and report.int_at("bill.holes") == 200
+    expect report.int_at("score.total") == 159 and ann.get(game).json_at("bookings") == "[]"
+  })
+}
+
+test "a booked hole is judged needless or not when it's cut" with scenarios {
+  (rate, is_needless) = each((600, "false"), (250, "true"))
+  with_planting(() => {
+    Session { bo, game, .. } =
+      set_up_planted(NewGame { ..booked_game, number: 2 }, "bathroom-beam-hot", rate)
+    _ = book(bo, game, "pantry-beam")
+    move_clock(48h)
+    expect name_source(bo, game, "bathroom-beam-hot").json_at("holes.0.is_needless") == is_needless
+  })
+}
+
+test "setting the clock back undoes a cut only if it undoes that hour" with scenarios {
+  with_planting(() => {
+    Session { ann, bo, game, .. } = set_up_planted()
+    _ = book(bo, game, "hall-beam")
+    move_clock(30h)
+    expect ann.get(game).json_at("holes") == `["hall-beam"]`
+    move_clock(-7h)
+    expect ann.get(game).int_at("bookings.size") == 1 and notes_in(ann, game).size == 1
+
+    move_clock(1h)
+    expect read_room(bo, game, "hall").int_at("readings.size") == 4
+    move_clock(-20h)
+    expect ann.get(game).int_at("bill_so_far.holes") == 300
+    expect notes_in(ann, game)[1..] == ["24 bo cut_hole hall-beam", "24 bo took_readings hall"]
+  })
+}
+
 // Two games in one house that differ only in their faults. Ann coaches Bo in both.
 data Twins { ann: TestClient, bo: TestClient, ids: List<Text>, week_ends: List<Text> }
 
@@ -860,9 +1013,17 @@ test "another team's game looks as if it didn't exist" with scenarios {
   // Bo tries Ann's own login, whose token is random.
   two_worlds.run(with_server, except: ["POST /login"], worlds => {
     (ann, bo) = (sign_up("ann"), sign_up("bo"))
-    _ = worlds.secretly(owner: ann, outsiders: [bo, anonymous()], () => {
+    started = worlds.secretly(owner: ann, outsiders: [bo, anonymous()], () => {
       ann.post("/games", cottage_one)
     })
+
+    // The test can't make up the bodies of these requests.
+    game = "/games/{started.text_at("id")}"
+    for outsider in [bo, anonymous()] {
+      _ = cut(outsider, game, "hall-beam")
+      _ = book(outsider, game, "hall-beam")
+      _ = name_source(outsider, game, "hall-beam-hot")
+    }
   })
 }
 
@@ -882,17 +1043,21 @@ test "whatever fails, a team that has seen the source has used up its answer" wi
   })
 }
 
-// The next three tests find each route by themselves, starting from the requests that this sends.
-fn set_up_customer(name: Str) -> Customer {
+// The tests below find each route by themselves, starting from the requests that this sends.
+fn set_up_customer_in(house: Str, name: Str) -> Customer {
   (coach, player, spare) = (sign_up(name), sign_up("{name}-player"), sign_up("{name}-spare"))
-  game = start_game(coach)
+  game = start_game(coach, house)
   spare_id = add_player(coach, game, "{name}-spare").text_at("players.0.id")
   _ = add_player(coach, game, "{name}-player")
   _ = player.post("{game}/readings", `{"room":"hall"}`)
   _ = player.post("{game}/valves", shut_stopcock)
-  _ = cut(player, game, "hall-beam")
+  if house == booked_cottage {
+    _ = book(player, game, "hall-beam")
+  } else {
+    _ = cut(player, game, "hall-beam")
+  }
 
-  finished = start_game(coach)
+  finished = start_game(coach, house)
   _ = add_player(coach, finished, "{name}-player")
   _ = name_source(player, finished, "hall-beam-hot")
   Customer {
@@ -901,10 +1066,15 @@ fn set_up_customer(name: Str) -> Customer {
   }
 }
 
+fn set_up_customer(name: Str) -> Customer { set_up_customer_in(cottage_one, name) }
+
 const open_to_all: List<access_test.Exception> = [
   :shared("/houses/*"),
   :shared_input("POST /games/:id/players", "name"),  // Any coach may ask for any member.
 ]
+
+// These only work in a booked game, which has its own test below.
+const booking_routes = access_test.Exception.untested("/games/:id/bookings/*")
 
 fn set_up_without_leavers(name: Str) -> Customer {
   Customer { ..set_up_customer(name), leavers: [] }
@@ -912,17 +1082,35 @@ fn set_up_without_leavers(name: Str) -> Customer {
 
 test "each route keeps teams apart" with scenarios {
   set_time_limit(5m)
-  access_test.run(with_server, set_up_without_leavers, open_to_all)
+  access_test.run(with_server, set_up_without_leavers, open_to_all + [booking_routes])
 }
 
 // Before it removes a leaver, the test tries each write on them. So it has to leave the route that
 // removes them alone, or its own removal would be a second one. The test above covers that route.
 test "each route keeps a removed player out" with scenarios {
   set_time_limit(5m)
-  except = open_to_all + [:untested("DELETE /games/:id/players/:player")]
+  except = open_to_all + [booking_routes, :untested("DELETE /games/:id/players/:player")]
   access_test.run(with_server, set_up_customer, except)
 }
 
 test "no sequence of requests breaks a rule" (seed: request_search.Seed) with scenarios {
   request_search.run(with_server, seed, set_up_customer)
+}
+
+// These tests start more games like the set-up's first, so booked games need a set-up of their own.
+fn set_up_booked_customer(name: Str) -> Customer { set_up_customer_in(booked_cottage, name) }
+
+test "each route of a booked game keeps other teams and a removed player out" with scenarios {
+  set_time_limit(5m)
+  tested_above: List<access_test.Exception> = [
+    :untested("DELETE /games/:id/players/:player"),
+    :untested("POST /games/:id/holes"),
+  ]
+
+  access_test.run(with_server, set_up_booked_customer, open_to_all + tested_above)
+}
+
+test "no sequence of requests breaks a booked game's rules" (seed: request_search.Seed)
+    with scenarios {
+  request_search.run(with_server, seed, set_up_booked_customer)
 }

@@ -4,7 +4,13 @@ import ./fault { Callout, Fault }
 import ./house { House, PipeId, Pounds, RoomId, SpotId, ValveId }
 import ./water { Water }
 
-pub type Action = take_readings(RoomId) | cut(SpotId) | shut(ValveId) | reopen(ValveId)
+pub type Action =
+  | take_readings(RoomId)
+  | cut(SpotId)
+  | shut(ValveId)
+  | reopen(ValveId)
+  | book(SpotId)
+
 pub type Refusal = not_hidden | already_cut | already_shut | already_open
 
 // `dripping` is the pipe that water is seen to come out of.
@@ -121,11 +127,11 @@ pub fn Site.wait_until(edit self, hour: Size) {
 
 pub fn Site.refusal(self, action: Action) -> Refusal? {
   match action {
-    :cut(spot) if not @water.house.spots[spot].part.is_hidden => :not_hidden
-    :cut(spot) if @has_hole(spot) => :already_cut
+    :cut(spot) | :book(spot) if not @water.house.spots[spot].part.is_hidden => :not_hidden
+    :cut(spot) | :book(spot) if @has_hole(spot) => :already_cut
     :shut(valve) if @shut_valves.has(valve) => :already_shut
     :reopen(valve) if not @shut_valves.has(valve) => :already_open
-    :take_readings(_) | :cut(_) | :shut(_) | :reopen(_) => none
+    :take_readings(_) | :cut(_) | :shut(_) | :reopen(_) | :book(_) => none
   }
 }
 
@@ -135,7 +141,7 @@ pub spec fn Site.spots_seen(self, action: Action) -> [SpotId] {
     :take_readings(room) => range_list(0, @water.house.spots.size)
       .filter(id => @water.house.spots.get(id)?.room == room and @is_exposed(id))
     :cut(spot) => [spot]
-    :shut(_) | :reopen(_) => []
+    :shut(_) | :reopen(_) | :book(_) => []
   }
 }
 
@@ -186,6 +192,7 @@ pub fn Site.apply(edit self, action: Action) -> List<Reading> {
     }
     :shut(valve) => @shut_valves.add(valve)
     :reopen(valve) => _ = @shut_valves.swap_remove(valve)
+    :book(_) => {}
   }
 
   []

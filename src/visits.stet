@@ -5,8 +5,9 @@ import server/http { Created, Reply, Request, Response, SignedIn }
 import server/members { Members }
 import server/verbs { Verbs }
 import ./access
+import ./diary { hours_of_notice }
 import ./game { Entry, max_readings, max_shuttings, Refusal }
-import ./house { House }
+import ./house { House, SpotId }
 import ./site { Action }
 import ./state { database }
 import ./teams { Person }
@@ -14,6 +15,7 @@ import ./teams { Person }
 pub fn add_routes(edit router: http.Router<Text>) {
   router.write("POST /games/:id/readings", take_readings)
   router.write("POST /games/:id/holes", cut_hole)
+  router.write("POST /games/:id/bookings", book_hole)
   router.write("POST /games/:id/valves", turn_valve)
   router.read("GET /games/:id/notebook", show_notebook)
 }
@@ -28,10 +30,16 @@ fn take_readings(caller: SignedIn<Text>, request: Request, id: Str, body: RoomTo
 
 data SpotToCut is Json { spot: Text }
 
+fn SpotToCut.find_in(self, house: House) -> SpotId {
+  error.check_field("spot", house.find_spot(@spot), "isn't in this house")
+}
+
 fn cut_hole(caller: SignedIn<Text>, request: Request, id: Str, body: SpotToCut) -> Response {
-  play(caller, request, id, house => {
-    :cut(error.check_field("spot", house.find_spot(body.spot), "isn't in this house"))
-  })
+  play(caller, request, id, house => :cut(body.find_in(house)))
+}
+
+fn book_hole(caller: SignedIn<Text>, request: Request, id: Str, body: SpotToCut) -> Response {
+  play(caller, request, id, house => :book(body.find_in(house)))
 }
 
 type Position = shut | open
@@ -72,6 +80,10 @@ pub fn explain(refusal: Refusal) -> error.Error {
       "In this game only the builder cuts holes, so book this one.",
       code: "must_book",
     )
+    :no_builder => error.conflict(
+      "This game has no builder, since its team cuts holes at once.",
+      code: "no_builder",
+    )
     :too_many_readings => error.conflict(
       "This game has reached its limit of {max_readings} readings.",
       code: "notebook_full",
@@ -85,12 +97,25 @@ pub fn explain(refusal: Refusal) -> error.Error {
     :on_site(:already_cut) => error.conflict("That hole is already cut.", code: "already_cut")
     :on_site(:already_shut) => error.conflict("That valve is already shut.", code: "already_shut")
     :on_site(:already_open) => error.conflict("That valve is already open.", code: "already_open")
+    :already_booked => error.conflict("That hole is already booked.", code: "already_booked")
+    :no_call_left => error.conflict(
+      "The builder has no free call left that's at least {hours_of_notice} hours away.",
+      code: "no_call_left",
+    )
   }
 }
 
-type Work = took_readings | cut_hole | shut_valve | opened_valve
+type Work = took_readings | cut_hole | shut_valve | opened_valve | booked_hole
 
-data Note is Json { hour: Int, player: Person, did: Work, at: Text, readings: List<NotedReading> }
+data Note is Json {
+  hour: Int,
+  player: Person,
+  did: Work,
+  at: Text,
+  due_hour: Int?,
+  readings: List<NotedReading>,
+}
+
 data NotedReading { spot: Text, moisture_percent: Int, is_running: Bool, dripping: Text? }
 
 fn note_of(entry: Entry, house: House, accounts: Members) -> Note {
@@ -99,6 +124,7 @@ fn note_of(entry: Entry, house: House, accounts: Members) -> Note {
     :cut(spot) => (:cut_hole, house.spot_name(spot))
     :shut(valve) => (:shut_valve, house.valves[valve].name)
     :reopen(valve) => (:opened_valve, house.valves[valve].name)
+    :book(spot) => (:booked_hole, house.spot_name(spot))
   }
 
   readings = entry.readings.map(reading => NotedReading {
@@ -113,6 +139,7 @@ fn note_of(entry: Entry, house: House, accounts: Members) -> Note {
     player: teams.person(accounts, entry.move.player),
     did,
     at,
+    due_hour: entry.move.due_hour,
     readings,
   }
 }
@@ -120,10 +147,10 @@ fn note_of(entry: Entry, house: House, accounts: Members) -> Note {
 data Notebook is Json { notes: List<Note> }
 
 fn show_notebook(caller: SignedIn<Text>, request: Request, id: Str) -> Notebook {
-  accounts = database.members()
+  (accounts, now) = (database.members(), Clock.now())
   database.read(request, state => {
     viewer = access.viewer_for(caller)
     game = access.game_in(viewer, access.exercise(state, viewer, id, :watch))
-    Notebook { notes: game.notebook().map(entry => note_of(entry, game.house, accounts)) }
+    Notebook { notes: game.notebook(now).map(entry => note_of(entry, game.house, accounts)) }
   })
 }
