@@ -12,13 +12,15 @@ pub data Booking { spot: SpotId, player: Text, due_hour: Hour }
 // A hole is cut as its hour begins.
 pub fn Booking.is_waiting(self, hour: Hour) -> Bool { hour < @due_hour }
 
-// The bookings in the order that they were made, including those that have been cut.
+// The bookings that weren't cancelled, whether they're waiting or have been cut.
 pub fn bookings(moves: [Move]) -> List<Booking> {
   var booked = List<Booking>()
   for move in moves {
     if move.action is :book(spot) {
       due_hour = move.due_hour else panic("a booking is saved with its hour")
       booked.push(Booking { spot, player: move.player, due_hour })
+    } else if move.action is :cancel(spot) {
+      booked.retain(booking => booking.spot != spot)
     }
   }
 

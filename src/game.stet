@@ -11,9 +11,11 @@ import ./site { Action, Reading, Site }
 
 pub const week = 168
 
-// Only these moves need a limit. A spot is cut once, and a valve is opened once for each shutting.
+// Only these moves need a limit. A spot is cut once, a valve is opened once for each shutting, and
+// a call is only booked again after a cancellation.
 pub const max_readings = 2_000
 pub const max_shuttings = 1_000
+pub const max_cancellations = 100
 
 // The whole hours since the game started.
 pub type Hour = Int where 0 <= it <= week
@@ -37,6 +39,8 @@ pub type Refusal =
   | on_site(site.Refusal)
   | already_booked
   | no_call_left
+  | not_booked
+  | too_many_cancellations
 
 pub type Game {
   pub readonly house: House,
@@ -191,9 +195,9 @@ pub fn Game.notebook(self, now: Moment) -> List<Entry> {
 }
 
 table cutting_refusal(cutting: Cutting, action: Action) -> Refusal? {
-  :booked  | :cut(_)  => :must_book
-  :at_once | :book(_) => :no_builder
-  _        | _        => none
+  :booked  | :cut(_)                => :must_book
+  :at_once | :book(_) or :cancel(_) => :no_builder
+  _        | _                      => none
 }
 
 fn Game.limit_refusal(self, action: Action) -> Refusal? {
@@ -202,7 +206,7 @@ fn Game.limit_refusal(self, action: Action) -> Refusal? {
       :too_many_readings
     :shut(_) if @moves.count(move => move.action is :shut(_)) >= max_shuttings =>
       :too_many_shuttings
-    :take_readings(_) | :shut(_) | :cut(_) | :reopen(_) | :book(_) => none
+    :take_readings(_) | :shut(_) | :cut(_) | :reopen(_) | :book(_) | :cancel(_) => none
   }
 }
 
@@ -210,6 +214,12 @@ fn Game.call_for(self, spot: SpotId, hour: Hour) -> Hour {
   booked = diary.bookings(@moves)
   if booked.any(booking => booking.spot == spot) { fail Refusal.already_booked }
   diary.free_call(booked, hour) else fail Refusal.no_call_left
+}
+
+fn Game.cancellation_refusal(self, spot: SpotId?, hour: Hour) -> Refusal? {
+  if not @waiting_bookings(hour).any(booking => booking.spot == spot) { return :not_booked }
+  cancelled = @moves.count(move => move.action is :cancel(_))
+  if cancelled >= max_cancellations { :too_many_cancellations } else { none }
 }
 
 pub fn Game.play(edit self, player: Str, action: Action, now: Moment) -> Entry {
@@ -257,6 +267,7 @@ pub fn Game.play(edit self, player: Str, action: Action, now: Moment) -> Entry {
 
   var site = @site_at(hour)
   if site.refusal(action) is some(refusal) { fail Refusal.on_site(refusal) }
+  if action is :cancel(spot) and @cancellation_refusal(spot, hour) is some(refusal) { fail refusal }
   due_hour = if action is :book(spot) { @call_for(spot, hour) } else { none }
   entry = Entry { move: Move { hour, player, action, due_hour }, readings: site.apply(action) }
   @moves.push(entry.move)

@@ -47,7 +47,7 @@ pub spec fn cost_of_holes(house: House, moves: [Move]) -> Int {
 // Whether the action would do anything after these moves.
 pub spec fn is_possible(house: House, moves: [Move], action: Action) -> Bool {
   match action {
-    :take_readings(_) => true
+    :take_readings(_) | :cancel(_) => true
     :cut(spot) | :book(spot) =>
       house.spots.get(spot)?.part is some(:beam | :cavity) and not cuts(moves).has(spot)
     :shut(valve) => not is_shut(moves, valve, week)
@@ -60,6 +60,7 @@ pub spec fn is_within_limit(moves: [Move], action: Action) -> Bool {
   match action {
     :take_readings(_) => moves.count(move => move.action is :take_readings(_)) < 2_000
     :shut(_) => moves.count(move => move.action is :shut(_)) < 1_000
+    :cancel(_) => moves.count(move => move.action is :cancel(_)) < 100
     :cut(_) | :reopen(_) | :book(_) => true
   }
 }

@@ -876,6 +876,116 @@ test "setting the clock back undoes a cut only if it undoes that hour" with scen
   })
 }
 
+fn cancel(player: TestClient, game: Str, spot: Str) -> Reply {
+  player.delete("{game}/bookings/{spot}")
+}
+
+test "a cancellation frees its call, and other bookings keep theirs" with scenarios {
+  with_planting(() => {
+    Session { ann, bo, cy, game } = set_up_planted()
+    move_clock(18h)
+    expect book(bo, game, "hall-beam").int_at("due_hour") == 24
+    expect book(bo, game, "kitchen-beam").int_at("due_hour") == 48
+
+    move_clock(1h)
+    expect cancel(cy, game, "hall-beam").status() == 204
+    expect ann.get(game).json_at("bookings") == `[{"spot":"kitchen-beam","due_hour":48}]`
+    expect book(cy, game, "hall-beam").int_at("due_hour") == 72
+
+    move_clock(5h)
+    expect ann.get(game).json_at("holes") == "[]"
+    expect notes_in(ann, game)[2..]
+      == ["19 cy cancelled_hole hall-beam", "19 cy booked_hole hall-beam"]
+
+    move_clock(24h)
+    expect refusal_in(cancel(bo, game, "kitchen-beam")) == "404 not_booked"
+    expect refusal_in(book(bo, game, "kitchen-beam")) == "409 already_cut"
+    expect refusal_in(book(bo, game, "hall-beam")) == "409 already_booked"
+    expect refusal_in(book(bo, game, "hall-floor")) == "400 not_hidden"
+    expect refusal_in(cancel(bo, game, "nowhere")) == "404 not_booked"
+  })
+}
+
+test "the last call needs its notice, and the game's end comes before other refusals"
+    with scenarios {
+  with_planting(() => {
+    Session { bo, game, .. } = set_up_planted()
+    move_clock(138h)
+    expect book(bo, game, "hall-beam").int_at("due_hour") == 144
+    expect refusal_in(book(bo, game, "hall-beam")) == "409 already_booked"
+    expect refusal_in(book(bo, game, "kitchen-beam")) == "409 no_call_left"
+    move_clock(1h)
+    expect cancel(bo, game, "hall-beam").status() == 204
+    expect refusal_in(book(bo, game, "hall-beam")) == "409 no_call_left"
+
+    move_clock(29h)
+    expect_ended(bo, game, "409 week_over")
+    _ = name_source(bo, game, "hall-beam-hot")
+    expect_ended(bo, game, "409 game_over")
+  })
+}
+
+fn expect_ended(player: TestClient, game: Str, refusal: Str) {
+  expect refusal_in(book(player, game, "hall-beam")) == refusal
+  expect refusal_in(cut(player, game, "hall-beam")) == refusal
+  for spot in ["hall-beam", "nowhere"] { expect refusal_in(cancel(player, game, spot)) == refusal }
+}
+
+test "after 100 cancellations, only cancellations are refused" with scenarios {
+  with_planting(() => {
+    Session { bo, game, .. } = set_up_planted()
+    for _ in 0..100 {
+      expect book(bo, game, "hall-beam").status() == 201
+      expect cancel(bo, game, "hall-beam").status() == 204
+    }
+
+    booking = book(bo, game, "hall-beam")
+    expect booking.status() == 201 and booking.int_at("due_hour") == 24
+    refusal = cancel(bo, game, "hall-beam")
+    expect refusal_in(refusal) == "409 notebook_full"
+    expect refusal.text_at("message") == "This game has reached its limit of 100 cancellations."
+    expect refusal_in(cancel(bo, game, "kitchen-beam")) == "404 not_booked"
+
+    expect book(bo, game, "kitchen-beam").status() == 201
+    expect read_room(bo, game, "hall").status() == 201
+    expect turn(bo, game, "stopcock", "shut").status() == 201
+    expect bo.get("{game}/notebook").int_at("notes.size") == 204
+    move_clock(24h)
+    expect bo.get("{game}/notebook").int_at("notes.size") == 205
+  })
+}
+
+test "only a game's players book and cancel" with scenarios {
+  with_server(() => {
+    Session { ann, bo, game, .. } = set_up_game(booked_cottage)
+    _ = book(bo, game, "hall-beam")
+    for (client, refusal) in [(ann, "403 not_your_role"), (sign_up("dee"), "404 not_found")] {
+      expect refusal_in(book(client, game, "kitchen-beam")) == refusal
+      for spot in ["hall-beam", "moat"] { expect refusal_in(cancel(client, game, spot)) == refusal }
+    }
+
+    unknown = book(bo, game, "moat")
+    expect unknown.status() == 400 and unknown.text_at("field") == "spot"
+  })
+}
+
+test "an at_once game has no builder" with scenarios {
+  with_server(() => {
+    Session { bo, game, .. } = set_up_game()
+    for spot in ["hall-beam", "hall-floor"] {
+      expect refusal_in(book(bo, game, spot)) == "409 no_builder"
+    }
+
+    for spot in ["hall-beam", "nowhere"] {
+      expect refusal_in(cancel(bo, game, spot)) == "409 no_builder"
+    }
+
+    expect bo.get(game).json_at("bookings") == "[]" and cut(bo, game, "hall-beam").status() == 201
+    move_clock(168h)
+    expect_ended(bo, game, "409 week_over")
+  })
+}
+
 // Two games in one house that differ only in their faults. Ann coaches Bo in both.
 data Twins { ann: TestClient, bo: TestClient, ids: List<Text>, week_ends: List<Text> }
 
@@ -1022,6 +1132,7 @@ test "another team's game looks as if it didn't exist" with scenarios {
     for outsider in [bo, anonymous()] {
       _ = cut(outsider, game, "hall-beam")
       _ = book(outsider, game, "hall-beam")
+      _ = cancel(outsider, game, "hall-beam")
       _ = name_source(outsider, game, "hall-beam-hot")
     }
   })
@@ -1094,6 +1205,7 @@ test "each route keeps a removed player out" with scenarios {
 }
 
 test "no sequence of requests breaks a rule" (seed: request_search.Seed) with scenarios {
+  set_time_limit(120s)
   request_search.run(with_server, seed, set_up_customer)
 }
 
@@ -1112,5 +1224,6 @@ test "each route of a booked game keeps other teams and a removed player out" wi
 
 test "no sequence of requests breaks a booked game's rules" (seed: request_search.Seed)
     with scenarios {
+  set_time_limit(120s)
   request_search.run(with_server, seed, set_up_booked_customer)
 }

@@ -10,6 +10,7 @@ pub type Action =
   | shut(ValveId)
   | reopen(ValveId)
   | book(SpotId)
+  | cancel(SpotId?)  // This is none for a spot that isn't in the house, which is always refused.
 
 pub type Refusal = not_hidden | already_cut | already_shut | already_open
 
@@ -131,7 +132,7 @@ pub fn Site.refusal(self, action: Action) -> Refusal? {
     :cut(spot) | :book(spot) if @has_hole(spot) => :already_cut
     :shut(valve) if @shut_valves.has(valve) => :already_shut
     :reopen(valve) if not @shut_valves.has(valve) => :already_open
-    :take_readings(_) | :cut(_) | :shut(_) | :reopen(_) | :book(_) => none
+    :take_readings(_) | :cut(_) | :shut(_) | :reopen(_) | :book(_) | :cancel(_) => none
   }
 }
 
@@ -141,7 +142,7 @@ pub spec fn Site.spots_seen(self, action: Action) -> [SpotId] {
     :take_readings(room) => range_list(0, @water.house.spots.size)
       .filter(id => @water.house.spots.get(id)?.room == room and @is_exposed(id))
     :cut(spot) => [spot]
-    :shut(_) | :reopen(_) | :book(_) => []
+    :shut(_) | :reopen(_) | :book(_) | :cancel(_) => []
   }
 }
 
@@ -192,7 +193,7 @@ pub fn Site.apply(edit self, action: Action) -> List<Reading> {
     }
     :shut(valve) => @shut_valves.add(valve)
     :reopen(valve) => _ = @shut_valves.swap_remove(valve)
-    :book(_) => {}
+    :book(_) | :cancel(_) => {}
   }
 
   []

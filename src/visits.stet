@@ -6,7 +6,7 @@ import server/members { Members }
 import server/verbs { Verbs }
 import ./access
 import ./diary { hours_of_notice }
-import ./game { Entry, max_readings, max_shuttings, Refusal }
+import ./game { Entry, max_cancellations, max_readings, max_shuttings, Refusal }
 import ./house { House, SpotId }
 import ./site { Action }
 import ./state { database }
@@ -16,6 +16,7 @@ pub fn add_routes(edit router: http.Router<Text>) {
   router.write("POST /games/:id/readings", take_readings)
   router.write("POST /games/:id/holes", cut_hole)
   router.write("POST /games/:id/bookings", book_hole)
+  router.write("DELETE /games/:id/bookings/:spot", cancel_hole)
   router.write("POST /games/:id/valves", turn_valve)
   router.read("GET /games/:id/notebook", show_notebook)
 }
@@ -40,6 +41,10 @@ fn cut_hole(caller: SignedIn<Text>, request: Request, id: Str, body: SpotToCut) 
 
 fn book_hole(caller: SignedIn<Text>, request: Request, id: Str, body: SpotToCut) -> Response {
   play(caller, request, id, house => :book(body.find_in(house)))
+}
+
+fn cancel_hole(caller: SignedIn<Text>, request: Request, id: Str, spot: Str) -> Response {
+  play(caller, request, id, house => :cancel(house.find_spot(spot)))
 }
 
 type Position = shut | open
@@ -68,6 +73,7 @@ fn play(
     action = action_in(game.house)
     entry = game.play(viewer.id, action, tx.now) catch refusal { fail explain(refusal) }
     state.exercises.put(id, exercise.with_game(game))
+    if action is :cancel(_) { return http.empty(204) }
     Created(note_of(entry, game.house, tx.members)).respond()
   })
 }
@@ -102,10 +108,15 @@ pub fn explain(refusal: Refusal) -> error.Error {
       "The builder has no free call left that's at least {hours_of_notice} hours away.",
       code: "no_call_left",
     )
+    :not_booked => error.new(404, "No booking for that spot is waiting.", code: "not_booked")
+    :too_many_cancellations => error.conflict(
+      "This game has reached its limit of {max_cancellations} cancellations.",
+      code: "notebook_full",
+    )
   }
 }
 
-type Work = took_readings | cut_hole | shut_valve | opened_valve | booked_hole
+type Work = took_readings | cut_hole | shut_valve | opened_valve | booked_hole | cancelled_hole
 
 data Note is Json {
   hour: Int,
@@ -125,6 +136,7 @@ fn note_of(entry: Entry, house: House, accounts: Members) -> Note {
     :shut(valve) => (:shut_valve, house.valves[valve].name)
     :reopen(valve) => (:opened_valve, house.valves[valve].name)
     :book(spot) => (:booked_hole, house.spot_name(spot))
+    :cancel(spot) => (:cancelled_hole, house.spot_name(spot else panic("the spot was booked")))
   }
 
   readings = entry.readings.map(reading => NotedReading {
