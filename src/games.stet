@@ -141,7 +141,13 @@ fn show(caller: SignedIn<Text>, request: Request, id: Str) -> Overview {
 
 pub fn marked_sketch(game: Game, now: Moment) -> Text {
   status = game.status(now)
-  sketch.draw(game.house, sketch.Marks { stains: status.stains, holes: status.holes })
+  bookings = if game.cutting is :booked {
+    status.bookings.map(booking => booking.spot)
+  } else {
+    none
+  }
+
+  sketch.draw(game.house, sketch.Marks { stains: status.stains, holes: status.holes, bookings })
 }
 
 fn show_sketch(caller: SignedIn<Text>, request: Request, id: Str) -> Response {

@@ -765,6 +765,8 @@ test "a booked hole is cut at its hour, though nobody visits" with scenarios {
     waiting = ann.get(game)
     expect waiting.json_at("bookings") == `[{"spot":"landing-beam","due_hour":24}]`
     expect waiting.json_at("holes") == "[]" and waiting.int_at("bill_so_far.holes") == 0
+    expect ann.get("{game}/sketch").body.contains("|v|=?=<<<")
+    expect not ann.get("{at_once}/sketch").body.contains("?")
     expect read_room(bo, game, "landing").int_at("readings.size") == 3
 
     move_clock(1h)
@@ -780,6 +782,7 @@ test "a booked hole is cut at its hour, though nobody visits" with scenarios {
 
     overview = ann.get(game)
     expect overview.json_at("bookings") == "[]" and overview.int_at("bill_so_far.holes") == 300
+    expect ann.get("{game}/sketch").body.contains("|v|=#=<<<")
     report = name_source(cy, game, "landing-beam-hot")
     expect report.int_at("bill.water_damage") == 1_696
     expect report.int_at("bill.avoidable_damage") == 548 and report.int_at("score.total") == 920

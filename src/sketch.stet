@@ -11,6 +11,8 @@ const key = """
   ~        a stain                          #    a hole
   """
 
+const booking_key = "?        a hole that's booked, and not cut yet\n"
+
 table letter(service: Service) -> Str {
   :cold     => "c"
   :hot      => "h"
@@ -19,7 +21,12 @@ table letter(service: Service) -> Str {
   :downpipe => "d"
 }
 
-pub data Marks { stains: List<SpotId> = [], holes: List<SpotId> = [] }
+// `bookings` is none unless the game has a builder.
+pub data Marks {
+  stains: List<SpotId> = [],
+  holes: List<SpotId> = [],
+  bookings: List<SpotId>? = none,
+}
 
 pub fn draw(house: House, marks: Marks) -> Text {
   var text = ""
@@ -29,7 +36,7 @@ pub fn draw(house: House, marks: Marks) -> Text {
     for row in 0..cells[0].size { text.add("|{cells.map(cell => cell[row]).join("")}\n") }
   }
 
-  "{text}\n{key}\n"
+  "{text}\n{key}\n{if marks.bookings is none { "" } else { booking_key }}"
 }
 
 // Returns a room's lines, from its beam down to its floor, with its wall and cavity on the right.
@@ -46,7 +53,7 @@ fn draw_room(house: House, room: RoomId, marks: Marks) -> List<Text> {
   }
 
   beam_pipes = house.pipes.filter(pipe => pipe.spot == beam).map(pipe => letter(pipe.service))
-  beam_hole = if marks.holes.has(beam) { "#" } else { "=" }
+  beam_hole = cover(marks, beam, "=")
   beam_line = "={beam_hole}={slope}={beam_pipes.join("")}".pad_end(room_width, '=')
   var lines: List<Text> = [beam_line + if outlet == cavity { "|v|" } else { "===" }]
 
@@ -60,7 +67,7 @@ fn draw_room(house: House, room: RoomId, marks: Marks) -> List<Text> {
   wall = surface(marks, house.spot_in(room, :wall), "|")
   cavity_pipes = house.pipes.filter(pipe => pipe.spot == cavity).map(pipe => letter(pipe.service))
   for row, inside in insides {
-    face = if row == 2 and marks.holes.has(cavity) { "#" } else { wall }
+    face = if row == 2 { cover(marks, cavity, wall) } else { wall }
     lines.push("{inside}{face}{cavity_pipes.get(row) else " "}|")
   }
 
@@ -69,4 +76,10 @@ fn draw_room(house: House, room: RoomId, marks: Marks) -> List<Text> {
 
 fn surface(marks: Marks, spot: SpotId, clean: Str) -> Str {
   if marks.stains.has(spot) { "~" } else { clean }
+}
+
+// What's drawn where the hole to a hidden spot goes.
+fn cover(marks: Marks, spot: SpotId, intact: Str) -> Str {
+  if marks.holes.has(spot) { return "#" }
+  if marks.bookings is some(booked) and booked.has(spot) { "?" } else { intact }
 }

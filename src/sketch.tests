@@ -19,3 +19,12 @@ test "a sketch shows slopes, pipes, stains and holes" {
     |~~~~~~~~~~~~~| |_____________| |_____________| |_____________| |
     """
 }
+
+test "a booking has its own mark, which is in the key only if there's a builder" {
+  bookings = ["pantry-beam", "kitchen-cavity"].map(name => spot(name))
+  lines = draw(cottage, Marks { holes: [spot("hall-beam")], bookings }).lines()
+  expect lines[5] == "|=?=>>>=x===========>>>=chx=======#=>>>=chx=========vvv=x========"
+  expect lines[8] == "|             | |             ? |             |x|             | |"
+  expect lines.last() == "?        a hole that's booked, and not cut yet"
+  expect draw(cottage, Marks {}).ends_with("#    a hole\n")
+}
