@@ -989,6 +989,30 @@ test "an at_once game has no builder" with scenarios {
   })
 }
 
+// The last version without bookings wrote these, on 2027-01-07. Bo had made four moves in one game.
+const old_journal: [u8] = embed "pinned/before-bookings.journal"
+const old_notebook: Str = embed "pinned/before-bookings-notebook.json"
+const old_game = "/games/066481290489d05274a2c61fe3c9d2dc"
+const old_session = "Bearer [REDACTED]"
+
+test "a game that was saved before there were bookings is at_once, and keeps its notes"
+    with scenarios {
+  scenarios.run(main, autostart: false, files: [("data/state.1", old_journal)], () => {
+    move_clock(-52 * day)
+    start([])
+    bo = as_user("bo").with_header("authorization", old_session)
+    overview = bo.get(old_game)
+    expect overview.text_at("cutting") == "at_once" and overview.json_at("bookings") == "[]"
+    expect refusal_in(book(bo, old_game, "hall-beam")) == "409 no_builder"
+    expect refusal_in(cancel(bo, old_game, "hall-beam")) == "409 no_builder"
+
+    notebook = old_notebook.replace("\n", "")
+    expect bo.get("{old_game}/notebook").body == notebook
+    expect cut(bo, old_game, "hall-beam").status() == 201
+    expect bo.get("{old_game}/notebook").body.starts_with(notebook.trim_suffix(`]}`))
+  })
+}
+
 // Two games in one house that differ only in their faults. Ann coaches Bo in both.
 data Twins { ann: TestClient, bo: TestClient, ids: List<Text>, week_ends: List<Text> }
 
