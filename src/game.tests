@@ -80,6 +80,22 @@ test "a team that has reached both limits can still open a valve, cut a hole and
   game.finish(none, start)
 }
 
+test "bookings count toward neither of the other limits, and go on once both are reached" {
+  var game = Game {
+    ..game_after(List.filled(1_999, Action.take_readings(0)) + turns(999)),
+    cutting: :booked,
+  }
+
+  beam = spot("hall-beam")
+  for action in [Action.book(beam), :cancel(beam), :shut(0), :take_readings(0)] {
+    _ = game.play("bo", action, start)
+  }
+
+  expect game.play("bo", :take_readings(0), start) fails :too_many_readings
+  expect game.play("bo", :shut(1), start) fails :too_many_shuttings
+  for action in [Action.book(beam), :cancel(beam)] { _ = game.play("bo", action, start) }
+}
+
 test "a game that was saved with over 1,000 shuttings takes no more, but its valves open" {
   var game = game_after(turns(998) + [:shut(0), :shut(1), :shut(2), :shut(3)])
   for id in 0..4 { _ = game.play("bo", :reopen(id), start) }

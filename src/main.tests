@@ -10,6 +10,7 @@ import server/scenarios {
 import server/two_worlds
 import server/verbs { Verbs }
 import ./fault { Fault, LeakRate }
+import ./game { Cutting }
 import ./games { NewGame }
 
 fn with_server(scenario: fn()) { scenarios.run(main, scenario) }
@@ -379,12 +380,13 @@ const bodies: List<Text> = [
 // Each body is sent twice, so that some are refused as repeats.
 test "a game's routes all refuse in words, and a 403 names the role that the caller lacks"
     with scenarios {
-  (caller, hours) = (each("coach", "player", "outsider"), each(0, 168))
+  (caller, hours) = (each("coach", "player", "outsider"), each(0, 140, 168))
+  house = each(cottage_one, booked_cottage)
   with_server(() => {
     Session { ann, bo, .. } = set_up_game()
     client = if caller == "coach" { ann } else if caller == "player" { bo } else { sign_up("dee") }
     routes = served_routes().filter(((_, path)) => path.contains(":id"))
-    started = routes.map(_ => start_game(ann))
+    started = routes.map(_ => start_game(ann, house))
     for game in started { _ = add_player(ann, game, "bo") }
     move_clock(1h * hours)
     for at, (method, route) in routes {
@@ -1013,12 +1015,49 @@ test "a game that was saved before there were bookings is at_once, and keeps its
   })
 }
 
+test "players who book at once never share a call or a spot" with scenarios {
+  with_server(() => {
+    Session { ann, bo, cy, game } = set_up_game(booked_cottage)
+    wanted = [(bo, "hall-beam"), (cy, "hall-beam"), (cy, "hall-cavity")]
+    replies =
+      simulate(only: [], () => tasks.map(wanted, ((player, spot)) => book(player, game, spot)))
+    expect replies.map(reply => reply.status()).sorted() == [201, 201, 409]
+    taken = replies.filter(reply => reply.status() == 201)
+    expect taken.map(reply => reply.int_at("due_hour")).sorted() == [24, 48]
+
+    statuses = tasks.map([bo, cy], player => cancel(player, game, "hall-beam").status())
+    expect statuses.sorted() == [204, 404]
+    move_clock(48h)
+    expect ann.get(game).json_at("holes") == `["hall-cavity"]`
+  })
+}
+
+test "whatever fails, a booking or a cancellation that's retried is made once" with scenarios {
+  with_server(() => {
+    Session { ann, bo, game, .. } = set_up_game(booked_cottage)
+    _ = book(bo, game, "hall-beam")
+    (booker, canceller) =
+      (bo.with_header("idempotency-key", "b"), bo.with_header("idempotency-key", "c"))
+    first = simulate(() => {
+      _ = cancel(canceller, game, "hall-beam")
+      book(booker, game, "hall-cavity")
+    })
+
+    expect cancel(canceller, game, "hall-beam").status() == 204
+    again = book(booker, game, "hall-cavity")
+    expect again.status() == 201 and (first.end is not :status(201) or again.body == first.body)
+    expect notes_in(ann, game).size == 3
+    move_clock(48h)
+    expect ann.get(game).json_at("holes") == `["hall-cavity"]`
+  })
+}
+
 // Two games in one house that differ only in their faults. Ann coaches Bo in both.
 data Twins { ann: TestClient, bo: TestClient, ids: List<Text>, week_ends: List<Text> }
 
-fn set_up_twins(leaks: [(Str, LeakRate)]) -> Twins {
+fn set_up_twins(leaks: [(Str, LeakRate)], cutting: Cutting = :at_once) -> Twins {
   (ann, bo) = (sign_up("ann"), sign_up("bo"))
-  house = NewGame { style: :cottage, number: 1 }
+  house = NewGame { style: :cottage, number: 1, cutting }
   started = leaks.map(((pipe, rate)) => plant_game(ann, house, pipe, rate))
   twins = Twins {
     ann,
@@ -1141,6 +1180,27 @@ test "no reply tells how far away a leak is, or how fast, until its damp is meas
     expect twins.read("landing").status() == 201 and twins.cut("hall-cavity").status() == 201
     twins.look_around()
     expect twins.sources() == ["landing-beam-hot", other]
+  })
+}
+
+test "no reply tells a booking at the source from any other, until its hole is cut" with scenarios {
+  with_planting(() => {
+    twins = set_up_twins([("landing-beam-hot", 400), ("landing-beam-cold", 400)], :booked)
+    for spot in ["landing-beam", "hall-cavity"] {
+      body = json.object().put("spot", spot).finish()
+      expect twins.post(twins.bo, "bookings", body).status() == 201
+      expect twins.post(twins.bo, "bookings", body).status() == 409
+    }
+
+    move_clock(23h)
+    expect twins.call(twins.bo, "DELETE", "/games/:id/bookings/hall-cavity", "").status() == 204
+    expect twins.read("landing").int_at("readings.size") == 3
+    twins.look_around()
+
+    move_clock(1h)
+    notebooks = twins.ids.map(id => twins.bo.get("/games/{id}/notebook"))
+    expect notebooks.map(notebook => notebook.text_at("notes.4.readings.0.dripping"))
+      == twins.sources()
   })
 }
 
