@@ -64,5 +64,7 @@ None.
   Cancelling one gets `not_booked`, after `game_over`, `week_over` and `no_builder`.
 - Only a `booked_hole` note has a `due_hour`. It stays in the notebook if its booking is cancelled
   or dropped.
+- A booked game's overview, sketch and notebook wait for any cancellation or verdict of it that's
+  being saved, so that nobody is shown a hole that then isn't cut.
 - Deleting an account deletes the games that it coached, and takes it off its teams, shortly after
   the reply. Its moves in other games stay, with no name.

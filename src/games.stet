@@ -12,6 +12,7 @@ import ./game { Cutting, Game, Hour, week }
 import ./house { House, Pounds }
 import ./sketch
 import ./state { database, Exercise }
+import ./turns
 
 pub fn add_routes(edit router: http.Router<Text>) {
   router.write("POST /games", start)
@@ -131,7 +132,7 @@ pub fn overview(id: Str, exercise: Exercise, game: Game, now: Moment) -> Overvie
 }
 
 fn show(caller: SignedIn<Text>, request: Request, id: Str) -> Overview {
-  now = Clock.now()
+  now = turns.settled_now(caller, id)
   database.read(request, state => {
     viewer = access.viewer_for(caller)
     exercise = access.exercise(state, viewer, id, :watch)
@@ -151,7 +152,7 @@ pub fn marked_sketch(game: Game, now: Moment) -> Text {
 }
 
 fn show_sketch(caller: SignedIn<Text>, request: Request, id: Str) -> Response {
-  now = Clock.now()
+  now = turns.settled_now(caller, id)
   database.read(request, state => {
     viewer = access.viewer_for(caller)
     game = access.game_in(viewer, access.exercise(state, viewer, id, :watch))

@@ -5,7 +5,7 @@ import server/access_test { Customer }
 import server/request_search
 import server/scenarios {
   Reply, TestClient, anonymous, as_user, becomes_true, day, kill, move_clock, power_loss,
-  served_routes, start, wait,
+  served_routes, set_disk_fault, start, wait,
 }
 import server/two_worlds
 import server/verbs { Verbs }
@@ -1049,6 +1049,32 @@ test "whatever fails, a booking or a cancellation that's retried is made once" w
     expect notes_in(ann, game).size == 3
     move_clock(48h)
     expect ann.get(game).json_at("holes") == `["hall-cavity"]`
+  })
+}
+
+test "nobody sees a hole while the move that stopped it is still being saved" with scenarios {
+  is_cancelled = each(true, false)
+  with_planting(() => {
+    Session { bo, cy, game, .. } = set_up_planted()
+    _ = book(bo, game, "landing-beam")
+    paths = ["", "/sketch", "/notebook"].map(page => "{game}{page}")
+    move_clock(24h - 2s)
+    set_disk_fault(:slow(4s))
+    (stopped, seen) = tasks.all(
+      () => if is_cancelled {
+        cancel(bo, game, "landing-beam")
+      } else {
+        name_source(bo, game, "hall-beam-hot")
+      },
+      () => {
+        wait(3s)
+        tasks.map(paths, path => cy.get(path).body)
+      },
+    )
+
+    expect stopped.status() == if is_cancelled { 204 } else { 200 }
+    expect not seen[2].contains("dripping")
+    expect seen == paths.map(path => cy.get(path).body)
   })
 }
 

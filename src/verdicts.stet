@@ -6,6 +6,7 @@ import server/verbs { Verbs }
 import ./access
 import ./report { Report }
 import ./state { database }
+import ./turns
 import ./visits
 
 pub fn add_routes(edit router: http.Router<Text>) {
@@ -17,12 +18,12 @@ pub fn add_routes(edit router: http.Router<Text>) {
 data Answer is Json { source: Text }
 
 fn name_source(caller: SignedIn<Text>, request: Request, id: Str, answer: Answer) -> Response {
-  finish(caller, request, id, answer.source)
+  turns.in_turn(caller, id, () => finish(caller, request, id, answer.source))
 }
 
 // For a coach whose team never answers.
 fn close(caller: SignedIn<Text>, request: Request, id: Str) -> Response {
-  finish(caller, request, id, none)
+  turns.in_turn(caller, id, () => finish(caller, request, id, none))
 }
 
 fn finish(caller: SignedIn<Text>, request: Request, id: Str, source: Str?) -> Response {

@@ -11,6 +11,7 @@ import ./house { House, SpotId }
 import ./site { Action }
 import ./state { database }
 import ./teams { Person }
+import ./turns
 
 pub fn add_routes(edit router: http.Router<Text>) {
   router.write("POST /games/:id/readings", take_readings)
@@ -44,7 +45,11 @@ fn book_hole(caller: SignedIn<Text>, request: Request, id: Str, body: SpotToCut)
 }
 
 fn cancel_hole(caller: SignedIn<Text>, request: Request, id: Str, spot: Str) -> Response {
-  play(caller, request, id, house => :cancel(house.find_spot(spot)))
+  turns.in_turn(
+    caller,
+    id,
+    () => play(caller, request, id, house => :cancel(house.find_spot(spot))),
+  )
 }
 
 type Position = shut | open
@@ -159,7 +164,8 @@ fn note_of(entry: Entry, house: House, accounts: Members) -> Note {
 data Notebook is Json { notes: List<Note> }
 
 fn show_notebook(caller: SignedIn<Text>, request: Request, id: Str) -> Notebook {
-  (accounts, now) = (database.members(), Clock.now())
+  now = turns.settled_now(caller, id)
+  accounts = database.members()
   database.read(request, state => {
     viewer = access.viewer_for(caller)
     game = access.game_in(viewer, access.exercise(state, viewer, id, :watch))
