@@ -58,7 +58,7 @@ pub fn exercise(state: State, viewer: Viewer, id: Str, activity: Activity) -> Ex
   found
 }
 
-pub fn game_in(viewer: Viewer, found: Exercise) -> Game {
+pub fn game_in(viewer: Viewer, found: Exercise) -> read Game {
   claim succeeds == (viewer.id == found.coach or found.players.has(viewer.id))
 
   if not may(viewer, found, :watch) { fail error.not_found() }

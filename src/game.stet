@@ -95,7 +95,9 @@ pub fn Game.follows(self, earlier: Game) -> Bool {
 }
 
 // All that has been done in the house by this hour, by the team and by the builder.
-pub fn Game.timeline(self, hour: Hour) -> List<Move> { diary.with_cuts(@moves, hour) }
+pub fn Game.timeline(self, hour: Hour) -> List<Move> {
+  if @cutting is :booked { diary.with_cuts(@moves, hour) } else { @moves }
+}
 
 // A move, and what its player saw.
 pub data Entry { move: Move, readings: List<Reading> }
@@ -183,7 +185,10 @@ fn Game.replay(self, moves: [Move], hour: Hour) -> (Site, List<Entry>) {
   (site, entries)
 }
 
-fn Game.site_at(self, hour: Hour) -> Site { @replay(@timeline(hour), hour).0 }
+fn Game.site_at(self, hour: Hour) -> Site {
+  if @cutting is :at_once { return @replay(@moves, hour).0 }  // This saves copying the moves.
+  @replay(@timeline(hour), hour).0
+}
 
 pub fn Game.notebook(self, now: Moment) -> List<Entry> {
   claim if @timeline(@hour_at(now)) returns moves {

@@ -30,7 +30,7 @@ fn finish(caller: SignedIn<Text>, request: Request, id: Str, source: Str?) -> Re
   database.write(request, caller, (state, tx) => {
     viewer = access.writer_for(tx)
     exercise = access.exercise(state, viewer, id, if source is none { :coach } else { :play })
-    var game = access.game_in(viewer, exercise)
+    var game = copy access.game_in(viewer, exercise)
     named = source.map(name => {
       error.check_field("source", game.house.find_pipe(name), "isn't a pipe in this house")
     })

@@ -74,7 +74,7 @@ fn play(
   database.write(request, caller, (state, tx) => {
     viewer = access.writer_for(tx)
     exercise = access.exercise(state, viewer, id, :play)
-    var game = access.game_in(viewer, exercise)
+    var game = copy access.game_in(viewer, exercise)
     action = action_in(game.house)
     entry = game.play(viewer.id, action, tx.now) catch refusal { fail explain(refusal) }
     state.exercises.put(id, exercise.with_game(game))
