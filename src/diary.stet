@@ -2,6 +2,7 @@
 // game saves only its team's moves, and all of this is worked out from those. So a hole is cut
 // whether or not anyone visits, and none of this can depend on the fault.
 import ./game { Hour, Move }
+import ./history
 import ./house { SpotId }
 
 const calls: List<Hour> = [24, 48, 72, 96, 120, 144]
@@ -14,8 +15,12 @@ pub fn Booking.is_waiting(self, hour: Hour) -> Bool { hour < @due_hour }
 
 // The bookings that weren't cancelled, whether they're waiting or have been cut.
 pub fn bookings(moves: [Move]) -> List<Booking> {
+  claim result == history.bookings(moves)
+
   var booked = List<Booking>()
-  for move in moves {
+  for done, move in moves {
+    invariant booked == history.bookings(moves[..done])
+
     if move.action is :book(spot) {
       due_hour = move.due_hour else panic("a booking is saved with its hour")
       booked.push(Booking { spot, player: move.player, due_hour })
@@ -36,8 +41,41 @@ pub fn free_call(booked: [Booking], hour: Hour) -> Hour? {
 
 // The moves, and each cut that's due by this hour, ahead of the moves of its own hour.
 pub fn with_cuts(moves: [Move], hour: Hour) -> List<Move> {
+  // The team's own moves are all there, in order.
+  claim result.filter(move => move.action is not :cut(_))
+    == moves.filter(move => move.action is not :cut(_))
+
+  // A booked spot is cut exactly once if its hour has come, and not at all before that.
+  claim if history.is_well_booked(moves) {
+    every booking in history.bookings(moves) {
+      result.count(move => move.action == :cut(booking.spot))
+        == if booking.due_hour <= hour { 1 } else { 0 }
+    }
+  }
+
+  // Every cut was booked, for that hour and by that player.
+  claim if history.is_well_booked(moves) {
+    history.has_only_cuts_for(result, history.bookings(moves))
+  }
+
+  // A cut is the first thing to happen in its hour, so no call has two.
+  claim if history.is_well_booked(moves) { history.has_cuts_first(result) }
+
+  booked = bookings(moves)
   var merged = copy moves
-  for booking in bookings(moves) {
+  for done, booking in booked {
+    invariant merged.filter(move => move.action is not :cut(_))
+      == moves.filter(move => move.action is not :cut(_))
+    invariant if history.is_well_booked(moves) {
+      every spot: SpotId {
+        merged.count(move => move.action == :cut(spot))
+          == booked[..done].count(other => other.spot == spot and other.due_hour <= hour)
+      }
+    }
+
+    invariant if history.is_well_booked(moves) { history.has_only_cuts_for(merged, booked[..done]) }
+    invariant if history.is_well_booked(moves) { history.has_cuts_first(merged) }
+
     if booking.is_waiting(hour) { continue }
     cut = Move { hour: booking.due_hour, player: booking.player, action: :cut(booking.spot) }
     at = merged.find_where(move => move.hour >= cut.hour) else merged.size

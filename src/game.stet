@@ -60,6 +60,8 @@ pub fn Game.new(
   started: Moment,
   cutting: Cutting = :at_once,
 ) -> Game {
+  claim history.is_well_booked(result.moves)
+
   Game { house, fault, started, cutting }
 }
 
@@ -96,6 +98,12 @@ pub fn Game.follows(self, earlier: Game) -> Bool {
 
 // All that has been done in the house by this hour, by the team and by the builder.
 pub fn Game.timeline(self, hour: Hour) -> List<Move> {
+  claim if @cutting is :at_once {
+    result == @moves
+  } else {
+    result == diary.with_cuts(@moves, hour)
+  }
+
   if @cutting is :booked { diary.with_cuts(@moves, hour) } else { @moves }
 }
 
@@ -216,6 +224,12 @@ fn Game.limit_refusal(self, action: Action) -> Refusal? {
 }
 
 fn Game.call_for(self, spot: SpotId, hour: Hour) -> Hour {
+  claim succeeds == history.suits_diary(:booked, @moves, :book(spot), hour)
+  claim if succeeds {
+    history.is_free(@moves, result, hour)
+      and every call in 0..result { not history.is_free(@moves, call, hour) }
+  }
+
   booked = diary.bookings(@moves)
   if booked.any(booking => booking.spot == spot) { fail Refusal.already_booked }
   diary.free_call(booked, hour) else fail Refusal.no_call_left
@@ -234,7 +248,7 @@ pub fn Game.play(edit self, player: Str, action: Action, now: Moment) -> Entry {
   }
 
   claim if succeeds { old @verdict is none and result.move.hour < week }
-  claim @fault == old @fault and @verdict == old @verdict
+  claim @fault == old @fault and @verdict == old @verdict and @cutting == old @cutting
   claim if succeeds { result.move.player == player }
   claim if succeeds {
     if (old self).timeline(result.move.hour) returns done {
@@ -250,19 +264,43 @@ pub fn Game.play(edit self, player: Str, action: Action, now: Moment) -> Entry {
     }
   }
 
-  // However many moves a team has made, it can open a valve that's shut and cut a new hole.
+  // However many moves a team has made, it can open a valve that's shut. It can cut a new hole in
+  // an at_once game, and book one in a booked game while there's a call for it.
   claim if old @verdict is none and (old self).hour_at(now) < week {
-    if action is :reopen(_) | :cut(_) and history.is_possible(@house, old @moves, action) {
-      succeeds
+    if (old self).timeline((old self).hour_at(now)) returns done {
+      if history.is_possible(@house, done, action) {
+        match action {
+          :reopen(_) => succeeds
+          :cut(_) => succeeds == (@cutting is :at_once)
+          :book(_) =>
+            succeeds == history.suits_diary(@cutting, old @moves, action, (old self).hour_at(now))
+          else => true
+        }
+      }
     }
   }
 
   // Every move that makes sense and is within its limit is taken, wherever the fault is.
-  claim succeeds
-    == (old @verdict is none
-      and (old self).hour_at(now) < week
-      and history.is_within_limit(old @moves, action)
-      and history.is_possible(@house, old @moves, action))
+  claim if (old self).timeline((old self).hour_at(now)) returns done {
+    succeeds
+      == (old @verdict is none
+        and (old self).hour_at(now) < week
+        and history.is_within_limit(old @moves, action)
+        and history.suits_diary(@cutting, old @moves, action, (old self).hour_at(now))
+        and history.is_possible(@house, done, action))
+  }
+
+  // A booking takes the earliest free call.
+  claim if succeeds and action is :book(_) {
+    result.move.due_hour is some(due)
+      and history.is_free(old @moves, due, result.move.hour)
+      and every call in 0..due { not history.is_free(old @moves, call, result.move.hour) }
+  }
+
+  // A game starts with no moves, and only this adds one, so every booked game is well booked.
+  claim if @cutting is :booked and history.is_well_booked(old @moves) {
+    history.is_well_booked(@moves)
+  }
 
   hour = @hour_at(now)
   if @verdict is not none { fail Refusal.game_over }
@@ -276,6 +314,10 @@ pub fn Game.play(edit self, player: Str, action: Action, now: Moment) -> Entry {
   due_hour = if action is :book(spot) { @call_for(spot, hour) } else { none }
   entry = Entry { move: Move { hour, player, action, due_hour }, readings: site.apply(action) }
   @moves.push(entry.move)
+  proof if @cutting is :booked and history.is_well_booked(old @moves) {
+    history.stays_well_booked(old @moves, @moves, entry.move)
+  }
+
   entry
 }
 
@@ -294,6 +336,11 @@ pub fn Game.finish(edit self, named: PipeId?, now: Moment) {
 
 // These are earliest first. A verdict drops them all.
 fn Game.waiting_bookings(self, hour: Hour) -> List<Booking> {
+  claim every booking: Booking {
+    result.has(booking)
+      == (@verdict is none and history.bookings(@moves).has(booking) and hour < booking.due_hour)
+  }
+
   if @verdict is not none { return [] }
   diary.bookings(@moves)
     .filter(booking => booking.is_waiting(hour))
@@ -314,13 +361,15 @@ pub data Status {
 
 pub fn Game.status(self, now: Moment) -> Status {
   // Only the stains depend on the fault, and they're all on surfaces.
-  claim result.hour == @hour_at(now) and result.holes == history.cuts(@moves)
-  claim result.cost_of_holes == history.cost_of_holes(@house, @moves)
-  claim result.loss_of_use == history.loss_of_use(@house, @moves, result.hour)
+  claim result.hour == @hour_at(now) and result.holes == history.cuts(@timeline(result.hour))
+  claim result.bookings == @waiting_bookings(result.hour)
+  claim result.cost_of_holes == history.cost_of_holes(@house, @timeline(result.hour))
+  claim result.loss_of_use == history.loss_of_use(@house, @timeline(result.hour), result.hour)
 
   // A valve stays as the team left it, until the verdict opens them all.
   claim every valve: ValveId {
-    result.shut_valves.has(valve) == (@verdict is none and history.is_shut(@moves, valve, week))
+    result.shut_valves.has(valve)
+      == (@verdict is none and history.is_shut(@timeline(result.hour), valve, week))
   }
 
   claim every later in 0..result.shut_valves.size {
@@ -349,10 +398,10 @@ pub fn Game.status(self, now: Moment) -> Status {
 
 // The hours that the leak ran for, from its start to the end of the week. Until the verdict, only a
 // valve that feeds it stops it. From then on, only the repair of its own pipe does.
-pub spec fn Game.hours_leaked(self, hours_unnoticed: Int) -> Int {
+pub spec fn Game.hours_leaked(self, timeline: [Move], hours_unnoticed: Int) -> Int {
   (some(verdict), some(pipe)) = (@verdict, @house.pipes.get(@fault.pipe)) else return 0
   hours_unnoticed
-    + history.hours_fed(@moves, pipe, verdict.hour)
+    + history.hours_fed(timeline, pipe, verdict.hour)
     + if verdict.named == @fault.pipe { 0 } else { week - verdict.hour }
 }
 
@@ -361,14 +410,17 @@ pub fn Game.final_site(self) -> Site? {
   // The truth is told once the game is over, and not before.
   claim (result is none) == (@verdict is none)
   claim if result is some(site) { site.fault == @fault and site.water.house == @house }
-  claim if result is some(site) {
-    site.hour == week and site.water.leaked == @fault.rate * @hours_leaked(site.water.age - week)
+  claim if result is some(site) and @verdict is some(verdict) {
+    site.hour == week
+      and site.water.leaked
+        == @fault.rate * @hours_leaked(@timeline(verdict.hour), site.water.age - week)
   }
 
   claim if result is some(site) and @verdict is some(verdict) {
-    site.holes.map(hole => hole.spot) == history.cuts(@moves)
-      and site.holes.sum(hole => hole.price) == history.cost_of_holes(@house, @moves)
-      and site.loss_of_use == history.loss_of_use(@house, @moves, verdict.hour)
+    timeline = @timeline(verdict.hour)
+    site.holes.map(hole => hole.spot) == history.cuts(timeline)
+      and site.holes.sum(hole => hole.price) == history.cost_of_holes(@house, timeline)
+      and site.loss_of_use == history.loss_of_use(@house, timeline, verdict.hour)
   }
 
   verdict = try @verdict

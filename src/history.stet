@@ -1,6 +1,7 @@
-// What a team's moves come to, said plainly from the moves alone, for the claims in game.stet and
-// report.stet. None of this is built.
-import ./game { Move, week }
+// What a team's moves come to, said plainly from the moves alone, for the claims in game.stet,
+// diary.stet and report.stet. None of this is built.
+import ./diary { Booking }
+import ./game { Cutting, Move, week }
 import ./house { House, Pipe, SpotId, ValveId }
 import ./site { Action }
 
@@ -44,7 +45,7 @@ pub spec fn cost_of_holes(house: House, moves: [Move]) -> Int {
     }
 }
 
-// Whether the action would do anything after these moves.
+// Whether the house, as these moves left it, allows the action.
 pub spec fn is_possible(house: House, moves: [Move], action: Action) -> Bool {
   match action {
     :take_readings(_) | :cancel(_) => true
@@ -63,6 +64,99 @@ pub spec fn is_within_limit(moves: [Move], action: Action) -> Bool {
     :cancel(_) => moves.count(move => move.action is :cancel(_)) < 100
     :cut(_) | :reopen(_) | :book(_) => true
   }
+}
+
+// The bookings that were made, and not cancelled since.
+pub spec fn bookings(moves: [Move]) -> [Booking] {
+  last = moves.last() else return []
+  earlier = bookings(moves[..moves.size - 1])
+  if last.action is :cancel(spot) { return earlier.filter(booking => booking.spot != spot) }
+  (:book(spot), some(due_hour)) = (last.action, last.due_hour) else return earlier
+  earlier + [Booking { spot, player: last.player, due_hour }]
+}
+
+pub spec fn is_call(hour: Int) -> Bool { hour is 24 | 48 | 72 | 96 | 120 | 144 }
+
+// Whether a booking that's made at `hour` could have this call.
+pub spec fn is_free(moves: [Move], call: Int, hour: Int) -> Bool {
+  is_call(call)
+    and call - hour >= 6
+    and every booking in bookings(moves) { booking.due_hour != call }
+}
+
+// Whether this kind of game, with the bookings that it has, allows the action at this hour.
+pub spec fn suits_diary(cutting: Cutting, moves: [Move], action: Action, hour: Int) -> Bool {
+  match action {
+    :cut(_) => cutting is :at_once
+    :book(spot) => cutting is :booked
+      and (every booking in bookings(moves) { booking.spot != spot })
+      and any call in 0..week { is_free(moves, call, hour) }
+    :cancel(spot) => cutting is :booked
+      and any booking in bookings(moves) { booking.spot == spot and hour < booking.due_hour }
+    :take_readings(_) | :shut(_) | :reopen(_) => true
+  }
+}
+
+// Whether the team has cut no holes itself, and each booking has a spot and a call of its own.
+pub spec fn is_well_booked(moves: [Move]) -> Bool {
+  booked = bookings(moves)
+  (every move in moves { move.action is not :cut(_) }) and every booking in booked {
+    is_call(booking.due_hour)
+      and booked.count(other => other.spot == booking.spot) == 1
+      and booked.count(other => other.due_hour == booking.due_hour) == 1
+  }
+}
+
+spec fn is_cut_for(move: Move, booking: Booking) -> Bool {
+  move.action == :cut(booking.spot)
+    and move.hour == booking.due_hour
+    and move.player == booking.player
+}
+
+pub spec fn has_only_cuts_for(moves: [Move], booked: [Booking]) -> Bool {
+  every move in moves {
+    if move.action is :cut(_) {
+      any booking in booked { is_cut_for(move, booking) }
+    }
+  }
+}
+
+// Whether all that comes before a cut is from an earlier hour.
+pub spec fn has_cuts_first(moves: [Move]) -> Bool {
+  every at, move in moves {
+    if move.action is :cut(_) {
+      every earlier in 0..at { moves[earlier].hour < move.hour }
+    }
+  }
+}
+
+pub proof fn stays_well_booked(earlier: [Move], later: [Move], move: Move) {
+  require later == earlier + [move], is_well_booked(earlier), move.action is not :cut(_)
+  require if move.action is :book(spot) and move.due_hour is some(due) {
+    is_call(due)
+      and every booking in bookings(earlier) { booking.spot != spot and booking.due_hour != due }
+  }
+
+  claim is_well_booked(later) by { cases move.action }
+
+  if move.action is :cancel(spot) {
+    left = bookings(later)
+    prove every kept in left {
+      left.count(other => other.spot == kept.spot) == 1
+        and left.count(other => other.due_hour == kept.due_hour) == 1
+    } by {
+      cancelling_adds_no_clash(bookings(earlier), spot, kept)
+    }
+  }
+}
+
+proof fn cancelling_adds_no_clash(booked: [Booking], spot: SpotId?, kept: Booking) {
+  spec left = booked.filter(booking => booking.spot != spot)
+
+  claim left.count(other => other.spot == kept.spot)
+    <= booked.count(other => other.spot == kept.spot)
+  claim left.count(other => other.due_hour == kept.due_hour)
+    <= booked.count(other => other.due_hour == kept.due_hour)
 }
 
 pub proof fn move_leaves_the_past(house: House, moves: [Move], done: Int, pipe: Pipe, hours: Int) {

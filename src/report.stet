@@ -45,17 +45,20 @@ pub fn on(game: Game) -> Report? {
   }
 
   // The leak ran at its full rate whenever its own valves and its own repair didn't stop it.
-  claim if result is some(report) {
+  claim if result is some(report) and game.verdict is some(verdict) {
     if game.hidden_fault().run_until_noticed(game.house) returns callout {
-      report.water_ml.leaked == report.leak_ml_per_hour * game.hours_leaked(callout.water.age)
+      report.water_ml.leaked
+        == report.leak_ml_per_hour
+          * game.hours_leaked(game.timeline(verdict.hour), callout.water.age)
     }
   }
 
   // Each hole that was cut is billed once and costs points, and so does each hour of a shut valve.
   claim if result is some(report) and game.verdict is some(verdict) {
-    cuts = history.cuts(game.moves)
-    report.bill.holes == history.cost_of_holes(game.house, game.moves)
-      and report.bill.loss_of_use == history.loss_of_use(game.house, game.moves, verdict.hour)
+    timeline = game.timeline(verdict.hour)
+    cuts = history.cuts(timeline)
+    report.bill.holes == history.cost_of_holes(game.house, timeline)
+      and report.bill.loss_of_use == history.loss_of_use(game.house, timeline, verdict.hour)
       and report.bill.total
         == report.bill.water_damage + report.bill.loss_of_use + report.bill.holes
       and report.holes.size == cuts.size

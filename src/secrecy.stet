@@ -63,6 +63,21 @@ pub fn refusals_tell_nothing(
   reason == refusal(edit other, player, action, now)
 }
 
+// This is the reply to a booking, and the note of a booking or a cancellation.
+pub fn bookings_tell_nothing(
+  edit one: Game,
+  edit other: Game,
+  player: Str,
+  action: Action,
+  now: Moment,
+) -> Bool {
+  proved require are_twins(one, other) and action is :book(_) | :cancel(_)
+  claim if succeeds { result }
+
+  entry = one.play(player, action, now)
+  entry.readings.is_empty() and entry == other.play(player, action, now)
+}
+
 // A move's readings don't depend on the fault, or on the water in any spot that's still hidden,
 // unless there's a hole at the source.
 pub fn readings_tell_only_what_is_exposed(
