@@ -430,6 +430,9 @@ pub fn Game.final_site(self) -> Site? {
   // No valve is shut now, so only the repair can stop the leak.
   prove not site.is_cut_off() and site.is_repaired == (verdict.named == @fault.pipe)
   spec at_verdict = site.water
+
+  // The water ages by just the hours from the verdict to the end of the week.
+  prove site.hour == verdict.hour
   site.wait_until(week)
   prove site.water.age - week == at_verdict.age - verdict.hour
   site

@@ -39,7 +39,17 @@ pub fn overview_and_sketch_tell_only_stains(
 
   (seen, other_seen) = (one.status(now), other.status(now))
   if seen.first_stain != other_seen.first_stain or seen.stains != other_seen.stains { return true }
-  prove seen.shut_valves == other_seen.shut_valves
+
+  // The games have one timeline, so the same valves are shut, and both list them in order.
+  prove seen.shut_valves == other_seen.shut_valves by {
+    prove one.timeline(seen.hour) == other.timeline(other_seen.hour)
+    prove every valve: Int {
+      seen.shut_valves.has(valve) == other_seen.shut_valves.has(valve)
+    }
+
+    same_members_sorted(seen.shut_valves, other_seen.shut_valves, (a, b) => a < b)
+  }
+
   games.overview(id, exercise, one, now) == games.overview(id, exercise, other, now)
     and games.marked_sketch(one, now) == games.marked_sketch(other, now)
 }

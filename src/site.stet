@@ -113,6 +113,7 @@ pub fn Site.wait_until(edit self, hour: Size) {
   require hour >= @hour
 
   claim @hour == hour
+  claim @water.age - old @water.age == hour - old @hour
   claim @loss_of_use - old @loss_of_use
     == cost_per_hour(@water.house, @shut_valves) * (hour - old @hour)
   claim @water.leaked - old @water.leaked
