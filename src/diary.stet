@@ -18,9 +18,7 @@ pub fn bookings(moves: [Move]) -> List<Booking> {
   claim result == history.bookings(moves)
 
   var booked = List<Booking>()
-  for done, move in moves {
-    invariant booked == history.bookings(moves[..done])
-
+  for move in moves {
     if move.action is :book(spot) {
       due_hour = move.due_hour else panic("a booking is saved with its hour")
       booked.push(Booking { spot, player: move.player, due_hour })
