@@ -1,6 +1,6 @@
-// Plays the largest game on the built server: a manor with every reading, shutting and hole that it
-// takes. It runs in an empty folder, with the program's path in PROGRAM, a free port in PORT, and
-// its address in URL.
+// Plays the largest game of each kind on the built server: a manor with every move that it takes.
+// It runs in an empty folder, with the program's path in PROGRAM, a free port in PORT, and its
+// address in URL.
 import exec
 import json { Json }
 import settings
@@ -19,6 +19,8 @@ data Report is Json { bill: Bill, water_ml: Ledger }
 
 const max_readings = 2_000
 const max_shuttings = 1_000
+const max_cancellations = 100
+const calls = 6
 
 // Starts the server, and waits until it says that it's ready.
 fn start() -> exec.Child {
@@ -37,6 +39,41 @@ fn join(url: Url, name: Str) -> web.Client {
   api
 }
 
+fn reach_limits(player: web.Client, id: Str) {
+  for _ in 0..max_readings {
+    _ = player.post_json<json.RawJson>("/games/{id}/readings", `{"room":"kitchen"}`)
+  }
+
+  for _ in 0..max_shuttings {
+    for position in ["shut", "open"] {
+      _ = player.post_json<json.RawJson>(
+        "/games/{id}/valves",
+        json.object().put("valve", "stopcock").put("position", position).finish(),
+      )
+    }
+  }
+}
+
+// Returns the game's id.
+fn fill_booked_game(coach: web.Client, player: web.Client, hidden: [Spot]) -> Text {
+  id = coach.post_json<Started>("/games", `{"style":"manor","number":3,"cutting":"booked"}`).id
+  _ = coach.post_json<json.RawJson>("/games/{id}/players", `{"name":"bo"}`)
+  reach_limits(player, id)
+  for _ in 0..max_cancellations {
+    _ = player.post_json<json.RawJson>("/games/{id}/bookings", `{"spot":"hall-beam"}`)
+    _ = player.request("/games/{id}/bookings/hall-beam", web.Request { method: "DELETE" })
+  }
+
+  for spot in hidden[..calls] {
+    _ = player.post_json<json.RawJson>(
+      "/games/{id}/bookings",
+      json.object().put("spot", spot.name).finish(),
+    )
+  }
+
+  id
+}
+
 fn main() {
   url = settings.url("URL") else panic("URL isn't set")
   var server = start()
@@ -53,18 +90,8 @@ fn main() {
     )
   }
 
-  for _ in 0..max_readings {
-    _ = player.post_json<json.RawJson>("/games/{id}/readings", `{"room":"kitchen"}`)
-  }
-
-  for _ in 0..max_shuttings {
-    for position in ["shut", "open"] {
-      _ = player.post_json<json.RawJson>(
-        "/games/{id}/valves",
-        json.object().put("valve", "stopcock").put("position", position).finish(),
-      )
-    }
-  }
+  reach_limits(player, id)
+  booked_id = fill_booked_game(coach, player, hidden)
 
   // The moves are really on the disk.
   _ = exec.stop(server, :kill, 0s)
@@ -72,6 +99,14 @@ fn main() {
   notes = coach.get_json<Notebook>("/games/{id}/notebook").notes
   if notes.size != hidden.size + max_readings + 2 * max_shuttings { panic("moves are lost") }
   if not notes.any(note => note.text().contains("dripping")) { panic("no hole shows the leak") }
+
+  booked_notes = coach.get_json<Notebook>("/games/{booked_id}/notebook").notes
+  if booked_notes.size != max_readings + 2 * (max_shuttings + max_cancellations) + calls {
+    panic("a booked game's moves are lost")
+  }
+
+  closed = coach.post_json<Report>("/games/{booked_id}/close", `{}`)
+  if closed.bill.holes != 0 { panic("a waiting booking is billed") }
 
   report = player.post_json<Report>("/games/{id}/verdict", `{"source":"attic-beam-roof"}`)
   if report.bill.holes != 18 * (300 + 200) { panic("the holes are billed wrongly") }
