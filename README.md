@@ -3,7 +3,8 @@
 A weeklong detective game for leak assessors, as an HTTP service. A coach picks a house, and the
 service hides a leak in it. The week starts when the first stain shows, which is usually rooms away
 from the leak. A team takes readings, shuts valves and cuts holes, while the water moves on in real
-time. Then it names the pipe, and gets the water's true path, the bill and a score.
+time. Then it names the pipe, and gets the water's true path, the bill and a score. In a booked
+game, only a builder cuts holes, and just one a day, so it pays to try the valves first.
 
 ## Running it
 
@@ -16,11 +17,12 @@ and `HOSTS` lists the names that it answers to.
 It trusts the machine's clock. Setting that forward makes the hours pass, with their damage and the
 bill for shut valves, and can end a week early. Setting it back undoes those hours, and reopens a
 week that had ended without a verdict. But a game never goes back past its last move or its verdict,
-so one that's made while the clock is fast keeps the game at that later hour.
+so one that's made while the clock is fast keeps the game at that later hour. A builder's cut is
+undone only if its hour is.
 
 ## A game
 
-Ann coaches, and Bo plays. This needs curl and jq.
+Ann coaches a booked game, and Bo plays. This needs curl and jq.
 
 ```sh
 api=127.0.0.1:8080
@@ -28,14 +30,17 @@ join() { curl -s $api/join --json "{\"name\":\"$1\",\"password\":\"a long passwo
 ann="Authorization: Bearer $(join ann)"
 bo="Authorization: Bearer $(join bo)"
 
-game=$api/games/$(curl -s $api/games -H "$ann" --json '{"style":"cottage","number":1}' | jq -r .id)
+new='{"style":"cottage","number":1,"cutting":"booked"}'
+game=$api/games/$(curl -s $api/games -H "$ann" --json "$new" | jq -r .id)
 curl -s $game/players -H "$ann" --json '{"name":"bo"}'
 
 curl -s $game/sketch -H "$bo"
 curl -s $game/readings -H "$bo" --json '{"room":"lounge"}'
 curl -s $game/valves -H "$bo" --json '{"valve":"hot-main","position":"shut"}'
-# Come back tomorrow, and see whether the ceiling is drying.
-curl -s $game/holes -H "$bo" --json '{"spot":"landing-beam"}'
+curl -s $game/bookings -H "$bo" --json '{"spot":"landing-beam"}'
+# Come back tomorrow, and see whether the ceiling is drying and what the builder found.
+curl -s $game/readings -H "$bo" --json '{"room":"lounge"}'
+curl -s $game/notebook -H "$bo" | jq
 curl -s $game/verdict -H "$bo" --json '{"source":"landing-beam-hot"}' | jq
 ```
 
@@ -57,18 +62,27 @@ leak could be in any beam of the house:
 
 - **Spots.** Each room has a `ceiling`, a `wall` and a `floor`, and a hidden `beam` and `cavity`,
   where the pipes are. A spot is named like `hall-beam`, and a pipe like `hall-beam-hot`.
-- **Water** moves once an hour. It soaks a spot, and then runs on as the plan shows. It dries slowly,
-  and stains stay.
+- **Water** moves once an hour. It soaks a spot, and then runs on as the plan shows. It dries
+  slowly, and stains stay.
 - **Readings** are free, and cover a room's surfaces and any holes in it.
 - **Valves** cost £1 to £6 an hour while they're shut. The plan lists the ones that feed each pipe.
   The stopcock doesn't feed the heating, and nothing stops the rain in the roof or the downpipe.
 - **A hole** costs £300 in a beam and £200 in a cavity. One at the source shows which pipe it is, as
   long as it's still dripping. A hole is needless if water had never reached that spot.
-- **Limits.** A game takes 2,000 readings of a room, and 1,000 shuttings over all of its valves. One
-  more gets 409 `notebook_full`, isn't noted and costs nothing. Cutting a hole and opening a valve
-  count toward neither, and have no limit.
+- **Cutting** is the coach's choice, and never changes. In an `at_once` game, players cut their own
+  holes, and booking or cancelling gets 409 `no_builder`. In a `booked` game, cutting gets 409
+  `must_book`.
+- **The builder** calls at hours 24, 48, 72, 96, 120 and 144, and cuts at most one hole each time. A
+  booking takes the earliest free call that's at least 6 hours after the current hour, and the
+  sketch marks it `?`. The hole is cut as that hour begins, whether or not anyone visits. It's then
+  billed, judged and noted in the booker's name, even if they've left. Until then any player may
+  cancel it, which frees its call and moves no other booking. Booking and cancelling cost nothing.
+- **Limits.** A game takes 2,000 readings of a room, 1,000 shuttings over all of its valves, and 100
+  cancellations. One more gets 409 `notebook_full`, isn't noted and costs nothing. Cutting or
+  booking a hole and opening a valve count toward none of those.
 - **The verdict** replaces the pipe that's named, and opens the valves. If it's the wrong pipe, the
-  leak runs for the rest of the week. After 168 hours, the verdict is the only move left.
+  leak runs for the rest of the week. After 168 hours, the verdict is the only move left. It drops
+  the waiting bookings with no note or charge, and so does the coach's closing.
 - **The score** starts at 1,000, and can go below 0. It loses 500 for the wrong pipe, 25 for a hole
   or 75 for a needless one, and 1 for each £10 of avoidable water damage and of shut valves.
 
@@ -80,15 +94,17 @@ leak could be in any beam of the house:
 | `POST /logout`, `DELETE /me` | Members | Ends the session, or deletes the account |
 | `GET /houses/:style/:number` | Anyone | The plan of a `cottage`, `townhouse` or `manor`, numbered 1 to 999,999 |
 | `GET /houses/:style/:number/sketch` | Anyone | Its sketch |
-| `POST /games` | Members | Starts a game in the house with this `style` and `number`, as its coach |
+| `POST /games` | Members | Starts a game in the house with this `style` and `number`, as its coach. Its `cutting` is `booked`, or by default `at_once` |
 | `GET /games` | Members | Their games, newest first. Pass a page's `next` as `?from=` |
-| `GET /games/:id` | Coach, players | The hour, stains, holes, shut valves and bill so far |
+| `GET /games/:id` | Coach, players | The hour, stains, holes, waiting `bookings`, shut valves and bill so far |
 | `GET /games/:id/sketch`, `/team`, `/notebook` | Coach, players | The marked sketch, the people, and every move with its readings |
 | `POST /games/:id/players` | Coach | Adds the player with this `name` |
 | `DELETE /games/:id/players/:player` | Coach, that player | Removes the player with this id, from `/team`. For anything else, the coach gets 404 `not_on_team` |
 | `POST /games/:id/readings` | Players | Reads a `room` |
 | `POST /games/:id/valves` | Players | Turns a `valve` to the `position` `shut` or `open` |
-| `POST /games/:id/holes` | Players | Cuts into a `spot` |
+| `POST /games/:id/holes` | Players | Cuts into a `spot`, in an `at_once` game |
+| `POST /games/:id/bookings` | Players | Books a hole in a `spot`, and returns a note with its `due_hour`. It may get 400 `not_hidden`, or 409 `already_cut`, `already_booked` or `no_call_left`, in that order |
+| `DELETE /games/:id/bookings/:spot` | Players | Cancels a waiting booking. Anything else gets 404 `not_booked` |
 | `POST /games/:id/verdict` | Players | Names the `source`, and returns the report |
 | `POST /games/:id/close` | Coach | Ends the game with no answer, and returns the report |
 | `GET /games/:id/report` | Coach, players | The report, once the game is over |
@@ -116,6 +132,11 @@ and sends just what those functions return, is only tested.
   with a valve shut. Each hole costs at least 25 points. All else being equal, one more hole lowers
   the score, and more damage never raises it. That a hole changes nothing else in a report is only
   tested.
+- **Bookings.** A booking gets the earliest free call that's at least 6 hours away, and can only be
+  cancelled before that hour. Otherwise it's cut exactly once if the game reaches that hour, in its
+  booker's name and before that hour's moves. A booked game has no other holes, and never two from
+  one call. That its readings and report are those of an `at_once` game with the same cuts is only
+  tested, and so is the order of the overview's `bookings`.
 - **Avoidable damage** is never negative: no team can do better than a repair at hour 0. The amounts
   of damage in the report are only tested.
 - **The answer.** There's no report before the verdict, a second verdict is refused, and only the
@@ -123,15 +144,17 @@ and sends just what those functions return, is only tested.
 - **The secret.** Take two games that differ only in their faults. They have the same entry in the
   list, and refuse the same moves for the same reasons. If they have the same stains and first
   stain, they have the same overview and sketch. Each reading that a move returns is of a surface or
-  a hole, and shows only the water there and any drip from the faulty pipe. The wording of notes and
-  refusals, and when a surface stains, are only tested. How long a reply takes does hint at the
+  a hole, and shows only the water there and any drip from the faulty pipe. A booking or a
+  cancellation returns no readings, and a booking gets the same hour in both. The wording of notes
+  and refusals, and when a surface stains, are only tested. How long a reply takes does hint at the
   fault, since a far leak has more hours before the callout to work out. On the server's own
   machine, 20 requests give a rough distance, and 1,000 give the leak's age to about an hour.
-- **Moves.** Until the verdict or the end of the week, a game takes every move that would do
-  something, except that it refuses a reading once it has 2,000 and a shutting once it has 1,000. So
-  a team can always open a shut valve and cut a new hole. A refused move changes nothing, and the
-  notebook has every other move in order. A move or a verdict is dated at the game's current hour.
-  Which reason a refusal gives is only tested.
+- **Moves.** Until the verdict or the end of the week, a game takes every move of its kind that
+  would do something, except that it refuses a reading once it has 2,000, a shutting once it has
+  1,000 and a cancellation once it has 100. So a team can always open a shut valve, and cut a new
+  hole or, in a booked game, book one while a call is left for it. A refused move changes nothing,
+  and the notebook has every other move in order. A move or a verdict is dated at the game's current
+  hour. Which reason a refusal gives is only tested.
 - **Removals.** A removal only succeeds if that person was a player in the game, and it takes them
   and nobody else off the team. That trusts the store. That a rightful removal is accepted, and what
   a refusal or a retry gets, are only tested.
@@ -139,9 +162,9 @@ and sends just what those functions return, is only tested.
   sign-in, and that the route checks the saved team. That nobody else sees who's on the team, or
   which house it's in, is only tested.
 
-Proved for every route, and also checked before each change is saved: a game's house, fault, moves
-and verdict are never rewritten, only its players play, only its coach closes it or deletes it, and
-only its coach changes the team, though a player may leave. That trusts the store.
+Proved for every route, and also checked before each change is saved: a game's house, fault,
+cutting, moves and verdict are never rewritten, only its players play, only its coach closes it or
+deletes it, and only its coach changes the team, though a player may leave. That trusts the store.
 
 The proofs are about calls that return. That no request panics is only tested.
 
@@ -151,12 +174,14 @@ touches at most 50 games.
 Only tested: the generated houses, the clock, finding a room, spot, valve or pipe by its name, which
 holes are needless, the exact score, that a note keeps the readings that its player saw, that
 following the damp finds the source, that an outsider can't tell that a game exists, players acting
-at once, that a move or a verdict survives a crash, that whoever can join can be put on a team, and
-that a deleted account leaves all of its games.
+at once, that nobody is shown a hole whose cancellation is still being saved, that a move or a
+verdict survives a crash, that an older version's game still opens, that whoever can join can be put
+on a team, and that a deleted account leaves all of its games.
 
 ## Changing the rules
 
 A game is saved as its moves, and its notebook and report are worked out again each time. Its plan
 is generated again from the house's number. So a new price, drying rate or generator would rewrite
 saved games. Tests pin one whole game, in src/pinned/, and the plans of 150 houses. If one fails,
-keep the old rule for the games that were played by it, and don't update what's pinned.
+keep the old rule for the games that were played by it, and don't update what's pinned. A booking is
+saved with its hour, and the builder's cuts are worked out from the bookings.
