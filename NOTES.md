@@ -1,7 +1,9 @@
 # Notes
 
 ## Open questions
-None.
+- Should `?leak=` list games that aren't over? The ticket makes no exception for them, but five
+  requests would then tell a player or a coach which service is leaking, against rule 4. So it lists
+  only finished games. To let a coach narrow the others too, rule 4 would have to change.
 
 ## What must always hold
 1. Every damp spot has a real path back to the source.
@@ -28,12 +30,17 @@ None.
     turns and verdict, whose team cut the same holes as those hours began. It makes no difference
     when anyone looks.
 14. Until its hole is cut, a booking tells nothing about the fault.
+15. A score in the list of games is always the one in that game's report.
+16. While no game changes, following `next` gives the same games in the same order, each once,
+    whatever the `limit`. Only the last page can be short.
 
 ## Other rules
 - A game has one house, fault, bill and answer for its whole team. Each game draws its own fault,
   even in the same house.
 - Anyone with an account may start a game, and is its coach. A coach adds players without asking
   them, and a player can leave. So strangers can fill someone's list with any number of games.
+- A game matches no `?leak=` until its verdict or its closing, even once its week is over, since its
+  team can still answer.
 - For a day, a retry by its `idempotency-key` gets the reply that was stored for it, even for a
   player who has since left, and even if it names a deleted account. It shows nothing newer.
 - A hole is needless only if water had never reached its spot when it was cut. So one in a damp spot
