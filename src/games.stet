@@ -3,6 +3,7 @@ import format
 import json { Json }
 import random
 import server/http { Created, Reply, Request, Response, SignedIn }
+import server/members { Members }
 import server/private_rows { Private }
 import server/verbs { Verbs }
 import ./access
@@ -10,8 +11,10 @@ import ./builder { HouseNumber, Style }
 import ./fault { Fault }
 import ./game { Cutting, Game, Hour, week }
 import ./house { House, Pounds }
+import ./report
 import ./sketch
 import ./state { database, Exercise }
+import ./teams { Person }
 import ./turns
 
 pub fn add_routes(edit router: http.Router<Text>) {
@@ -83,16 +86,33 @@ pub fn start_with(
 type PageSize = Int where 1 <= it <= 200
 data Wanted is http.Query { from: Text = "", limit: PageSize = 50 }
 
-data Listing { games: List<Summary>, next: Text? }
+pub data ListedGame is Json { summary: format.Flat<Summary>, players: List<Person>, score: Int? }
+
+pub fn listed(
+  id: Str,
+  exercise: Exercise,
+  game: Game,
+  accounts: Members,
+  now: Moment,
+) -> ListedGame {
+  ListedGame {
+    summary: format.Flat(summarize(id, exercise, game, now)),
+    players: teams.players_in(exercise, accounts),
+    score: report.on(game)?.score.total,
+  }
+}
+
+data Listing { games: List<ListedGame>, next: Text? }
 Listing is Json { writes_null = true }
 
 fn list(caller: SignedIn<Text>, request: Request, wanted: Wanted) -> Listing {
   now = Clock.now()
+  accounts = database.members()
   database.read(request, state => {
     viewer = access.viewer_for(caller)
     rows = state.exercises.all_with_key(it => it.member, viewer.id).reversed()
     page = rows.page(wanted.from, wanted.limit, (id, exercise) => {
-      summarize(id, exercise, access.game_in(viewer, exercise), now)
+      listed(id, exercise, access.game_in(viewer, exercise), accounts, now)
     })
 
     Listing { games: page.items, next: page.next }

@@ -9,6 +9,7 @@ import server/scenarios {
 }
 import server/two_worlds
 import server/verbs { Verbs }
+import ./cottage { cottage }
 import ./fault { Fault, LeakRate }
 import ./game { Cutting }
 import ./games { NewGame }
@@ -1075,6 +1076,99 @@ test "nobody sees a hole while the move that stopped it is still being saved" wi
     expect stopped.status() == if is_cancelled { 204 } else { 200 }
     expect not seen[2].contains("dripping")
     expect seen == paths.map(path => cy.get(path).body)
+  })
+}
+
+// Ann coaches six finished games, which the tests call A to F.
+data Class { ann: TestClient, bo: TestClient, cy: TestClient, paths: List<Text> }
+
+fn set_up_class() -> Class {
+  Session { ann, bo, cy, game } = set_up_planted()
+  var paths: List<Text> = [game]
+  others: List<(Text, Text?)> = [
+    ("bathroom-beam-roof", "bo"),
+    ("bathroom-beam-roof", "cy"),
+    ("landing-beam-heating", none),
+    ("nursery-beam-roof", "cy"),
+    ("landing-beam-hot", "bo"),
+  ]
+
+  for (leak, player) in others {
+    started = plant_game(ann, NewGame { style: :cottage, number: 1 }, leak, 400)
+    path = "/games/{started.text_at("id")}"
+    if player is some(name) { _ = add_player(ann, path, name) }
+    paths.push(path)
+  }
+
+  [a, b, c, d, e, f] = paths else panic("there are six games")
+  _ = book(bo, a, "landing-beam")
+  _ = cut(bo, b, "bathroom-beam")
+  _ = name_source(bo, b, "bathroom-beam-roof")
+  _ = name_source(cy, c, "landing-beam-hot")
+  _ = ann.post("{d}/close", "")
+  _ = name_source(cy, e, "nursery-beam-roof")
+  for room in cottage.rooms {
+    for part in ["beam", "cavity"] { _ = cut(bo, f, "{room.name}-{part}") }
+  }
+
+  _ = name_source(bo, f, "landing-beam-cold")
+  move_clock(30h)
+  _ = name_source(cy, a, "landing-beam-hot")
+  Class { ann, bo, cy, paths }
+}
+
+fn paths_in(page: Reply) -> List<Text> {
+  List.filled_by(page.int_at("games.size"), at => "/games/{page.text_at("games.{at}.id")}")
+}
+
+test "the list has each game's players and score, and is the same after a restart" with scenarios {
+  with_planting(() => {
+    Class { ann, paths, .. } = set_up_class()
+    page = ann.get("/games")
+    expect paths_in(page) == paths.reversed()
+    expect List.filled_by(6, at => page.int_at("games.{at}.score"))
+      == [-616, 1_000, 234, 250, 975, 920]
+    expect [0, 1].map(at => page.text_at("games.5.players.{at}.name")) == ["bo", "cy"]
+    expect page.json_at("games.2.players") == "[]"
+    for at, game in paths_in(page) {
+      expect page.json_at("games.{at}.players") == ann.get("{game}/team").json_at("players")
+      expect page.int_at("games.{at}.score") == ann.get("{game}/report").int_at("score.total")
+    }
+
+    for field in ["players", "score"] { expect not ann.get(paths[0]).contains(field) }
+    kill()
+    start([])
+    expect ann.get("/games").body == page.body
+  })
+}
+
+test "a player who leaves is no longer listed, and the game keeps its score" with scenarios {
+  with_planting(() => {
+    Class { ann, bo, paths, .. } = set_up_class()
+    expect remove(bo, paths[0], player_ids(ann, paths[0])[0]).status() == 204
+    page = ann.get("/games")
+    expect page.int_at("games.5.players.size") == 1
+    expect page.text_at("games.5.players.0.name") == "cy" and page.int_at("games.5.score") == 920
+  })
+}
+
+test "a game is listed with no score until it has a report" with scenarios {
+  with_planting(() => {
+    (ann, dee) = (set_up_class().ann, sign_up("dee"))
+    started = ann.post("/games", cottage_one)
+    for field in ["players", "score"] { expect not started.contains(field) }
+    _ = add_player(ann, "/games/{started.text_at("id")}", "dee")
+    for stage in ["under_way", "week_over"] {
+      for client in [ann, dee] {
+        page = client.get("/games")
+        expect page.text_at("games.0.id") == started.text_at("id")
+        expect page.text_at("games.0.stage") == stage
+        expect page.text_at("games.0.players.0.name") == "dee"
+        expect not page.json_at("games.0").contains("score")
+      }
+
+      move_clock(7 * day)
+    }
   })
 }
 

@@ -18,13 +18,14 @@ pub data Person is Json { id: Text, name: Text? }
 
 pub fn person(accounts: Members, id: Str) -> Person { Person { id, name: accounts.get(id)?.name } }
 
+pub fn players_in(exercise: Exercise, accounts: Members) -> List<Person> {
+  exercise.players.map(id => person(accounts, id))
+}
+
 data Team is Json { coach: Person, players: List<Person> }
 
 fn team_of(exercise: Exercise, accounts: Members) -> Team {
-  Team {
-    coach: person(accounts, exercise.coach),
-    players: exercise.players.map(id => person(accounts, id)),
-  }
+  Team { coach: person(accounts, exercise.coach), players: players_in(exercise, accounts) }
 }
 
 fn show(caller: SignedIn<Text>, id: Str) -> Team {
