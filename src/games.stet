@@ -2,6 +2,7 @@
 import format
 import json { Json }
 import random
+import system
 import server/http { Created, Reply, Request, Response, SignedIn }
 import server/members { Members }
 import server/private_rows { Private }
@@ -111,7 +112,9 @@ fn list(caller: SignedIn<Text>, request: Request, wanted: Wanted) -> Listing {
   database.read(request, state => {
     viewer = access.viewer_for(caller)
     rows = state.exercises.all_with_key(it => it.member, viewer.id).reversed()
-    page = rows.page(wanted.from, wanted.limit, (id, exercise) => {
+
+    // By default, large teams would end a page early. The largest page is only about 1.2 MB.
+    page = rows.page(wanted.from, wanted.limit, max_bytes: system.no_limit, (id, exercise) => {
       listed(id, exercise, access.game_in(viewer, exercise), accounts, now)
     })
 

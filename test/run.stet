@@ -1,6 +1,6 @@
 // Plays the largest game of each kind on the built server: a manor with every move that it takes.
-// It runs in an empty folder, with the program's path in PROGRAM, a free port in PORT, and its
-// address in URL.
+// Then it lists the largest class. It runs in an empty folder, with the program's path in PROGRAM,
+// a free port in PORT, and its address in URL.
 import exec
 import json { Json }
 import settings
@@ -15,12 +15,19 @@ data Plan is Json { spots: List<Spot> }
 data Notebook is Json { notes: List<json.RawJson> }
 data Bill is Json { holes: Int }
 data Ledger is Json { leaked: Int, held: Int, drained: Int, evaporated: Int }
-data Report is Json { bill: Bill, water_ml: Ledger }
+data Score is Json { total: Int }
+data Report is Json { bill: Bill, water_ml: Ledger, score: Score }
+data Player is Json { name: Text }
+data ListedGame is Json { id: Text, players: List<Player>, score: Int }
+data Listing is Json { games: List<ListedGame>, next: Text? }
 
 const max_readings = 2_000
 const max_shuttings = 1_000
 const max_cancellations = 100
 const calls = 6
+const max_games = 200
+const max_players = 50
+const max_name_bytes = 64
 
 // Starts the server, and waits until it says that it's ready.
 fn start() -> exec.Child {
@@ -74,6 +81,29 @@ fn fill_booked_game(coach: web.Client, player: web.Client, hidden: [Spot]) -> Te
   id
 }
 
+// These entries are too large for one of the store's default pages.
+fn list_largest_class(url: Url) {
+  coach = join(url, "cy")
+  players = List.filled_by(max_players, number => Player { name: number.zero_pad(max_name_bytes) })
+  for player in players { _ = join(url, player.name) }
+
+  var games = List<ListedGame>()
+  for _ in 0..max_games {
+    id = coach.post_json<Started>("/games", `{"style":"manor","number":3}`).id
+    for player in players {
+      _ = coach.post_json<json.RawJson>("/games/{id}/players", json.encode(player))
+    }
+
+    report = coach.post_json<Report>("/games/{id}/close", `{}`)
+    games.push(ListedGame { id, players, score: report.score.total })
+  }
+
+  if coach.get_json<Listing>("/games?limit={max_games}")
+      != Listing { games: games.reversed(), next: none } {
+    panic("the largest class isn't listed on one page")
+  }
+}
+
 fn main() {
   url = settings.url("URL") else panic("URL isn't set")
   var server = start()
@@ -112,6 +142,8 @@ fn main() {
   if report.bill.holes != 18 * (300 + 200) { panic("the holes are billed wrongly") }
   Ledger { leaked, held, drained, evaporated } = report.water_ml
   if leaked == 0 or leaked != held + drained + evaporated { panic("water is missing") }
+
+  list_largest_class(url)
 
   // On Windows, :term is a kill.
   stopped = exec.stop(server, :term, 10s)
