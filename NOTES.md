@@ -41,6 +41,8 @@
   them, and a player can leave. So strangers can fill someone's list with any number of games.
 - A game matches no `?leak=` until its verdict or its closing, even once its week is over, since its
   team can still answer.
+- A `leak` that's sent twice, or can't be percent-decoded, gets a 400 that says so, and doesn't list
+  the services.
 - For a day, a retry by its `idempotency-key` gets the reply that was stored for it, even for a
   player who has since left, and even if it names a deleted account. It shows nothing newer.
 - A hole is needless only if water had never reached its spot when it was cut. So one in a damp spot

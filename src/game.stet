@@ -1,12 +1,12 @@
 // One team's week in one house. A game keeps the fault and the team's moves, and works the water
 // out again from those whenever it's needed, so nothing has to run between visits.
 //
-// The fault is private to this module. It leaves only in a reading, or from `final_site`.
+// The fault is private to this module. It leaves only in a reading, or once the game is over.
 import server/store
 import ./diary { Booking }
 import ./fault { Fault }
 import ./history
-import ./house { House, PipeId, Pounds, SpotId, ValveId }
+import ./house { House, PipeId, Pounds, Service, SpotId, ValveId }
 import ./site { Action, Reading, Site }
 
 pub const week = 168
@@ -394,6 +394,11 @@ pub fn Game.status(self, now: Moment) -> Status {
     cost_of_holes: site.cost_of_holes(),
     loss_of_use: site.loss_of_use,
   }
+}
+
+// The service of the pipe that really leaked. Returns none until the game is over.
+pub fn Game.revealed_service(self) -> Service? {
+  if @verdict is none { none } else { @house.pipes[@fault.pipe].service }
 }
 
 // The hours that the leak ran for, from its start to the end of the week. Until the verdict, only a

@@ -1,4 +1,5 @@
 // The routes that start, show and delete games.
+import error
 import format
 import json { Json }
 import random
@@ -11,7 +12,7 @@ import ./access
 import ./builder { HouseNumber, Style }
 import ./fault { Fault }
 import ./game { Cutting, Game, Hour, week }
-import ./house { House, Pounds }
+import ./house { House, Pounds, Service }
 import ./report
 import ./sketch
 import ./state { database, Exercise }
@@ -85,17 +86,22 @@ pub fn start_with(
 }
 
 type PageSize = Int where 1 <= it <= 200
-data Wanted is http.Query { from: Text = "", limit: PageSize = 50 }
+data Wanted { from: Text = "", limit: PageSize = 50, leak: Text? }
+Wanted is http.Query { null_is_none = false }  // So an empty `?leak=` is refused.
 
 pub data ListedGame is Json { summary: format.Flat<Summary>, players: List<Person>, score: Int? }
 
+// Returns none if `leak` leaves the game out. It always leaves out a game that isn't over, or the
+// list would tell which service is leaking.
 pub fn listed(
   id: Str,
   exercise: Exercise,
   game: Game,
+  leak: Service?,
   accounts: Members,
   now: Moment,
-) -> ListedGame {
+) -> ListedGame? {
+  if leak is some(service) and game.revealed_service() != service { return none }
   ListedGame {
     summary: format.Flat(summarize(id, exercise, game, now)),
     players: teams.players_in(exercise, accounts),
@@ -106,7 +112,13 @@ pub fn listed(
 data Listing { games: List<ListedGame>, next: Text? }
 Listing is Json { writes_null = true }
 
+// The library's own refusal wouldn't say what the choices are.
+fn service_named(name: Str) -> Service {
+  error.check_field("leak", Service.from_name(name), "must be cold, hot, heating, roof or downpipe")
+}
+
 fn list(caller: SignedIn<Text>, request: Request, wanted: Wanted) -> Listing {
+  leak = wanted.leak.map(name => service_named(name))
   now = Clock.now()
   accounts = database.members()
   database.read(request, state => {
@@ -115,7 +127,7 @@ fn list(caller: SignedIn<Text>, request: Request, wanted: Wanted) -> Listing {
 
     // By default, large teams would end a page early. The largest page is only about 1.2 MB.
     page = rows.page(wanted.from, wanted.limit, max_bytes: system.no_limit, (id, exercise) => {
-      listed(id, exercise, access.game_in(viewer, exercise), accounts, now)
+      listed(id, exercise, access.game_in(viewer, exercise), leak, accounts, now)
     })
 
     Listing { games: page.items, next: page.next }

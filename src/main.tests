@@ -1013,6 +1013,11 @@ test "a game that was saved before there were bookings is at_once, and keeps its
     expect bo.get("{old_game}/notebook").body == notebook
     expect cut(bo, old_game, "hall-beam").status() == 201
     expect bo.get("{old_game}/notebook").body.starts_with(notebook.trim_suffix(`]}`))
+
+    report = name_source(bo, old_game, "hall-beam-hot")
+    page = bo.get("/games?leak={service_in(report)}")
+    expect paths_in(page) == [old_game] and page.text_at("games.0.players.0.name") == "bo"
+    expect page.int_at("games.0.score") == report.int_at("score.total")
   })
 }
 
@@ -1121,6 +1126,26 @@ fn paths_in(page: Reply) -> List<Text> {
   List.filled_by(page.int_at("games.size"), at => "/games/{page.text_at("games.{at}.id")}")
 }
 
+// Follows `next` until it's null, and returns the paths on each page.
+fn pages_of(client: TestClient, query: Str) -> List<List<Text>> {
+  var pages = List<List<Text>>(), page = client.get("/games?{query}")
+  loop {
+    pages.push(paths_in(page))
+    if page.json_at("next") == "null" { return pages }
+    page = client.get("/games?{query}&from={page.text_at("next")}")
+  }
+}
+
+// Such as ["EC", "B"].
+fn Class.pages(self, client: TestClient, query: Str) -> List<Text> {
+  pages_of(client, query).map(page => page.map(path => @letter(path)).join(""))
+}
+
+fn Class.letter(self, path: Str) -> Text {
+  at = @paths.find(path) else panic("the game isn't one of the six")
+  "ABCDEF"[at..at + 1]
+}
+
 test "the list has each game's players and score, and is the same after a restart" with scenarios {
   with_planting(() => {
     Class { ann, paths, .. } = set_up_class()
@@ -1144,11 +1169,13 @@ test "the list has each game's players and score, and is the same after a restar
 
 test "a player who leaves is no longer listed, and the game keeps its score" with scenarios {
   with_planting(() => {
-    Class { ann, bo, paths, .. } = set_up_class()
+    class = set_up_class()
+    Class { ann, bo, paths, .. } = class
     expect remove(bo, paths[0], player_ids(ann, paths[0])[0]).status() == 204
     page = ann.get("/games")
     expect page.int_at("games.5.players.size") == 1
     expect page.text_at("games.5.players.0.name") == "cy" and page.int_at("games.5.score") == 920
+    expect class.pages(bo, "leak=hot") == ["F"]
   })
 }
 
@@ -1168,6 +1195,83 @@ test "a game is listed with no score until it has a report" with scenarios {
       }
 
       move_clock(7 * day)
+    }
+  })
+}
+
+const services: List<Text> = ["cold", "hot", "heating", "roof", "downpipe"]
+
+test "the list is narrowed by the pipe that really leaked" with scenarios {
+  with_planting(() => {
+    class = set_up_class()
+    Class { ann, bo, cy, .. } = class
+    expect services.flat_map(leak => class.pages(ann, "leak={leak}")) == ["", "FA", "D", "ECB", ""]
+    expect ann.get("/games?leak=hot").json_at("games.1") == ann.get("/games").json_at("games.5")
+
+    expect class.pages(ann, "leak=roof&limit=2") == ["EC", "B"]
+    expect class.pages(ann, "leak=roof&limit=3") == ["ECB"]
+    expect class.pages(ann, "leak=hot&limit=1") == ["F", "A"]
+
+    expect class.pages(bo, "leak=roof") == ["B"] and class.pages(cy, "leak=roof") == ["EC"]
+    expect sign_up("dee").get("/games?leak=roof").body == `{"games":[],"next":null}`
+  })
+}
+
+test "a leak that isn't a service is refused, with the five that are" with scenarios {
+  with_server(() => {
+    ann = sign_up("ann")
+    for query in [
+      "leak=gas", "leak=Roof", "leak=", "leak", "leak=null", "leak=3", "leak=roof+",
+      "leak=hot,roof",
+    ] {
+      refusal = ann.get("/games?{query}")
+      expect refusal.status() == 400 and refusal.text_at("field") == "leak"
+      for service in services { expect refusal.text_at("message").contains(service) }
+    }
+  })
+}
+
+test "a game matches no leak until it's over, even once its week is" with scenarios {
+  with_planting(() => {
+    Session { ann, bo, game, .. } = set_up_planted()
+    for _ in 0..2 {
+      for client in [ann, bo] { expect paths_in(client.get("/games?leak=hot")).is_empty() }
+      move_clock(7 * day)
+    }
+
+    _ = name_source(bo, game, "landing-beam-cold")
+    for client in [ann, bo] { expect paths_in(client.get("/games?leak=hot")) == [game] }
+  })
+}
+
+fn service_in(report: Reply) -> Text {
+  source = report.text_at("source")
+  source.cut_last('-').1 else panic("a pipe's name ends with its service")
+}
+
+data DrawnGame { pipe: u8, is_over: Bool }
+
+test "pages of any size give the same games, and only the last is short" (drawn: [DrawnGame; 8])
+    with scenarios {
+  with_planting(() => {
+    ann = sign_up("ann")
+    var expected = Map.of(services, leak => ("leak={leak}", List<Text>()))
+    for game in drawn {
+      pipe = cottage.pipe_name(game.pipe % cottage.pipes.size)
+      path = "/games/{plant_game(ann, booked_game, pipe, 400).text_at("id")}"
+      expected.get_or_insert("", []).insert(0, path)
+      if not game.is_over { continue }
+      leak = service_in(ann.post("{path}/close", ""))
+      expected.get_or_insert("leak={leak}", []).insert(0, path)
+    }
+
+    for query, paths in expected {
+      for limit in 1..=paths.size + 1 {
+        pages = pages_of(ann, "limit={limit}&{query}")
+        expect pages.flat_map(page => page) == paths
+        expect pages.size == max(paths.size.ceil_div(limit), 1)
+        expect pages[..pages.size - 1].all(page => page.size == limit)
+      }
     }
   })
 }
@@ -1239,6 +1343,9 @@ fn Twins.look_around(self) {
 
     listing = client.get("/games")
     expect @masked(listing.json_at("games.0")) == @masked(listing.json_at("games.1"))
+    for leak in services {
+      expect client.get("/games?leak={leak}&limit=1").body == `{"games":[],"next":null}`
+    }
   }
 }
 
@@ -1348,13 +1455,17 @@ test "another team's game looks as if it didn't exist" with scenarios {
 test "whatever fails, a team that has seen the source has used up its answer" with scenarios {
   with_server(() => {
     Session { ann, bo, cy, game } = set_up_game()
-    replies = simulate(() => tasks.map_index(2, at => {
-      if at == 0 { name_source(bo, game, "hall-beam-hot") } else { cy.get("{game}/report") }
+    replies = simulate(() => tasks.map_index(3, at => match at {
+      0 => name_source(bo, game, "hall-beam-hot")
+      1 => cy.get("{game}/report")
+      else => cy.get("/games")
     }))
 
     power_loss()
     start([])
-    if replies.any(reply => reply.body.contains("leak_ml_per_hour")) {
+    if replies.any(
+      reply => reply.body.contains("leak_ml_per_hour") or reply.body.contains("score")
+    ) {
       expect ann.get("{game}/report").text_at("named") == "hall-beam-hot"
       expect name_source(cy, game, "hall-beam-cold").text_at("error") == "game_over"
     }
