@@ -101,6 +101,17 @@ pub fn listed(
   accounts: Members,
   now: Moment,
 ) -> ListedGame? {
+  claim (result is not none)
+    == (leak is none
+      or game.verdict is not none
+        and game.house.pipes.get(game.hidden_fault().pipe)?.service == leak)
+
+  claim if result is some(entry) {
+    entry.players.map(player => player.id) == exercise.players
+      and (entry.score is none) == (game.verdict is none)
+      and entry.score == report.on(game)?.score.total
+  }
+
   if leak is some(service) and game.revealed_service() != service { return none }
   ListedGame {
     summary: format.Flat(summarize(id, exercise, game, now)),
@@ -148,8 +159,8 @@ pub data Overview is Json {
 pub data WaitingBooking { spot: Text, due_hour: Hour }
 pub data BillSoFar { holes: Pounds, loss_of_use: Pounds }
 
-// secrecy.stet proves what this, `summarize` and `marked_sketch` give away, so keep logic out of
-// their handlers.
+// secrecy.stet proves what this, `summarize`, `listed` and `marked_sketch` give away, so keep logic
+// out of their handlers.
 pub fn overview(id: Str, exercise: Exercise, game: Game, now: Moment) -> Overview {
   status = game.status(now)
   Overview {

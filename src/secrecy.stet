@@ -1,7 +1,9 @@
 // Proves that a game's replies tell nothing of its fault but what can be seen in the house. Nothing
 // calls this code. A new reply about a game needs a claim here.
+import server/members { Members }
 import ./game { Game, Refusal }
 import ./games
+import ./house { Service }
 import ./site { Action, Site }
 import ./state { Exercise }
 
@@ -14,7 +16,7 @@ spec fn are_twins(one: Game, other: Game) -> Bool {
     and one.verdict == other.verdict
 }
 
-// This is the reply to starting a game, and its entry in the list.
+// This is the reply to starting a game, and the start of its entry in the list.
 pub proof fn summary_tells_nothing(
   id: Str,
   exercise: Exercise,
@@ -25,6 +27,22 @@ pub proof fn summary_tells_nothing(
   require are_twins(one, other)
 
   claim games.summarize(id, exercise, one, now) == games.summarize(id, exercise, other, now)
+}
+
+// Until a game is over, its fault affects neither its entry nor which lists it's in.
+pub proof fn list_tells_nothing(
+  id: Str,
+  exercise: Exercise,
+  one: Game,
+  other: Game,
+  leak: Service?,
+  accounts: Members,
+  now: Moment,
+) {
+  require are_twins(one, other) and one.verdict is none
+
+  claim games.listed(id, exercise, one, leak, accounts, now)
+    == games.listed(id, exercise, other, leak, accounts, now)
 }
 
 pub fn overview_and_sketch_tell_only_stains(
