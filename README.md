@@ -58,6 +58,26 @@ leak could be in any beam of the house:
     |             | |             | |             |x|             | |
     |_____________| |_____________| |_____________| |_____________| |
 
+## Marking a class
+
+Each game in `GET /games` has its current `players`, as `/team` gives them. Once it has a report, it
+also has a `score`, which is that report's total. So Ann can mark her teams from the list, and see
+how they cope with one kind of leak:
+
+```sh
+marks='.games[] | {players: [.players[].name], score}'
+curl -s "$api/games" -H "$ann" | jq -c "$marks"
+curl -s "$api/games?leak=roof" -H "$ann" | jq -c "$marks"
+```
+
+`leak` is `cold`, `hot`, `heating`, `roof` or `downpipe`, and anything else gets 400. It goes by the
+pipe that really leaked, whichever one the team named. It only finds finished games, since it would
+give the others away, so close any game whose team never answered.
+
+A page has `limit` games, which is 50 by default and at most 200. Only the last page can be short,
+and its `next` is null. To go on, pass `next` as `?from=`, with the same `leak`. Players can do all
+of this with their own lists.
+
 ## The rules
 
 - **Spots.** Each room has a `ceiling`, a `wall` and a `floor`, and a hidden `beam` and `cavity`,
@@ -95,7 +115,7 @@ leak could be in any beam of the house:
 | `GET /houses/:style/:number` | Anyone | The plan of a `cottage`, `townhouse` or `manor`, numbered 1 to 999,999 |
 | `GET /houses/:style/:number/sketch` | Anyone | Its sketch |
 | `POST /games` | Members | Starts a game in the house with this `style` and `number`, as its coach. Its `cutting` is `booked`, or by default `at_once` |
-| `GET /games` | Members | Their games, newest first. Pass a page's `next` as `?from=` |
+| `GET /games` | Members | Their games, newest first, with `players` and any `score`. Takes `?leak=`, `?limit=`, and a page's `next` as `?from=` |
 | `GET /games/:id` | Coach, players | The hour, stains, holes, waiting `bookings`, shut valves and bill so far |
 | `GET /games/:id/sketch`, `/team`, `/notebook` | Coach, players | The marked sketch, the people, and every move with its readings |
 | `POST /games/:id/players` | Coach | Adds the player with this `name` |
@@ -141,14 +161,19 @@ and sends just what those functions return, is only tested.
   of damage in the report are only tested.
 - **The answer.** There's no report before the verdict, a second verdict is refused, and only the
   faulty pipe is judged right.
-- **The secret.** Take two games that differ only in their faults. They have the same entry in the
-  list, and refuse the same moves for the same reasons. If they have the same stains and first
-  stain, they have the same overview and sketch. Each reading that a move returns is of a surface or
-  a hole, and shows only the water there and any drip from the faulty pipe. A booking or a
-  cancellation returns no readings, and a booking gets the same hour in both. The wording of notes
-  and refusals, and when a surface stains, are only tested. How long a reply takes does hint at the
-  fault, since a far leak has more hours before the callout to work out. On the server's own
-  machine, 20 requests give a rough distance, and 1,000 give the leak's age to about an hour.
+- **The list.** A game's entry has its players' ids, and its report's total if it has a report.
+  Otherwise it has no score. With `?leak=`, a game has an entry only if it's over and its faulty
+  pipe is of that service, and then it always does. The players' names, finding a member's games,
+  their order and the pages are only tested.
+- **The secret.** Take two games that differ only in their faults. Until they're over, they have the
+  same entry in the list, and no `?leak=` finds either. They refuse the same moves for the same
+  reasons. If they have the same stains and first stain, they have the same overview and sketch.
+  Each reading that a move returns is of a surface or a hole, and shows only the water there and any
+  drip from the faulty pipe. A booking or a cancellation returns no readings, and a booking gets the
+  same hour in both. The wording of notes and refusals, and when a surface stains, are only tested.
+  How long a reply takes does hint at the fault, since a far leak has more hours before the callout
+  to work out. On the server's own machine, 20 requests give a rough distance, and 1,000 give the
+  leak's age to about an hour.
 - **Moves.** Until the verdict or the end of the week, a game takes every move of its kind that
   would do something, except that it refuses a reading once it has 2,000, a shutting once it has
   1,000 and a cancellation once it has 100. So a team can always open a shut valve, and cut a new
