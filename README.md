@@ -135,73 +135,84 @@ retry a write safely, send an `idempotency-key`.
 
 ## What's proved, and what isn't
 
-These are proved of the game's functions, for any house and any moves. That a route saves each move,
-and sends just what those functions return, is only tested.
-- **Paths.** Every spot that is or was damp has a path from the source, by steps that the plan
-  allows. That the report's `path` and `wetted` show those paths is only tested.
+The proofs are about calls that return. That no request panics is only tested.
+
+### The game
+
+These are proved of the game's functions, for any house and any moves. They all rely on three things
+that are only tested: that the clock gives the right hour, that the published plan matches the game's
+house, and that a route saves each move and sends just what those functions return.
+- **Paths.** Every spot that is or was damp has a path from the source, by steps that water can take
+  in that house. That the report's `path` and `wetted` show those paths is only tested.
 - **The total.** The water that leaked equals what's held, drained and evaporated, after every hour
   and in the report. That the report gives each of the three its own share is only tested.
 - **Escaped water keeps moving.** Every hour, whichever valves are shut, each spot's water runs on
-  and dries just as the plain model in src/seepage.stet says, and a house that's left alone dries
-  out. No move changes that water. The model shares each spot's capacity and drying rate with the
-  code, so those numbers are only tested.
-- **Valves and repairs.** The report's `leaked` is the full rate for every hour, except those before
-  the verdict that ended with a valve that feeds the pipe shut, and those after a verdict that named
-  that very pipe. That each pipe is given the right valves is only tested.
-- **The bill.** The report bills each hole that was cut once, at its price, and each hour that ended
-  with a valve shut. Each hole costs at least 25 points. All else being equal, one more hole lowers
-  the score, and more damage never raises it. That a hole changes nothing else in a report is only
+  and dries just as the plain model in src/seepage.stet says. No move changes that water, and the
+  house dries out once the leak stops. How much each spot holds, and how fast it dries, are only
   tested.
+- **Valves and repairs.** The report's `leaked` counts every hour of the leak at its full rate, with
+  two exceptions. Before the verdict, nothing leaks in an hour that ends with one of the faulty
+  pipe's valves shut. After it, nothing leaks if the team named that pipe. That each pipe is given
+  the right valves is only tested.
+- **The bill.** The report's `bill` charges once for each hole, at its price, and for each hour that
+  ended with a valve shut. Each hole costs at least 25 points. All else being equal, one more hole
+  lowers the score, and more damage never raises it. The details in the report's list of `holes`,
+  the overview's `bill_so_far`, and that a hole changes nothing else in a report, are only tested.
 - **Bookings.** A booking gets the earliest free call that's at least 6 hours away, and can only be
-  cancelled before that hour. Otherwise it's cut exactly once if the game reaches that hour, in its
-  booker's name and before that hour's moves. A booked game has no other holes, and never two from
-  one call. That its readings and report are those of an `at_once` game with the same cuts is only
-  tested, and so is the order of the overview's `bookings`.
+  cancelled before that hour. If it's still waiting when the game reaches that hour, it's cut exactly
+  once, in its booker's name and before that hour's moves. A booked game has no other holes, and
+  never two from one call. That its readings and report are those of an `at_once` game with the same
+  cuts is only tested, and so are the overview's `bookings`.
 - **Avoidable damage** is never negative: no team can do better than a repair at hour 0. The amounts
   of damage in the report are only tested.
 - **The answer.** There's no report before the verdict, a second verdict is refused, and only the
   faulty pipe is judged right.
-- **The list.** A game's entry has its players' ids, and its report's total if it has a report.
-  Otherwise it has no score. With `?leak=`, a game has an entry only if it's over and its faulty
-  pipe is of that service, and then it always does. The players' names, finding a member's games,
-  their order and the pages are only tested.
-- **The secret.** Take two games that differ only in their faults. Until they're over, they have the
-  same entry in the list, and no `?leak=` finds either. They refuse the same moves for the same
-  reasons. If they have the same stains and first stain, they have the same overview and sketch.
-  Each reading that a move returns is of a surface or a hole, and shows only the water there and any
-  drip from the faulty pipe. A booking or a cancellation returns no readings, and a booking gets the
-  same hour in both. The wording of notes and refusals, and when a surface stains, are only tested.
-  How long a reply takes does hint at the fault, since a far leak has more hours before the callout
-  to work out. On the server's own machine, 20 requests give a rough distance, and 1,000 give the
-  leak's age to about an hour.
-- **Moves.** Until the verdict or the end of the week, a game takes every move of its kind that
-  would do something, except that it refuses a reading once it has 2,000, a shutting once it has
-  1,000 and a cancellation once it has 100. So a team can always open a shut valve, and cut a new
-  hole or, in a booked game, book one while a call is left for it. A refused move changes nothing,
-  and the notebook has every other move in order. A move or a verdict is dated at the game's current
-  hour. Which reason a refusal gives is only tested.
+- **The list.** A game's entry has its players' ids. Its score is its report's total, and it has none
+  without a report. `?leak=` keeps exactly the finished games whose faulty pipe is of that service.
+  The players' names, finding a member's games, their order and the pages are only tested.
+- **The secret.** Until a game is over, its fault makes no difference to its entry in the list, to
+  which moves are refused and why, or to the hour that a booking gets. The overview and the sketch
+  tell nothing of the fault but the stains, and which came first. A move returns readings only of
+  surfaces and holes, and each shows just the water there and any drip from the faulty pipe. Booking
+  and cancelling return no readings. That the notebook's readings tell no more than that is only
+  tested, as are the wording of notes and refusals, and when a surface stains.
+- **Moves.** Until the verdict or the end of the week, a game takes every move that its rules and
+  limits allow. So a team can always open a shut valve. It can always cut a new hole in an `at_once`
+  game, and book one in a booked game while a call is left for it. A refused move changes nothing,
+  and the notebook has all the accepted ones in order. A move or a verdict is dated at the game's
+  current hour. Which reason a refusal gives is only tested.
+
+How long a reply takes does hint at the fault, since a far leak has run for longer, and takes longer
+to work out. On the server's own machine, 20 requests give a rough distance, and 1,000 give the
+leak's age to about an hour.
+
+### Who can do what
+
+These are proved of the routes, and trust sign-in and the store.
+- **Reading.** A route can only read a game's moves and fault for its coach or a player. That it goes
+  by the saved team is only tested, and so is that nobody else sees the team or which house it's in.
+  For a day, a player who has left can still get an earlier reply again by its `idempotency-key`.
+- **Changing.** Only a game's players play it. Only its coach closes it, deletes it or changes its
+  team, though a player may leave. Its house, fault, cutting, moves and verdict are never rewritten.
+  These are also checked before each change is saved.
 - **Removals.** A removal only succeeds if that person was a player in the game, and it takes them
-  and nobody else off the team. That trusts the store. That a rightful removal is accepted, and what
-  a refusal or a retry gets, are only tested.
-- **Access.** A route can only read a game's moves and fault for its coach or a player. That trusts
-  sign-in, and that the route checks the saved team. That nobody else sees who's on the team, or
-  which house it's in, is only tested.
+  and nobody else off the team. That a rightful removal is accepted, and what a refusal or a retry
+  gets, are only tested.
 
-Proved for every route, and also checked before each change is saved: a game's house, fault,
-cutting, moves and verdict are never rewritten, only its players play, only its coach closes it or
-deletes it, and only its coach changes the team, though a player may leave. That trusts the store.
-
-The proofs are about calls that return. That no request panics is only tested.
+### Not proved
 
 Only checked before each change is saved: the limits of 50 players and 200 games, and that one change
 touches at most 50 games.
 
-Only tested: the generated houses, the clock, finding a room, spot, valve or pipe by its name, which
-holes are needless, the exact score, that a note keeps the readings that its player saw, that
-following the damp finds the source, that an outsider can't tell that a game exists, players acting
-at once, that nobody is shown a hole whose cancellation is still being saved, that a move or a
-verdict survives a crash, that an older version's game still opens, that whoever can join can be put
-on a team, and that a deleted account leaves all of its games.
+Only tested:
+- The generated houses, and that following the damp finds the source.
+- Finding a room, spot, valve, pipe or service by its name.
+- Which holes are needless, and the exact score.
+- That a note keeps the readings that its player saw.
+- That an outsider can't tell that a game exists.
+- Players acting at once, and that nobody is shown a hole whose cancellation is still being saved.
+- That a move or a verdict survives a crash, and that an older version's game still opens.
+- That whoever can join can be put on a team, and that a deleted account leaves all of its games.
 
 ## Changing the rules
 
