@@ -1084,6 +1084,49 @@ test "nobody sees a hole while the move that stopped it is still being saved" wi
   })
 }
 
+fn after<R>(delay: Duration, step: fn() -> R) -> R {
+  wait(delay)
+  step()
+}
+
+// The pages of a game that show its holes.
+const looks: List<Text> = ["", "/sketch", "/notebook"]
+
+// Whether the reply shows a hole in landing-beam.
+fn shows_hole(reply: Reply) -> Bool {
+  [`"holes":["landing-beam"]`, "|v|=#=<<<", "dripping"].any(sign => reply.body.contains(sign))
+}
+
+test "a player who is still being added can't stop a hole that the team is shown" with scenarios {
+  is_cancelled = each(true, false)
+  with_planting(() => {
+    Session { ann, bo, game, .. } = set_up_planted()
+    dee = sign_up("dee")
+    _ = book(bo, game, "landing-beam")
+    move_clock(24h - 2s)
+    for client in [ann, bo, dee] { _ = client.get("/games") }
+    set_disk_fault(:slow(4s))
+    (_, stopped, seen) = tasks.all(
+      () => add_player(ann, game, "dee"),
+      () => after(1s, () => if is_cancelled {
+        cancel(dee, game, "landing-beam")
+      } else {
+        name_source(dee, game, "hall-beam-hot")
+      }),
+      () => after(3s, () => tasks.map(looks, page => bo.get("{game}{page}"))),
+    )
+
+    _ = name_source(bo, game, "landing-beam-hot")
+    report = ann.get("{game}/report")
+    mark = (report.int_at("bill.holes"), report.int_at("score.total"))
+    if stopped.status() < 400 {
+      expect not seen.any(shows_hole) and mark == (0, if is_cancelled { 954 } else { 234 })
+    } else {
+      expect refusal_in(stopped) == "404 not_found" and seen.all(shows_hole) and mark == (300, 929)
+    }
+  })
+}
+
 // Ann coaches six finished games, which the tests call A to F.
 data Class { ann: TestClient, bo: TestClient, cy: TestClient, paths: List<Text> }
 
