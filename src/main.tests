@@ -1089,9 +1089,6 @@ fn after<R>(delay: Duration, step: fn() -> R) -> R {
   step()
 }
 
-// The pages of a game that show its holes.
-const looks: List<Text> = ["", "/sketch", "/notebook"]
-
 // Whether the reply shows a hole in landing-beam.
 fn shows_hole(reply: Reply) -> Bool {
   [`"holes":["landing-beam"]`, "|v|=#=<<<", "dripping"].any(sign => reply.body.contains(sign))
@@ -1113,7 +1110,10 @@ test "a player who is still being added can't stop a hole that the team is shown
       } else {
         name_source(dee, game, "hall-beam-hot")
       }),
-      () => after(3s, () => tasks.map(looks, page => bo.get("{game}{page}"))),
+      () => after(
+        3s,
+        () => tasks.map(["", "/sketch", "/notebook"], page => bo.get("{game}{page}")),
+      ),
     )
 
     _ = name_source(bo, game, "landing-beam-hot")
@@ -1123,6 +1123,124 @@ test "a player who is still being added can't stop a hole that the team is shown
       expect not seen.any(shows_hole) and mark == (0, if is_cancelled { 954 } else { 234 })
     } else {
       expect refusal_in(stopped) == "404 not_found" and seen.all(shows_hole) and mark == (300, 929)
+    }
+  })
+}
+
+// The writes that change a team, stop a cut or show a hole.
+type Deed = be_added | be_removed | leave | cancel | answer | close | take_readings
+
+// Bo is on the team, and Dee isn't.
+type Trainee = bo | dee
+
+type SyncMs = Int where 1 <= it <= 40_000
+
+// Bo has booked landing-beam for hour 24, which is 2 s away.
+data Rush { ann: TestClient, trainees: List<TestClient>, ids: List<Text>, game: Text }
+
+fn set_up_rush() -> Rush {
+  Session { ann, bo, game, .. } = set_up_planted()
+  joined = join_as("dee")
+  dee = as_user("dee").with_login(joined)
+  bo_id = book(bo, game, "landing-beam").text_at("player.id")
+  move_clock(24h - 2s)
+  for client in [ann, bo, dee] { _ = client.get("/games") }
+  Rush { ann, trainees: [bo, dee], ids: [bo_id, joined.text_at("id")], game }
+}
+
+fn Rush.send(self, trainee: Trainee, deed: Deed) -> Reply {
+  (client, id) = (@trainees[Int(trainee)], @ids[Int(trainee)])
+  match deed {
+    :be_added => add_player(@ann, @game, trainee.name)
+    :be_removed => remove(@ann, @game, id)
+    :leave => remove(client, @game, id)
+    :cancel => cancel(client, @game, "landing-beam")
+    :answer => name_source(client, @game, "hall-beam-hot")
+    :close => @ann.post("{@game}/close", "")
+    :take_readings => read_room(client, @game, "landing")
+  }
+}
+
+// Sends the first three deeds before the call and any others after it, while everyone looks at
+// every page. No request waits for another. Returns whether any reply showed the hole.
+fn Rush.race(self, deeds: [(Trainee, Deed)]) -> Bool {
+  (done, seen) = tasks.all(
+    () => tasks.map_index(
+      deeds.size,
+      at => after(700ms * at, () => @send(deeds[at].0, deeds[at].1)),
+    ),
+    () => tasks.map([2_050ms, 4_500ms], delay => after(delay, () => @look())),
+  )
+
+  done.any(shows_hole) or seen.has(true)
+}
+
+// Everyone reads every route of the game, including any that are added later.
+fn Rush.look(self) -> Bool {
+  routes = served_routes().filter(((method, path)) => method == "GET" and path.contains(":id"))
+  paths = routes.map(((_, route)) => route.replace("/games/:id", @game))
+  asked = (@trainees + [@ann]).flat_map(client => paths.map(path => (client, path)))
+  tasks.map(asked, ((client, path)) => client.get(path)).any(shows_hole)
+}
+
+fn Rush.expect_hole_billed(self) {
+  _ = @ann.post("{@game}/close", "")
+  report = @ann.get("{@game}/report")
+  expect report.int_at("bill.holes") == 300 and report.text_at("holes.0.spot") == "landing-beam"
+}
+
+fn expect_no_free_hole(deeds: [(Trainee, Deed)], sync: Duration) {
+  with_planting(() => {
+    rush = set_up_rush()
+    set_disk_fault(:slow(sync), optional: true)
+    is_shown = rush.race(deeds)
+    set_disk_fault(:ok)
+    wait(sync)  // A sync that has begun is still slow.
+    if is_shown { rush.expect_hole_billed() }
+  })
+}
+
+test "whichever two requests are being saved at a call, a hole that's shown is billed"
+    with scenarios {
+  expect_no_free_hole(List.filled_by(2, _ => (each(Trainee.all), each(Deed.all))), 4s)
+}
+
+test "however busy the team and slow the disk, a hole that's shown is billed" (
+  deeds: [(Trainee, Deed); 5],
+  sync: SyncMs,
+) with scenarios {
+  expect_no_free_hole(deeds, 1ms * sync)
+}
+
+test "whatever fails, a hole that's shown is billed" with scenarios {
+  stop = each(Deed.cancel, Deed.answer)
+  with_planting(() => {
+    rush = set_up_rush()
+    is_shown = simulate(() => {
+      _ = rush.send(:bo, stop)
+      shows_hole(after(3s, () => rush.ann.get(rush.game)))
+    })
+
+    power_loss()
+    start([])
+    if is_shown { rush.expect_hole_billed() }
+  })
+}
+
+test "an outsider whose requests are held up by the disk doesn't hold up a team's looks"
+    with scenarios {
+  with_planting(() => {
+    rush = set_up_rush()
+    set_disk_fault(:slow(20s))
+    (_, refusals, seen) = tasks.all(
+      () => start_game(rush.trainees[1]),
+      () => after(1s, () => tasks.map([Deed.cancel, Deed.answer], deed => rush.send(:dee, deed))),
+      () => after(3s, () => rush.ann.with_timeout(1s).get(rush.game)),
+    )
+
+    expect shows_hole(seen)
+    for refusal in refusals {
+      expect refusal.body == cancel(rush.trainees[1], "/games/none", "landing-beam").body
     }
   })
 }
