@@ -33,6 +33,8 @@
 15. A score in the list of games is always the one in that game's report.
 16. While no game changes, following `next` gives the same games in the same order, each once,
     whatever the `limit`. Only the last page can be short.
+17. Unless the clock is set back, every hole that anyone is shown is in that game's report and on its
+    bill, whatever else is happening at the time.
 
 ## Other rules
 - A game has one house, fault, bill and answer for its whole team. Each game draws its own fault,
@@ -74,6 +76,7 @@
 - Only a `booked_hole` note has a `due_hour`. It stays in the notebook if its booking is cancelled
   or dropped.
 - A booked game's overview, sketch and notebook wait for any cancellation or verdict of it that's
-  being saved, so that nobody is shown a hole that then isn't cut.
+  being saved, but never for an outsider's request. Until a player's addition to a booked game has
+  been saved, their cancellation or verdict gets an outsider's 404 `not_found`.
 - Deleting an account deletes the games that it coached, and takes it off its teams, shortly after
   the reply. Its moves in other games stay, with no name.

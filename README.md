@@ -209,8 +209,8 @@ Only tested:
 - Finding a room, spot, valve, pipe or service by its name.
 - Which holes are needless, and the exact score.
 - That a note keeps the readings that its player saw.
-- That an outsider can't tell that a game exists.
-- Players acting at once, and that nobody is shown a hole whose cancellation is still being saved.
+- That an outsider can't tell that a game exists, or hold its team up.
+- Players acting at once, and that every hole that's shown is billed, whatever is still being saved.
 - That a move or a verdict survives a crash, and that an older version's game still opens.
 - That whoever can join can be put on a team, and that a deleted account leaves all of its games.
 

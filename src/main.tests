@@ -1127,6 +1127,35 @@ test "a player who is still being added can't stop a hole that the team is shown
   })
 }
 
+test "a player who is still being added can answer in an at_once game" with scenarios {
+  with_server(() => {
+    Session { ann, game, .. } = set_up_game()
+    dee = sign_up("dee")
+    set_disk_fault(:slow(4s))
+    (_, report) = tasks.all(
+      () => add_player(ann, game, "dee"),
+      () => after(1s, () => name_source(dee, game, "hall-beam-hot")),
+    )
+
+    expect report.status() == 200
+  })
+}
+
+test "a cancellation or a verdict can be retried by a player who has since been removed"
+    with scenarios {
+  with_server(() => {
+    Session { ann, bo, game, .. } = set_up_game(booked_cottage)
+    bo_id = book(bo, game, "hall-beam").text_at("player.id")
+    (canceller, answerer) =
+      (bo.with_header("idempotency-key", "c"), bo.with_header("idempotency-key", "a"))
+    expect cancel(canceller, game, "hall-beam").status() == 204
+    report = name_source(answerer, game, "hall-beam-hot")
+    expect report.status() == 200 and remove(ann, game, bo_id).status() == 204
+    expect cancel(canceller, game, "hall-beam").status() == 204
+    expect name_source(answerer, game, "hall-beam-hot").body == report.body
+  })
+}
+
 // The writes that change a team, stop a cut or show a hole.
 type Deed = be_added | be_removed | leave | cancel | answer | close | take_readings
 

@@ -1,29 +1,53 @@
 // Keeps a look at a booked game from overtaking a cancellation or a verdict. A read sees only what
 // has reached the disk. So if one of those were made just before a call, and were still being saved
 // just after it, the team would be shown a hole that's never cut or billed.
+//
+// An outsider takes no turn, so they can't hold a team up.
 import error
-import server/http { SignedIn }
+import server/http { Request, Response, SignedIn }
+import server/saved_state { Edit }
 import server/slots
-import ./access
-import ./state { database }
+import ./access { Viewer }
+import ./state { database, State }
 
-// Any change that can stop a booking from being cut has to be saved inside this.
-pub fn in_turn<R>(caller: SignedIn<Text>, id: Str, work: fn() -> R fails error.Error) -> R {
-  if not is_in_booked_game(caller, id) { return work() }
+// Any change that can stop a booking from being cut has to be saved by this.
+pub fn write(
+  request: Request,
+  caller: SignedIn<Text>,
+  id: Str,
+  change: Edit<State, Response>,
+) -> Response {
+  if is_in_booked_game(database.state(), access.viewer_for(caller), id) {
+    return in_turn(id, () => database.write(request, caller, change))
+  }
 
+  // An outsider's request gets this far, since it may be a retry by a player who has left.
+  database.write(request, caller, (state, tx) => {
+    // A change also sees what's still being saved. A player who is only on the team there has no
+    // turn, so they're still an outsider.
+    if is_in_booked_game(state, access.writer_for(tx), id) { fail error.not_found() }
+    change(edit state, edit tx)
+  })
+}
+
+// The time to show a game at. Whatever stopped a booking before then has been saved. It fails for
+// an outsider, who might be on the team by the time that the game is read.
+pub fn settled_now(caller: SignedIn<Text>, id: Str) -> Moment {
+  if not is_booked(database.state(), access.viewer_for(caller), id) { return Clock.now() }
+  in_turn(id, () => Clock.now())
+}
+
+fn in_turn<R>(id: Str, work: fn() -> R fails error.Error) -> R {
   // The request's own time limit ends this wait.
   slots.run_when_free("game {id}", () => 1, forever, work)
     else fail error.unavailable("a change to the game is still being saved")
 }
 
-// The time to show a game at. Whatever stopped a booking before then has been saved.
-pub fn settled_now(caller: SignedIn<Text>, id: Str) -> Moment {
-  in_turn(caller, id, () => Clock.now())
+// Fails for an outsider.
+fn is_booked(state: State, viewer: Viewer, id: Str) -> Bool {
+  access.game_in(viewer, access.exercise(state, viewer, id, :watch)).cutting is :booked
 }
 
-// An outsider takes no turn, so they can't hold a team up.
-fn is_in_booked_game(caller: SignedIn<Text>, id: Str) -> Bool {
-  viewer = access.viewer_for(caller)
-  exercise = access.exercise(database.state(), viewer, id, :watch) catch _ { return false }
-  access.game_in(viewer, exercise).cutting is :booked
+fn is_in_booked_game(state: State, viewer: Viewer, id: Str) -> Bool {
+  is_booked(state, viewer, id) catch _ { false }
 }

@@ -18,16 +18,16 @@ pub fn add_routes(edit router: http.Router<Text>) {
 data Answer is Json { source: Text }
 
 fn name_source(caller: SignedIn<Text>, request: Request, id: Str, answer: Answer) -> Response {
-  turns.in_turn(caller, id, () => finish(caller, request, id, answer.source))
+  finish(caller, request, id, answer.source)
 }
 
 // For a coach whose team never answers.
 fn close(caller: SignedIn<Text>, request: Request, id: Str) -> Response {
-  turns.in_turn(caller, id, () => finish(caller, request, id, none))
+  finish(caller, request, id, none)
 }
 
 fn finish(caller: SignedIn<Text>, request: Request, id: Str, source: Str?) -> Response {
-  database.write(request, caller, (state, tx) => {
+  turns.write(request, caller, id, (state, tx) => {
     viewer = access.writer_for(tx)
     exercise = access.exercise(state, viewer, id, if source is none { :coach } else { :play })
     var game = copy access.game_in(viewer, exercise)

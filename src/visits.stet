@@ -3,13 +3,14 @@ import error
 import json { Json }
 import server/http { Created, Reply, Request, Response, SignedIn }
 import server/members { Members }
+import server/saved_state { Tx }
 import server/verbs { Verbs }
 import ./access
 import ./diary { hours_of_notice }
 import ./game { Entry, max_cancellations, max_readings, max_shuttings, Refusal }
 import ./house { House, SpotId }
 import ./site { Action }
-import ./state { database }
+import ./state { database, State }
 import ./teams { Person }
 import ./turns
 
@@ -45,11 +46,9 @@ fn book_hole(caller: SignedIn<Text>, request: Request, id: Str, body: SpotToCut)
 }
 
 fn cancel_hole(caller: SignedIn<Text>, request: Request, id: Str, spot: Str) -> Response {
-  turns.in_turn(
-    caller,
-    id,
-    () => play(caller, request, id, house => :cancel(house.find_spot(spot))),
-  )
+  turns.write(request, caller, id, (state, tx) => {
+    make_move(edit state, tx, id, house => :cancel(house.find_spot(spot)))
+  })
 }
 
 type Position = shut | open
@@ -71,16 +70,23 @@ fn play(
   id: Str,
   action_in: fn(House) -> Action fails error.Error,
 ) -> Response {
-  database.write(request, caller, (state, tx) => {
-    viewer = access.writer_for(tx)
-    exercise = access.exercise(state, viewer, id, :play)
-    var game = copy access.game_in(viewer, exercise)
-    action = action_in(game.house)
-    entry = game.play(viewer.id, action, tx.now) catch refusal { fail explain(refusal) }
-    state.exercises.put(id, exercise.with_game(game))
-    if action is :cancel(_) { return http.empty(204) }
-    Created(note_of(entry, game.house, tx.members)).respond()
-  })
+  database.write(request, caller, (state, tx) => make_move(edit state, tx, id, action_in))
+}
+
+fn make_move(
+  edit state: State,
+  tx: Tx,
+  id: Str,
+  action_in: fn(House) -> Action fails error.Error,
+) -> Response {
+  viewer = access.writer_for(tx)
+  exercise = access.exercise(state, viewer, id, :play)
+  var game = copy access.game_in(viewer, exercise)
+  action = action_in(game.house)
+  entry = game.play(viewer.id, action, tx.now) catch refusal { fail explain(refusal) }
+  state.exercises.put(id, exercise.with_game(game))
+  if action is :cancel(_) { return http.empty(204) }
+  Created(note_of(entry, game.house, tx.members)).respond()
 }
 
 pub fn explain(refusal: Refusal) -> error.Error {
