@@ -1274,6 +1274,73 @@ test "an outsider whose requests are held up by the disk doesn't hold up a team'
   })
 }
 
+// The players and the score of the newest game in the list, such as "bo cy 234".
+fn newest_mark(coach: TestClient) -> Text {
+  page = coach.get("/games")
+  names = List.filled_by(page.int_at("games.0.players.size"), at => {
+    page.text_at("games.0.players.{at}.name")
+  })
+
+  (names + [page.json_at("games.0.score")]).join(" ")
+}
+
+test "only the coach can take a player off a finished game" with scenarios {
+  with_planting(() => {
+    Session { ann, bo, game, .. } = set_up_planted()
+    (ids, joined) = (player_ids(ann, game), join_as("dee"))
+    _ = name_source(bo, game, "hall-beam-hot")
+    refusal = remove(bo, game, ids[0])
+    expect refusal.status() == 409 and refusal.text_at("error") == "game_over"
+    expect refusal.text_at("message") == "The game is over, so only the coach can remove you now."
+
+    kill()
+    start([])
+    expect refusal_in(remove(bo, game, ids[0])) == "409 game_over"
+    expect newest_mark(ann) == "bo cy 234"
+    expect refusal_in(remove(bo, game, ids[1])) == "403 not_your_role"
+    (dee, dee_id) = (as_user("dee").with_login(joined), joined.text_at("id"))
+    expect refusal_in(remove(dee, game, dee_id)) == "404 not_found"
+    for id in [dee_id, ann.get("{game}/team").text_at("coach.id")] {
+      expect refusal_in(remove(ann, game, id)) == "404 not_on_team"
+    }
+
+    expect remove(ann, game, ids[0]).status() == 204 and newest_mark(ann) == "cy 234"
+    expect add_player(ann, game, "dee").status() == 200 and newest_mark(ann) == "cy dee 234"
+  })
+}
+
+test "a player can leave until the game is closed, and then only by deleting their account"
+    with scenarios {
+  with_planting(() => {
+    Session { ann, bo, cy, game } = set_up_planted()
+    (ids, retrying) = (player_ids(ann, game), cy.with_header("idempotency-key", "k"))
+    move_clock(168h)
+    expect remove(retrying, game, ids[1]).status() == 204
+    expect ann.post("{game}/close", "").status() == 200
+    expect remove(retrying, game, ids[1]).status() == 204
+    expect refusal_in(remove(bo, game, ids[0])) == "409 game_over"
+    expect bo.call("DELETE", "/me", `{"password":"bo password"}`).status() == 204
+    expect becomes_true(1m, () => newest_mark(ann) == "234")
+  })
+}
+
+test "a player who answers and leaves at once does only one of the two" with scenarios {
+  with_planting(() => {
+    Session { ann, bo, game, .. } = set_up_planted()
+    ids = player_ids(ann, game)
+    statuses = simulate(
+      only: [],
+      () => tasks.all(
+        () => name_source(bo, game, "hall-beam-hot").status(),
+        () => remove(bo, game, ids[0]).status(),
+      ),
+    )
+
+    outcome = (statuses, player_ids(ann, game).has(ids[0]), ann.get(game).text_at("stage"))
+    expect outcome is ((200, 409), true, "finished") | ((404, 204), false, "under_way")
+  })
+}
+
 // Ann coaches six finished games, which the tests call A to F.
 data Class { ann: TestClient, bo: TestClient, cy: TestClient, paths: List<Text> }
 
