@@ -51,6 +51,8 @@ pub const database = saved_state.Database<State>.new()
 // moves stay in the notebooks. Any coach can add anyone, so there's no limit to a member's games.
 // The library calls this as that member, in one change after another, until it returns false.
 pub fn State.remove_member(edit self, edit tx: Tx, _member_id: Str) -> Bool {
+  if tx.members.get(tx.user_id) is not none { panic("a removed member has no account") }
+
   State { exercises: _ } = self  // A new table won't compile until it's listed here.
   coached = @exercises.all_with_key(it => it.coach, tx.user_id).limit(max_games_per_change).keys()
   for id in coached { @exercises.remove(id) }
@@ -127,6 +129,19 @@ pub State is saved_state.Stored {
     kept_team_by_coach =
       tx.keeps_rule("only its coach changes a team, though a player may leave", team_by_coach)
     proved require kept_team_by_coach
+
+    has_account = tx.members.get(tx.user_id) is not none
+    marks_stick = exercises.all_changes(before.exercises, (_, earlier, later) => {
+      (some(was), some(is_now)) = (earlier, later) else return true
+      was.coach == tx.user_id
+        or not has_account
+        or is_now.players == was.players
+        or is_now.game.read(private_rows.read_as(was.coach)) is some(game) and game.verdict is none
+    })
+
+    kept_marks =
+      tx.keeps_rule("a player only leaves a finished game by deleting their account", marks_stick)
+    proved require kept_marks
 
     team_fits = exercises.all_new_values(
       before.exercises,

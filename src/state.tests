@@ -1,5 +1,6 @@
 // These tests break each rule in `State.rules` on purpose. The routes never do, so nothing else
 // would notice if a rule were weakened or removed.
+import server/members
 import ./cottage { cottage, leak_in }
 
 fn new_game(leak: Str = "hall-beam-hot") -> Game { Game(cottage, leak_in(leak), Moment.epoch()) }
@@ -85,6 +86,22 @@ test "only its coach changes a team, though a player may leave" {
   expect is_allowed("bo", state => set_team(edit state, ["cy"]))
   expect not is_allowed("bo", state => set_team(edit state, ["bo"]))
   expect not is_allowed(each("bo", "di"), state => set_team(edit state, ["bo", "cy", "di"]))
+}
+
+test "a player only leaves a finished game by deleting their account" {
+  (is_over, by_coach, has_account) = (each(true, false), each(true, false), each(true, false))
+  var joining = saved_state.fake_tx("", Moment.epoch())
+  player = members.add_account(edit joining, "dee", members.no_password(), database).id
+  var tx = saved_state.fake_tx(if by_coach { "ann" } else { player }, Moment.epoch())
+  if has_account { tx.members = joining.members }
+
+  var game = new_game(), before = State {}
+  if is_over { game.finish(each(some(0), none), Moment.epoch()) }
+  before.exercises.insert("g", Exercise { ..coached_by("ann", game), players: [player, "cy"] })
+  var after = copy before
+  set_team(edit after, ["cy"])
+  saved_state.run_rules(before, after, edit tx)
+  expect (tx.broken_rule is none) == (not is_over or by_coach or not has_account)
 }
 
 test "a team has at most 50 players" {
