@@ -35,12 +35,14 @@
     whatever the `limit`. Only the last page can be short.
 17. Unless the clock is set back, every hole that anyone is shown is in that game's report and on its
     bill, whatever else is happening at the time.
+18. A finished game loses a player only if its coach removes them, or they delete their account.
 
 ## Other rules
 - A game has one house, fault, bill and answer for its whole team. Each game draws its own fault,
   even in the same house.
 - Anyone with an account may start a game, and is its coach. A coach adds players without asking
-  them, and a player can leave. So strangers can fill someone's list with any number of games.
+  them, and a player can only leave until it's finished. So strangers can fill someone's list with
+  any number of games that they can't leave.
 - A game matches no `?leak=` until its verdict or its closing, even once its week is over, since its
   team can still answer.
 - A `leak` that's sent twice, or can't be percent-decoded, gets a 400 that says so, and doesn't list

@@ -78,6 +78,10 @@ A page has `limit` games, which is 50 by default and at most 200. Only the last 
 and its `next` is null. To go on, pass `next` as `?from=`, with the same `leak`. Players can do all
 of this with their own lists.
 
+A player can leave a game until it has its verdict or is closed, even once its week is over. After
+that, only the coach can remove them. But deleting an account takes it off every team, finished or
+not, so a trainee can still shed a mark that way. The game keeps its score.
+
 ## The rules
 
 - **Spots.** Each room has a `ceiling`, a `wall` and a `floor`, and a hidden `beam` and `cavity`,
@@ -119,7 +123,7 @@ of this with their own lists.
 | `GET /games/:id` | Coach, players | The hour, stains, holes, waiting `bookings`, shut valves and bill so far |
 | `GET /games/:id/sketch`, `/team`, `/notebook` | Coach, players | The marked sketch, the people, and every move with its readings |
 | `POST /games/:id/players` | Coach | Adds the player with this `name` |
-| `DELETE /games/:id/players/:player` | Coach, that player | Removes the player with this id, from `/team`. For anything else, the coach gets 404 `not_on_team` |
+| `DELETE /games/:id/players/:player` | Coach, that player | Removes the player with this id, from `/team`. For anything else, the coach gets 404 `not_on_team`. Once the game is finished, that player gets 409 `game_over` |
 | `POST /games/:id/readings` | Players | Reads a `room` |
 | `POST /games/:id/valves` | Players | Turns a `valve` to the `position` `shut` or `open` |
 | `POST /games/:id/holes` | Players | Cuts into a `spot`, in an `at_once` game |
@@ -193,7 +197,8 @@ These are proved of the routes, and trust sign-in and the store.
   by the saved team is only tested, and so is that nobody else sees the team or which house it's in.
   For a day, a player who has left can still get an earlier reply again by its `idempotency-key`.
 - **Changing.** Only a game's players play it. Only its coach closes it, deletes it or changes its
-  team, though a player may leave. Its house, fault, cutting, moves and verdict are never rewritten.
+  team, though a player may leave. A finished game loses a player only if its coach removes them, or
+  their account is deleted. A game's house, fault, cutting, moves and verdict are never rewritten.
   These are also checked before each change is saved.
 - **Removals.** A removal only succeeds if that person was a player in the game, and it takes them
   and nobody else off the team. That a rightful removal is accepted, and what a refusal or a retry

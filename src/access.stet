@@ -64,3 +64,8 @@ pub fn game_in(viewer: Viewer, found: Exercise) -> read Game {
   if not may(viewer, found, :watch) { fail error.not_found() }
   found.game.read(private_rows.read_as(found.coach)) else panic("a game's owner is its coach")
 }
+
+// A finished game's score is its players' mark, so they can't take their names off it.
+pub fn is_too_late_to_leave(viewer: Viewer, found: Exercise) -> Bool {
+  viewer.id != found.coach and game_in(viewer, found).verdict is not none
+}

@@ -1424,11 +1424,11 @@ test "the list has each game's players and score, and is the same after a restar
   })
 }
 
-test "a player who leaves is no longer listed, and the game keeps its score" with scenarios {
+test "a player who is removed is no longer listed, and the game keeps its score" with scenarios {
   with_planting(() => {
     class = set_up_class()
     Class { ann, bo, paths, .. } = class
-    expect remove(bo, paths[0], player_ids(ann, paths[0])[0]).status() == 204
+    expect remove(ann, paths[0], player_ids(ann, paths[0])[0]).status() == 204
     page = ann.get("/games")
     expect page.int_at("games.5.players.size") == 1
     expect page.text_at("games.5.players.0.name") == "cy" and page.int_at("games.5.score") == 920

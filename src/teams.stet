@@ -61,7 +61,15 @@ fn remove_player(caller: SignedIn<Text>, request: Request, id: Str, player: Str)
         }
     }
 
-    var exercise = access.exercise(state, access.writer_for(tx), id, :remove(player))
+    viewer = access.writer_for(tx)
+    var exercise = access.exercise(state, viewer, id, :remove(player))
+    if access.is_too_late_to_leave(viewer, exercise) {
+      fail error.conflict(
+        "The game is over, so only the coach can remove you now.",
+        code: "game_over",
+      )
+    }
+
     if not exercise.players.has(player) {
       fail error.new(
         404,
