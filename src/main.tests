@@ -1533,6 +1533,75 @@ test "pages of any size give the same games, and only the last is short" (drawn:
   })
 }
 
+// Ann coaches A and B. Between them Eve started E, added Ann and Bo, and closed it.
+data Intrusion {
+  ann: TestClient,
+  bo: TestClient,
+  cy: TestClient,
+  eve: TestClient,
+  a: Text,
+  e: Text,
+  b: Text,
+}
+
+fn set_up_intrusion() -> Intrusion {
+  Session { ann, bo, cy, game: a } = set_up_planted()
+  _ = name_source(bo, a, "landing-beam-hot")
+  eve = sign_up("eve")
+  e = plant_for(eve, ["ann", "bo"])
+  _ = eve.post("{e}/close", "")
+  Intrusion { ann, bo, cy, eve, a, e, b: plant_for(ann, ["bo", "cy"]) }
+}
+
+// Returns the path of a new game for these players.
+fn plant_for(coach: TestClient, players: [Text], pipe: Str = "landing-beam-hot") -> Text {
+  game = "/games/{plant_game(coach, booked_game, pipe, 400).text_at("id")}"
+  for name in players { expect add_player(coach, game, name).status() == 200 }
+  game
+}
+
+test "each game in the list says who coaches it" with scenarios {
+  with_planting(() => {
+    Intrusion { ann, a, e, b, .. } = set_up_intrusion()
+    page = ann.get("/games")
+    expect paths_in(page) == [b, e, a] and not page.json_at("games.0").contains("score")
+    expect [1, 2].map(at => page.int_at("games.{at}.score")) == [234, 1_000]
+    expect [0, 1, 2].map(at => page.text_at("games.{at}.coach.name")) == ["ann", "eve", "ann"]
+    for at, game in paths_in(page) {
+      expect page.json_at("games.{at}.coach") == ann.get("{game}/team").json_at("coach")
+    }
+
+    for reply in [ann.get(b), ann.post("/games", cottage_one)] {
+      expect not reply.contains("coach")
+    }
+  })
+}
+
+test "the list is narrowed to one coach's games" with scenarios {
+  with_planting(() => {
+    Intrusion { ann, bo, cy, eve, a, e, b } = set_up_intrusion()
+    ann_id = ann.get("{a}/team").text_at("coach.id")
+    eve_id = ann.get("{e}/team").text_at("coach.id")
+    expect pages_of(ann, "coach=me") == [[b, a]] and pages_of(ann, "coach={ann_id}") == [[b, a]]
+    expect pages_of(ann, "coach={eve_id}") == [[e]]
+
+    expect pages_of(ann, "coach=me&limit=1") == [[b], [a]]
+    expect pages_of(ann, "leak=hot") == [[e, a]] and pages_of(ann, "coach=me&leak=hot") == [[a]]
+    others: List<Text> = ["ann", "Me", "null", "+", ann_id[..9], "x".repeat(10_000)]
+    for other in others {
+      expect ann.get("/games?coach={other}").body == `{"games":[],"next":null}`
+    }
+
+    for query in ["coach=", "coach"] {
+      refusal = ann.get("/games?{query}")
+      expect refusal.status() == 400 and refusal.text_at("field") == "coach"
+    }
+
+    expect pages_of(bo, "coach={ann_id}") == [[b, a]] and pages_of(bo, "coach=me") == [[]]
+    expect pages_of(eve, "coach={ann_id}") == [[]] and pages_of(cy, "coach={eve_id}") == [[]]
+  })
+}
+
 // Two games in one house that differ only in their faults. Ann coaches Bo in both.
 data Twins { ann: TestClient, bo: TestClient, ids: List<Text>, week_ends: List<Text> }
 
