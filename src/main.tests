@@ -1506,6 +1506,16 @@ fn service_in(report: Reply) -> Text {
   source.cut_last('-').1 else panic("a pipe's name ends with its service")
 }
 
+// At every limit, the query gives these games in this order, and only its last page is short.
+fn expect_pages(client: TestClient, query: Str, paths: [Text]) {
+  for limit in 1..=paths.size + 1 {
+    pages = pages_of(client, "limit={limit}&{query}")
+    expect pages.flat_map(page => page) == paths
+    expect pages.size == max(paths.size.ceil_div(limit), 1)
+    expect pages[..pages.size - 1].all(page => page.size == limit)
+  }
+}
+
 data DrawnGame { pipe: u8, is_over: Bool }
 
 test "pages of any size give the same games, and only the last is short" (drawn: [DrawnGame; 8])
@@ -1522,14 +1532,7 @@ test "pages of any size give the same games, and only the last is short" (drawn:
       expected.get_or_insert("leak={leak}", []).insert(0, path)
     }
 
-    for query, paths in expected {
-      for limit in 1..=paths.size + 1 {
-        pages = pages_of(ann, "limit={limit}&{query}")
-        expect pages.flat_map(page => page) == paths
-        expect pages.size == max(paths.size.ceil_div(limit), 1)
-        expect pages[..pages.size - 1].all(page => page.size == limit)
-      }
-    }
+    for query, paths in expected { expect_pages(ann, query, paths) }
   })
 }
 
@@ -1599,6 +1602,38 @@ test "the list is narrowed to one coach's games" with scenarios {
 
     expect pages_of(bo, "coach={ann_id}") == [[b, a]] and pages_of(bo, "coach=me") == [[]]
     expect pages_of(eve, "coach={ann_id}") == [[]] and pages_of(cy, "coach={eve_id}") == [[]]
+  })
+}
+
+type Colleague = ann | bo | eve
+data SharedGame { coach: Colleague, asked: [Colleague; 2], is_hot: Bool, is_over: Bool }
+
+test "whoever adds whom, a coach's pages have just their games from the caller's list" (
+  drawn: [SharedGame; 6],
+) with scenarios {
+  with_planting(() => {
+    joined = Colleague.all.map(member => join_as(member.name))
+    clients = Colleague.all.map(member => as_user(member.name).with_login(joined[Int(member)]))
+    var newest_first = List<(Text, SharedGame)>()
+    for game in drawn {
+      coach = clients[Int(game.coach)]
+      players: List<Text> =
+        game.asked.filter(member => member != game.coach).map(member => member.name)
+      path = plant_for(coach, players, if game.is_hot { "hall-beam-hot" } else { "hall-beam-cold" })
+      if game.is_over { _ = coach.post("{path}/close", "") }
+      newest_first.insert(0, (path, game))
+    }
+
+    for caller in Colleague.all {
+      own = newest_first.filter(((_, game)) => game.coach == caller or game.asked.has(caller))
+      for coach in Colleague.all {
+        query = "coach={if coach == caller { "me" } else { joined[Int(coach)].text_at("id") }}"
+        coached = own.filter(((_, game)) => game.coach == coach)
+        hot = coached.filter(((_, game)) => game.is_hot and game.is_over)
+        expect_pages(clients[Int(caller)], query, coached.map(((path, _)) => path))
+        expect_pages(clients[Int(caller)], "{query}&leak=hot", hot.map(((path, _)) => path))
+      }
+    }
   })
 }
 
