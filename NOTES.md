@@ -36,6 +36,7 @@
 17. Unless the clock is set back, every hole that anyone is shown is in that game's report and on its
     bill, whatever else is happening at the time.
 18. A finished game loses a player only if its coach removes them, or they delete their account.
+19. `?coach=` gives exactly that coach's games from the caller's own list, in the same order.
 
 ## Other rules
 - A game has one house, fault, bill and answer for its whole team. Each game draws its own fault,
@@ -45,8 +46,8 @@
   any number of games that they can't leave.
 - A game matches no `?leak=` until its verdict or its closing, even once its week is over, since its
   team can still answer.
-- A `leak` that's sent twice, or can't be percent-decoded, gets a 400 that says so, and doesn't list
-  the services.
+- A `leak` or a `coach` that's sent twice, or can't be percent-decoded, gets a 400 that says so, and
+  doesn't list the choices.
 - For a day, a retry by its `idempotency-key` gets the reply that was stored for it, even for a
   player who has since left, and even if it names a deleted account. It shows nothing newer.
 - A hole is needless only if water had never reached its spot when it was cut. So one in a damp spot

@@ -60,23 +60,27 @@ leak could be in any beam of the house:
 
 ## Marking a class
 
-Each game in `GET /games` has its current `players`, as `/team` gives them. Once it has a report, it
-also has a `score`, which is that report's total. So Ann can mark her teams from the list, and see
-how they cope with one kind of leak:
+Each game in `GET /games` has its `coach` and current `players`, as `/team` gives them. Once it has
+a report, it also has a `score`, which is that report's total. Anyone can put a game in Ann's list
+by adding her to its team, so she asks for just the ones that she coaches. She can then mark her
+teams, and see how they cope with one kind of leak:
 
 ```sh
 marks='.games[] | {players: [.players[].name], score}'
-curl -s "$api/games" -H "$ann" | jq -c "$marks"
-curl -s "$api/games?leak=roof" -H "$ann" | jq -c "$marks"
+curl -s "$api/games?coach=me" -H "$ann" | jq -c "$marks"
+curl -s "$api/games?coach=me&leak=roof" -H "$ann" | jq -c "$marks"
 ```
+
+`coach` is a member's id, or `me` for the caller, and keeps those of the caller's games which that
+person coaches. An empty one gets 400. Anything else, such as a name, matches no game.
 
 `leak` is `cold`, `hot`, `heating`, `roof` or `downpipe`, and anything else gets 400. It goes by the
 pipe that really leaked, whichever one the team named. It only finds finished games, since it would
 give the others away, so close any game whose team never answered.
 
 A page has `limit` games, which is 50 by default and at most 200. Only the last page can be short,
-and its `next` is null. To go on, pass `next` as `?from=`, with the same `leak`. Players can do all
-of this with their own lists.
+and its `next` is null. To go on, pass `next` as `?from=`, with the same `coach` and `leak`. Players
+can do all of this with their own lists.
 
 A player can leave a game until it has its verdict or is closed, even once its week is over. After
 that, only the coach can remove them. But deleting an account takes it off every team, finished or
@@ -119,7 +123,7 @@ not, so a trainee can still shed a mark that way. The game keeps its score.
 | `GET /houses/:style/:number` | Anyone | The plan of a `cottage`, `townhouse` or `manor`, numbered 1 to 999,999 |
 | `GET /houses/:style/:number/sketch` | Anyone | Its sketch |
 | `POST /games` | Members | Starts a game in the house with this `style` and `number`, as its coach. Its `cutting` is `booked`, or by default `at_once` |
-| `GET /games` | Members | Their games, newest first, with `players` and any `score`. Takes `?leak=`, `?limit=`, and a page's `next` as `?from=` |
+| `GET /games` | Members | Their games, newest first, with `coach`, `players` and any `score`. Takes `?coach=`, `?leak=`, `?limit=`, and a page's `next` as `?from=` |
 | `GET /games/:id` | Coach, players | The hour, stains, holes, waiting `bookings`, shut valves and bill so far |
 | `GET /games/:id/sketch`, `/team`, `/notebook` | Coach, players | The marked sketch, the people, and every move with its readings |
 | `POST /games/:id/players` | Coach | Adds the player with this `name` |
@@ -171,9 +175,10 @@ house, and that a route saves each move and sends just what those functions retu
   of damage in the report are only tested.
 - **The answer.** There's no report before the verdict, a second verdict is refused, and only the
   faulty pipe is judged right.
-- **The list.** A game's entry has its players' ids. Its score is its report's total, and it has none
-  without a report. `?leak=` keeps exactly the finished games whose faulty pipe is of that service.
-  The players' names, finding a member's games, their order and the pages are only tested.
+- **The list.** A game's entry has its coach's and its players' ids. Its score is its report's
+  total, and it has none without a report. `?leak=` keeps exactly the finished games whose faulty
+  pipe is of that service, and `?coach=` exactly those whose coach has that id. People's names, that
+  `me` is the caller, finding a member's games, their order and the pages are only tested.
 - **The secret.** Until a game is over, its fault makes no difference to its entry in the list, to
   which moves are refused and why, or to the hour that a booking gets. The overview and the sketch
   tell nothing of the fault but the stains, and which came first. A move returns readings only of

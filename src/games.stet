@@ -86,35 +86,46 @@ pub fn start_with(
 }
 
 type PageSize = Int where 1 <= it <= 200
-data Wanted { from: Text = "", limit: PageSize = 50, leak: Text? }
-Wanted is http.Query { null_is_none = false }  // So an empty `?leak=` is refused.
+type IdOrMe = Text where not it.is_empty(), "must be a member's id, or me"
+data Wanted { from: Text = "", limit: PageSize = 50, leak: Text?, coach: IdOrMe? }
+Wanted is http.Query { null_is_none = false }  // So an empty `?leak=` or `?coach=` is refused.
 
-pub data ListedGame is Json { summary: format.Flat<Summary>, players: List<Person>, score: Int? }
+pub data ListedGame is Json {
+  summary: format.Flat<Summary>,
+  coach: Person,
+  players: List<Person>,
+  score: Int?,
+}
 
-// Returns none if `leak` leaves the game out. It always leaves out a game that isn't over, or the
-// list would tell which service is leaking.
+// Returns none if `leak` or `coach_id` leaves the game out. A `leak` always leaves out a game that
+// isn't over, or the list would tell which service is leaking.
 pub fn listed(
   id: Str,
   exercise: Exercise,
   game: Game,
   leak: Service?,
+  coach_id: Text?,
   accounts: Members,
   now: Moment,
 ) -> ListedGame? {
   claim (result is not none)
-    == (leak is none
-      or game.verdict is not none
-        and game.house.pipes.get(game.hidden_fault().pipe)?.service == leak)
+    == ((coach_id is none or coach_id == exercise.coach)
+      and (leak is none
+        or game.verdict is not none
+          and game.house.pipes.get(game.hidden_fault().pipe)?.service == leak))
 
   claim if result is some(entry) {
-    entry.players.map(player => player.id) == exercise.players
+    entry.coach.id == exercise.coach
+      and entry.players.map(player => player.id) == exercise.players
       and (entry.score is none) == (game.verdict is none)
       and entry.score == report.on(game)?.score.total
   }
 
+  if coach_id is some(wanted) and exercise.coach != wanted { return none }
   if leak is some(service) and game.revealed_service() != service { return none }
   ListedGame {
     summary: format.Flat(summarize(id, exercise, game, now)),
+    coach: teams.person(accounts, exercise.coach),
     players: teams.players_in(exercise, accounts),
     score: report.on(game)?.score.total,
   }
@@ -134,11 +145,12 @@ fn list(caller: SignedIn<Text>, request: Request, wanted: Wanted) -> Listing {
   accounts = database.members()
   database.read(request, state => {
     viewer = access.viewer_for(caller)
+    coach_id = wanted.coach.map(coach => if coach == "me" { viewer.id } else { coach })
     rows = state.exercises.all_with_key(it => it.member, viewer.id).reversed()
 
     // By default, large teams would end a page early. The largest page is only about 1.2 MB.
     page = rows.page(wanted.from, wanted.limit, max_bytes: system.no_limit, (id, exercise) => {
-      listed(id, exercise, access.game_in(viewer, exercise), leak, accounts, now)
+      listed(id, exercise, access.game_in(viewer, exercise), leak, coach_id, accounts, now)
     })
 
     Listing { games: page.items, next: page.next }

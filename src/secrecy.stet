@@ -36,13 +36,14 @@ pub proof fn list_tells_nothing(
   one: Game,
   other: Game,
   leak: Service?,
+  coach_id: Text?,
   accounts: Members,
   now: Moment,
 ) {
   require are_twins(one, other) and one.verdict is none
 
-  claim games.listed(id, exercise, one, leak, accounts, now)
-    == games.listed(id, exercise, other, leak, accounts, now)
+  claim games.listed(id, exercise, one, leak, coach_id, accounts, now)
+    == games.listed(id, exercise, other, leak, coach_id, accounts, now)
 }
 
 pub fn overview_and_sketch_tell_only_stains(

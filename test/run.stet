@@ -98,8 +98,9 @@ fn list_largest_class(url: Url) {
     games.push(ListedGame { id, players, score: report.score.total })
   }
 
-  if coach.get_json<Listing>("/games?limit={max_games}")
-      != Listing { games: games.reversed(), next: none } {
+  whole_class = Listing { games: games.reversed(), next: none }
+  if coach.get_json<Listing>("/games?limit={max_games}") != whole_class
+      or coach.get_json<Listing>("/games?coach=me&limit={max_games}") != whole_class {
     panic("the largest class isn't listed on one page")
   }
 }
