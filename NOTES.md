@@ -1,9 +1,7 @@
 # Notes
 
 ## Open questions
-- Should `?leak=` list games that aren't over? The ticket makes no exception for them, but five
-  requests would then tell a player or a coach which service is leaking, against rule 4. So it lists
-  only finished games. To let a coach narrow the others too, rule 4 would have to change.
+None.
 
 ## What must always hold
 1. Every damp spot has a real path back to the source.
@@ -45,7 +43,7 @@
   them, and a player can only leave until it's finished. So strangers can fill someone's list with
   any number of games that they can't leave.
 - A game matches no `?leak=` until its verdict or its closing, even once its week is over, since its
-  team can still answer.
+  team can still answer. That goes for its coach too.
 - A `leak` or a `coach` that's sent twice, or can't be percent-decoded, gets a 400 that says so, and
   doesn't list the choices.
 - For a day, a retry by its `idempotency-key` gets the reply that was stored for it, even for a
@@ -54,7 +52,8 @@
   isn't, even once the team has seen the pipe drip.
 - A game's hours are counted from when the coach starts it. A valve counts as shut for an hour if
   it's shut when that hour ends, both for the leak and for the bill.
-- The service trusts the machine's clock, and README.md says what a wrong one does to a week.
+- The service trusts the machine's clock, and a look never changes a game. README.md says what a
+  wrong clock does to a week.
 - A leak loses a steady 250 to 600 ml an hour. Any pipe may leak, but those far from their stain are
   likelier.
 - Water damage is counted until the house has dried out, and is only shown in the report. What a

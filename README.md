@@ -20,6 +20,10 @@ week that had ended without a verdict. But a game never goes back past its last 
 so one that's made while the clock is fast keeps the game at that later hour. A builder's cut is
 undone only if its hour is.
 
+A look never changes a game, so setting the clock back past a builder's call lets a team avoid
+paying for a hole that it has seen. And a game that's started while the clock is fast stands still
+once that's put right, so its coach should start another.
+
 ## A game
 
 Ann coaches a booked game, and Bo plays. This needs curl and jq.
