@@ -40,3 +40,20 @@ pub fn choose(house: House, edit rng: Rng) -> Fault {
     callout.water.patches[callout.stain].trail.size
   }) else panic("three faults were drawn")
 }
+
+// Where a new game gets its fault. It's a port so that a test can plant one in the real server.
+pub port Faults {
+  draw(house: House) -> Fault
+}
+
+default Faults = RandomFaults {}
+
+type RandomFaults {}
+
+RandomFaults is Faults {
+  fn draw(self, house: House) -> Fault {
+    // The fault has a seed of its own, since everyone knows the house's.
+    var rng = random.new(Random.bytes(8).load_le64(0))
+    choose(house, edit rng)
+  }
+}

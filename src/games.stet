@@ -2,7 +2,6 @@
 import error
 import format
 import json { Json }
-import random
 import system
 import server/http { Created, Reply, Request, Response, SignedIn }
 import server/members { Members }
@@ -10,7 +9,7 @@ import server/private_rows { Private }
 import server/verbs { Verbs }
 import ./access
 import ./builder { HouseNumber, Style }
-import ./fault { Fault }
+import ./fault { Faults }
 import ./game { Cutting, Game, Hour, week }
 import ./house { House, Pounds, Service }
 import ./report
@@ -62,20 +61,9 @@ pub fn summarize(id: Str, exercise: Exercise, game: Game, now: Moment) -> Summar
 pub data NewGame is Json { style: Style, number: HouseNumber, cutting: Cutting = :at_once }
 
 fn start(caller: SignedIn<Text>, request: Request, picked: NewGame) -> Response {
-  // The fault has a seed of its own, since everyone knows the house's.
-  var rng = random.new(Random.bytes(8).load_le64(0))
-  start_with(caller, request, picked, house => fault.choose(house, edit rng))
-}
-
-pub fn start_with(
-  caller: SignedIn<Text>,
-  request: Request,
-  picked: NewGame,
-  fault_in: fn(House) -> Fault,
-) -> Response {
   NewGame { style, number, cutting } = picked
   house = builder.build(style, number)
-  hidden = fault_in(house)
+  hidden = Faults.draw(house)
   database.write(request, caller, (state, tx) => {
     id = tx.new_id()
     game = Game(house, hidden, tx.now, cutting)

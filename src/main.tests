@@ -8,13 +8,12 @@ import server/scenarios {
   served_routes, set_disk_fault, start, wait,
 }
 import server/two_worlds
-import server/verbs { Verbs }
+import ./builder
 import ./cottage { cottage }
-import ./fault { Fault, LeakRate }
+import ./fault { Fault, Faults, LeakRate }
 import ./game { Cutting }
 import ./games { NewGame }
-
-fn with_server(scenario: fn()) { scenarios.run(main, scenario) }
+import ./scenes/set_up { with_server, with_small_changes }
 
 fn sign_up(name: Str) -> TestClient {
   as_user(name).with_login(anonymous().post("/join", "name={name}&password={name}+password", :form))
@@ -576,54 +575,15 @@ test "an old session needs the password to delete the account" with scenarios {
   })
 }
 
-data Planted is Json { game: NewGame, pipe: Text, rate: LeakRate }
-
-fn plant(caller: http.SignedIn<Text>, request: http.Request, planted: Planted) -> http.Response {
-  games.start_with(caller, request, planted.game, house => Fault {
-    pipe: house.find_pipe(planted.pipe) else panic("no such pipe"),
-    rate: planted.rate,
-  })
-}
-
-// The real routes and one more, which starts a game with the fault that a test chooses.
-fn add_routes_with_planting(edit router: http.Router<Text>) {
-  add_routes(edit router)
-  router.write("POST /plant", plant)
-}
-
-fn serve_with_planting(options: saved_state.Options = saved_state.Options {}) {
-  with saved_state.Store = database.open(options) {
-    http.serve(
-      "127.0.0.1",
-      scenarios.port,
-      http.Config {},
-      sign_in,
-      http.coded_errors,
-      add_routes_with_planting,
-      store: database.upkeep(),
-    )
-  }
-}
-
-fn main_with_planting() -> u8 {
-  serve_with_planting() catch _ { return 1 }
-  0
-}
-
-fn with_planting(scenario: fn()) { scenarios.run(main_with_planting, scenario) }
-
+// Starts a game whose fault is the one that's given.
 fn plant_game(coach: TestClient, game: NewGame, pipe: Str, rate: LeakRate) -> Reply {
-  coach.post("/plant", json.encode(Planted { game, pipe, rate }))
-}
-
-// The real limit is 64 MiB, which takes tens of thousands of games, or hundreds of full notebooks.
-fn main_with_small_changes() -> u8 {
-  serve_with_planting(saved_state.Options { max_change_bytes: 100_000 }) catch _ { return 1 }
-  0
+  id = builder.build(game.style, game.number).find_pipe(pipe) else panic("no such pipe")
+  Faults.draw.answer_next(Fault { pipe: id, rate })
+  coach.post("/games", json.encode(game))
 }
 
 test "an account is deleted even if its games are too many to change at once" with scenarios {
-  scenarios.run(main_with_small_changes, () => {
+  with_small_changes(() => {
     (ann, bo) = (sign_up("ann"), sign_up("bo"))
     coached = start_game(bo)
     _ = add_player(bo, coached, "ann")
@@ -672,7 +632,7 @@ const pinned_wrong_report: Str = embed "pinned/wrong-report.json"
 test "a saved game has the notebook and the report that it always had" with scenarios {
   (answer, report) =
     each((pinned_leak, pinned_right_report), ("shower-beam-cold", pinned_wrong_report))
-  with_planting(() => {
+  with_server(() => {
     (ann, bo) = (sign_up("ann"), sign_up("bo"))
     game = "/games/{plant_game(ann, pinned_house, pinned_leak, 587).text_at("id")}"
     bo_id = add_player(ann, game, "bo").text_at("players.0.id")
@@ -754,7 +714,7 @@ fn notes_in(client: TestClient, game: Str) -> List<Text> {
 }
 
 test "a booked hole is cut at its hour, though nobody visits" with scenarios {
-  with_planting(() => {
+  with_server(() => {
     Session { ann, bo, cy, game } = set_up_planted()
     twin = plant_game(ann, NewGame { ..booked_game, cutting: :at_once }, "landing-beam-hot", 400)
     at_once = "/games/{twin.text_at("id")}"
@@ -794,7 +754,7 @@ test "a booked hole is cut at its hour, though nobody visits" with scenarios {
 }
 
 test "a cut comes before the moves of its hour" with scenarios {
-  with_planting(() => {
+  with_server(() => {
     Session { ann, bo, cy, game } = set_up_planted()
     _ = book(bo, game, "landing-beam")
     _ = turn(bo, game, "hot-main", "shut")
@@ -827,7 +787,7 @@ fn set_up_three_bookings() -> Session {
 }
 
 test "bookings stand when their player leaves, until the verdict drops them" with scenarios {
-  with_planting(() => {
+  with_server(() => {
     Session { ann, cy, game, .. } = set_up_three_bookings()
     move_clock(48h)
     report = name_source(cy, game, "landing-beam-hot")
@@ -845,7 +805,7 @@ test "bookings stand when their player leaves, until the verdict drops them" wit
 }
 
 test "closing a game drops its waiting bookings" with scenarios {
-  with_planting(() => {
+  with_server(() => {
     Session { ann, game, .. } = set_up_three_bookings()
     move_clock(47h)
     report = ann.post("{game}/close", "")
@@ -856,7 +816,7 @@ test "closing a game drops its waiting bookings" with scenarios {
 
 test "a booked hole is judged needless or not when it's cut" with scenarios {
   (rate, is_needless) = each((600, "false"), (250, "true"))
-  with_planting(() => {
+  with_server(() => {
     Session { bo, game, .. } =
       set_up_planted(NewGame { ..booked_game, number: 2 }, "bathroom-beam-hot", rate)
     _ = book(bo, game, "pantry-beam")
@@ -866,7 +826,7 @@ test "a booked hole is judged needless or not when it's cut" with scenarios {
 }
 
 test "setting the clock back undoes a cut only if it undoes that hour" with scenarios {
-  with_planting(() => {
+  with_server(() => {
     Session { ann, bo, game, .. } = set_up_planted()
     _ = book(bo, game, "hall-beam")
     move_clock(30h)
@@ -887,7 +847,7 @@ fn cancel(player: TestClient, game: Str, spot: Str) -> Reply {
 }
 
 test "a cancellation frees its call, and other bookings keep theirs" with scenarios {
-  with_planting(() => {
+  with_server(() => {
     Session { ann, bo, cy, game } = set_up_planted()
     move_clock(18h)
     expect book(bo, game, "hall-beam").int_at("due_hour") == 24
@@ -914,7 +874,7 @@ test "a cancellation frees its call, and other bookings keep theirs" with scenar
 
 test "the last call needs its notice, and the game's end comes before other refusals"
     with scenarios {
-  with_planting(() => {
+  with_server(() => {
     Session { bo, game, .. } = set_up_planted()
     move_clock(138h)
     expect book(bo, game, "hall-beam").int_at("due_hour") == 144
@@ -938,7 +898,7 @@ fn expect_ended(player: TestClient, game: Str, refusal: Str) {
 }
 
 test "after 100 cancellations, only cancellations are refused" with scenarios {
-  with_planting(() => {
+  with_server(() => {
     Session { bo, game, .. } = set_up_planted()
     for _ in 0..100 {
       expect book(bo, game, "hall-beam").status() == 201
@@ -1060,7 +1020,7 @@ test "whatever fails, a booking or a cancellation that's retried is made once" w
 
 test "nobody sees a hole while the move that stopped it is still being saved" with scenarios {
   is_cancelled = each(true, false)
-  with_planting(() => {
+  with_server(() => {
     Session { bo, cy, game, .. } = set_up_planted()
     _ = book(bo, game, "landing-beam")
     paths = ["", "/sketch", "/notebook"].map(page => "{game}{page}")
@@ -1096,7 +1056,7 @@ fn shows_hole(reply: Reply) -> Bool {
 
 test "a player who is still being added can't stop a hole that the team is shown" with scenarios {
   is_cancelled = each(true, false)
-  with_planting(() => {
+  with_server(() => {
     Session { ann, bo, game, .. } = set_up_planted()
     dee = sign_up("dee")
     _ = book(bo, game, "landing-beam")
@@ -1219,7 +1179,7 @@ fn Rush.expect_hole_billed(self) {
 }
 
 fn expect_no_free_hole(deeds: [(Trainee, Deed)], sync: Duration) {
-  with_planting(() => {
+  with_server(() => {
     rush = set_up_rush()
     set_disk_fault(:slow(sync), optional: true)
     is_shown = rush.race(deeds)
@@ -1243,7 +1203,7 @@ test "however busy the team and slow the disk, a hole that's shown is billed" (
 
 test "whatever fails, a hole that's shown is billed" with scenarios {
   stop = each(Deed.cancel, Deed.answer)
-  with_planting(() => {
+  with_server(() => {
     rush = set_up_rush()
     is_shown = simulate(() => {
       _ = rush.send(:bo, stop)
@@ -1258,7 +1218,7 @@ test "whatever fails, a hole that's shown is billed" with scenarios {
 
 test "an outsider whose requests are held up by the disk doesn't hold up a team's looks"
     with scenarios {
-  with_planting(() => {
+  with_server(() => {
     rush = set_up_rush()
     set_disk_fault(:slow(20s))
     (_, refusals, seen) = tasks.all(
@@ -1285,7 +1245,7 @@ fn newest_mark(coach: TestClient) -> Text {
 }
 
 test "only the coach can take a player off a finished game" with scenarios {
-  with_planting(() => {
+  with_server(() => {
     Session { ann, bo, game, .. } = set_up_planted()
     (ids, joined) = (player_ids(ann, game), join_as("dee"))
     _ = name_source(bo, game, "hall-beam-hot")
@@ -1311,7 +1271,7 @@ test "only the coach can take a player off a finished game" with scenarios {
 
 test "a player can leave until the game is closed, and then only by deleting their account"
     with scenarios {
-  with_planting(() => {
+  with_server(() => {
     Session { ann, bo, cy, game } = set_up_planted()
     (ids, retrying) = (player_ids(ann, game), cy.with_header("idempotency-key", "k"))
     move_clock(168h)
@@ -1325,7 +1285,7 @@ test "a player can leave until the game is closed, and then only by deleting the
 }
 
 test "a player who answers and leaves at once does only one of the two" with scenarios {
-  with_planting(() => {
+  with_server(() => {
     Session { ann, bo, game, .. } = set_up_planted()
     ids = player_ids(ann, game)
     statuses = simulate(
@@ -1404,7 +1364,7 @@ fn Class.letter(self, path: Str) -> Text {
 }
 
 test "the list has each game's players and score, and is the same after a restart" with scenarios {
-  with_planting(() => {
+  with_server(() => {
     Class { ann, paths, .. } = set_up_class()
     page = ann.get("/games")
     expect paths_in(page) == paths.reversed()
@@ -1425,7 +1385,7 @@ test "the list has each game's players and score, and is the same after a restar
 }
 
 test "a player who is removed is no longer listed, and the game keeps its score" with scenarios {
-  with_planting(() => {
+  with_server(() => {
     class = set_up_class()
     Class { ann, bo, paths, .. } = class
     expect remove(ann, paths[0], player_ids(ann, paths[0])[0]).status() == 204
@@ -1437,7 +1397,7 @@ test "a player who is removed is no longer listed, and the game keeps its score"
 }
 
 test "a game is listed with no score until it has a report" with scenarios {
-  with_planting(() => {
+  with_server(() => {
     (ann, dee) = (set_up_class().ann, sign_up("dee"))
     started = ann.post("/games", cottage_one)
     for field in ["players", "score"] { expect not started.contains(field) }
@@ -1459,7 +1419,7 @@ test "a game is listed with no score until it has a report" with scenarios {
 const services: List<Text> = ["cold", "hot", "heating", "roof", "downpipe"]
 
 test "the list is narrowed by the pipe that really leaked" with scenarios {
-  with_planting(() => {
+  with_server(() => {
     class = set_up_class()
     Class { ann, bo, cy, .. } = class
     expect services.flat_map(leak => class.pages(ann, "leak={leak}")) == ["", "FA", "D", "ECB", ""]
@@ -1489,7 +1449,7 @@ test "a leak that isn't a service is refused, with the five that are" with scena
 }
 
 test "a game matches no leak until it's over, even once its week is" with scenarios {
-  with_planting(() => {
+  with_server(() => {
     Session { ann, bo, game, .. } = set_up_planted()
     for _ in 0..2 {
       for client in [ann, bo] { expect paths_in(client.get("/games?leak=hot")).is_empty() }
@@ -1520,7 +1480,7 @@ data DrawnGame { pipe: u8, is_over: Bool }
 
 test "pages of any size give the same games, and only the last is short" (drawn: [DrawnGame; 8])
     with scenarios {
-  with_planting(() => {
+  with_server(() => {
     ann = sign_up("ann")
     var expected = Map.of(services, leak => ("leak={leak}", List<Text>()))
     for game in drawn {
@@ -1564,7 +1524,7 @@ fn plant_for(coach: TestClient, players: [Text], pipe: Str = "landing-beam-hot")
 }
 
 test "each game in the list says who coaches it" with scenarios {
-  with_planting(() => {
+  with_server(() => {
     Intrusion { ann, a, e, b, .. } = set_up_intrusion()
     page = ann.get("/games")
     expect paths_in(page) == [b, e, a] and not page.json_at("games.0").contains("score")
@@ -1581,7 +1541,7 @@ test "each game in the list says who coaches it" with scenarios {
 }
 
 test "the list is narrowed to one coach's games" with scenarios {
-  with_planting(() => {
+  with_server(() => {
     Intrusion { ann, bo, cy, eve, a, e, b } = set_up_intrusion()
     ann_id = ann.get("{a}/team").text_at("coach.id")
     eve_id = ann.get("{e}/team").text_at("coach.id")
@@ -1611,7 +1571,7 @@ data SharedGame { coach: Colleague, asked: [Colleague; 2], is_hot: Bool, is_over
 test "whoever adds whom, a coach's pages have just their games from the caller's list" (
   drawn: [SharedGame; 6],
 ) with scenarios {
-  with_planting(() => {
+  with_server(() => {
     joined = Colleague.all.map(member => join_as(member.name))
     clients = Colleague.all.map(member => as_user(member.name).with_login(joined[Int(member)]))
     var newest_first = List<(Text, SharedGame)>()
@@ -1728,7 +1688,7 @@ fn Twins.sources(self) -> List<Text> {
 
 test "all week, no reply tells two pipes in one beam apart unless one is seen to drip"
     with scenarios {
-  with_planting(() => {
+  with_server(() => {
     twins = set_up_twins([("landing-beam-hot", 400), ("landing-beam-cold", 400)])
     for (valve, spot) in [("heating-main", "hall-beam"), ("cold-ground", "bathroom-cavity")] {
       twins.look_around()
@@ -1755,7 +1715,7 @@ test "all week, no reply tells two pipes in one beam apart unless one is seen to
 test "no reply tells how far away a leak is, or how fast, until its damp is measured"
     with scenarios {
   other = each("lounge-beam-heating", "nursery-beam-roof")
-  with_planting(() => {
+  with_server(() => {
     twins = set_up_twins([("landing-beam-hot", 400), (other, 250)])
     twins.look_around()
     twins.be_refused()
@@ -1772,7 +1732,7 @@ test "no reply tells how far away a leak is, or how fast, until its damp is meas
 }
 
 test "no reply tells a booking at the source from any other, until its hole is cut" with scenarios {
-  with_planting(() => {
+  with_server(() => {
     twins = set_up_twins([("landing-beam-hot", 400), ("landing-beam-cold", 400)], :booked)
     for spot in ["landing-beam", "hall-cavity"] {
       body = json.object().put("spot", spot).finish()
