@@ -13,22 +13,18 @@ import ./cottage { cottage }
 import ./fault { Fault, Faults, LeakRate }
 import ./game { Cutting }
 import ./games { NewGame }
-import ./scenes/set_up { with_server, with_small_changes }
-
-fn sign_up(name: Str) -> TestClient {
-  as_user(name).with_login(anonymous().post("/join", "name={name}&password={name}+password", :form))
+import ./scenes/requests {
+  add_player, book, cancel, close, cut, game_pages, join, log_in, name_source, password_of, path_in,
+  paths_in, player_ids, read_room, refusal_in, remove, service_in, turn,
 }
+import ./scenes/set_up { sign_up, signed_in, with_server, with_small_changes }
 
 const cottage_one = `{"style":"cottage","number":1}`
 const manor_one = `{"style":"manor","number":1}`
 
 // Returns the new game's path.
 fn start_game(coach: TestClient, house: Str = cottage_one) -> Text {
-  "/games/{coach.post("/games", house).text_at("id")}"
-}
-
-fn add_player(coach: TestClient, game: Str, name: Str) -> Reply {
-  coach.post("{game}/players", json.object().put("name", name).finish())
+  path_in(coach.post("/games", house))
 }
 
 test "anyone can look at a house" with scenarios {
@@ -113,20 +109,24 @@ test "a coach picks the team, and a player can only leave it" with scenarios {
   })
 }
 
-fn join_as(name: Str) -> Reply {
-  anonymous().post("/join", json.object().put("name", name).put("password", "a long one").finish())
+test "joining and logging in take a form, as well as JSON" with scenarios {
+  with_server(() => {
+    for path in ["/join", "/login"] {
+      ann = signed_in(anonymous().post(path, "name=ann&password=ann+password", :form))
+      expect ann.get("/games").status() == 200
+    }
+  })
 }
 
 // The service sends no mail, so it could never confirm an address.
 test "nobody joins under an email address, which no coach could add" with scenarios {
   with_server(() => {
-    refusal = join_as("dee@example.com")
+    refusal = join("dee@example.com")
     expect refusal.status() == 400 and refusal.text_at("field") == "name"
-    expect anonymous().post("/login", "name=dee@example.com&password=a+long+one", :form).status()
-      == 401
+    expect log_in("dee@example.com", password_of("dee@example.com")).status() == 401
 
     ann = sign_up("ann")
-    expect join_as("Dee Smith").text_at("name") == "Dee Smith"
+    expect join("Dee Smith").text_at("name") == "Dee Smith"
     expect add_player(ann, start_game(ann), "dee smith").text_at("players.0.name") == "Dee Smith"
   })
 }
@@ -140,7 +140,7 @@ test "whoever can join can be put on a team by the name that they typed" (parts:
   name = parts.map(part => name_parts[part % name_parts.size]).join("")
   with_server(() => {
     ann = sign_up("ann")
-    joined = join_as(name)
+    joined = join(name)
     if joined.status() == 400 { return }
     team = add_player(ann, start_game(ann), name)
     expect team.status() == 200 and team.text_at("players.0.id") == joined.text_at("id")
@@ -157,21 +157,15 @@ fn set_up_game(house: Str = cottage_one) -> Session {
   Session { ann, bo, cy, game }
 }
 
-fn cut(player: TestClient, game: Str, spot: Str) -> Reply {
-  player.post("{game}/holes", json.object().put("spot", spot).finish())
-}
-
-const shut_stopcock = `{"valve":"stopcock","position":"shut"}`
-
 test "players share a notebook and a bill, across days and a restart" with scenarios {
   with_server(() => {
     Session { ann, bo, cy, game } = set_up_game()
     stain = ann.get(game).text_at("first_stain")
     room = stain.cut('-').0
-    readings = bo.post("{game}/readings", json.object().put("room", room).finish())
+    readings = read_room(bo, game, room)
     expect readings.status() == 201 and readings.int_at("readings.size") == 3
     expect any at in 0..3 { readings.int_at("readings.{at}.moisture_percent") >= 48 }
-    expect bo.post("{game}/valves", shut_stopcock).text_at("did") == "shut_valve"
+    expect turn(bo, game, "stopcock", "shut").text_at("did") == "shut_valve"
 
     kill()
     wait(day)
@@ -184,7 +178,7 @@ test "players share a notebook and a bill, across days and a restart" with scena
     expect overview.json_at("holes") == `["hall-beam"]`
     expect ann.get("{game}/sketch").contains("=#=>>>=chx")
 
-    _ = cy.post("{game}/valves", `{"valve":"stopcock","position":"open"}`)
+    _ = turn(cy, game, "stopcock", "open")
     expect ann.get(game).json_at("shut_valves") == "[]"
     notebook = ann.get("{game}/notebook")
     expect notebook.json_at("notes.0") == readings.body and notebook.json_at("notes.2") == hole.body
@@ -197,8 +191,8 @@ test "a move that can't be made says why, and isn't noted" with scenarios {
     Session { ann, bo, game, .. } = set_up_game()
     expect cut(ann, game, "hall-beam").status() == 403
     expect cut(bo, game, "moat").text_at("field") == "spot"
-    expect bo.post("{game}/readings", `{"room":"moat"}`).text_at("field") == "room"
-    expect bo.post("{game}/valves", `{"valve":"","position":"shut"}`).text_at("field") == "valve"
+    expect read_room(bo, game, "moat").text_at("field") == "room"
+    expect turn(bo, game, "", "shut").text_at("field") == "valve"
     expect cut(bo, game, "hall-floor").text_at("error") == "not_hidden"
     wait(7 * day)
     expect cut(bo, game, "hall-beam").text_at("error") == "week_over"
@@ -238,10 +232,6 @@ test "whatever fails, an acknowledged hole is kept and a retry doesn't bill it t
   })
 }
 
-fn name_source(player: TestClient, game: Str, pipe: Str) -> Reply {
-  player.post("{game}/verdict", json.object().put("source", pipe).finish())
-}
-
 test "nobody gets the report until a player names a pipe" with scenarios {
   with_server(() => {
     Session { ann, bo, cy, game } = set_up_game()
@@ -262,14 +252,6 @@ test "nobody gets the report until a player names a pipe" with scenarios {
   })
 }
 
-fn read_room(player: TestClient, game: Str, room: Str) -> Reply {
-  player.post("{game}/readings", json.object().put("room", room).finish())
-}
-
-fn turn(player: TestClient, game: Str, valve: Str, position: Str) -> Reply {
-  player.post("{game}/valves", json.object().put("valve", valve).put("position", position).finish())
-}
-
 // In manor 1, Bo shuts the stopcock and then reads the hall this many times.
 fn set_up_readings(count: Int) -> Session {
   session = set_up_game(manor_one)
@@ -280,9 +262,6 @@ fn set_up_readings(count: Int) -> Session {
 
   session
 }
-
-// Such as "409 game_over".
-fn refusal_in(reply: Reply) -> Text { "{reply.status()} {reply.text_at("error")}" }
 
 test "a saved game with 1,999 readings takes one more, and its other work goes on" with scenarios {
   set_time_limit(120s)
@@ -359,7 +338,7 @@ test "two players can't share the last reading, and the game's end comes before 
 test "a refusal for the wrong role says who may do it" with scenarios {
   with_server(() => {
     Session { ann, bo, game, .. } = set_up_game()
-    (reading, closing) = (read_room(ann, game, "hall"), bo.post("{game}/close", ""))
+    (reading, closing) = (read_room(ann, game, "hall"), close(bo, game))
     for refusal in [reading, closing] { expect refusal_in(refusal) == "403 not_your_role" }
     expect reading.text_at("message") == "Only a player may do that."
     expect closing.text_at("message") == "Only the coach may do that."
@@ -409,8 +388,8 @@ test "a game's routes all refuse in words, and a 403 names the role that the cal
 test "a coach can close a game that has no answer" with scenarios {
   with_server(() => {
     Session { ann, bo, game, .. } = set_up_game()
-    expect bo.post("{game}/close", "").status() == 403
-    expect ann.post("{game}/close", "").int_at("score.lost_to_wrong_source") == 500
+    expect close(bo, game).status() == 403
+    expect close(ann, game).int_at("score.lost_to_wrong_source") == 500
     expect cut(bo, game, "hall-beam").text_at("error") == "game_over"
   })
 }
@@ -420,13 +399,9 @@ test "a finished game shows its valves open, and bills the hours that they were 
   is_answered = each(true, false)
   with_server(() => {
     Session { ann, bo, game, .. } = set_up_game()
-    _ = bo.post("{game}/valves", shut_stopcock)
+    _ = turn(bo, game, "stopcock", "shut")
     wait(5h)
-    _ = if is_answered {
-      name_source(bo, game, "hall-beam-hot")
-    } else {
-      ann.post("{game}/close", "")
-    }
+    _ = if is_answered { name_source(bo, game, "hall-beam-hot") } else { close(ann, game) }
 
     wait(5h)
     overview = ann.get(game)
@@ -449,15 +424,6 @@ test "when players answer and cut at once, the one report has every hole" with s
     expect replies.any(reply => reply.body == report.body)
     expect report.int_at("holes.size") == if replies[2].status() == 201 { 1 } else { 0 }
   })
-}
-
-fn remove(client: TestClient, game: Str, player: Str) -> Reply {
-  client.delete("{game}/players/{player}")
-}
-
-fn player_ids(coach: TestClient, game: Str) -> List<Text> {
-  team = coach.get("{game}/team")
-  List.filled_by(team.int_at("players.size"), at => team.text_at("players.{at}.id"))
 }
 
 test "a coach is told when they remove someone who isn't on the team" with scenarios {
@@ -526,7 +492,7 @@ test "a removal goes by id, even if that's another player's name" with scenarios
   with_server(() => {
     Session { ann, game, .. } = set_up_game()
     ids = player_ids(ann, game)
-    namesake = join_as(ids[0]).text_at("id")
+    namesake = join(ids[0]).text_at("id")
     expect add_player(ann, game, ids[0]).status() == 200
     expect [remove(ann, game, ids[0]).status(), remove(ann, game, ids[0]).status()] == [204, 404]
     expect player_ids(ann, game) == [ids[1], namesake]
@@ -634,7 +600,7 @@ test "a saved game has the notebook and the report that it always had" with scen
     each((pinned_leak, pinned_right_report), ("shower-beam-cold", pinned_wrong_report))
   with_server(() => {
     (ann, bo) = (sign_up("ann"), sign_up("bo"))
-    game = "/games/{plant_game(ann, pinned_house, pinned_leak, 587).text_at("id")}"
+    game = path_in(plant_game(ann, pinned_house, pinned_leak, 587))
     bo_id = add_player(ann, game, "bo").text_at("players.0.id")
     for (hours, route, body) in pinned_moves {
       move_clock(1h * hours)
@@ -667,7 +633,7 @@ test "a coach chooses how holes are cut, and it's at once unless they say" with 
     kill()
     start([])
     expect ann.get("/games").text_at("games.0.cutting") == cutting
-    expect ann.get("/games/{started.text_at("id")}").text_at("cutting") == cutting
+    expect ann.get(path_in(started)).text_at("cutting") == cutting
 
     refusal = ann.post("/games", booked_cottage.replace("booked", "later"))
     expect refusal.status() == 400 and refusal.text_at("field") == "cutting"
@@ -695,13 +661,9 @@ fn set_up_planted(
   rate: LeakRate = 400,
 ) -> Session {
   (ann, bo, cy) = (sign_up("ann"), sign_up("bo"), sign_up("cy"))
-  game = "/games/{plant_game(ann, new, pipe, rate).text_at("id")}"
+  game = path_in(plant_game(ann, new, pipe, rate))
   for name in ["bo", "cy"] { _ = add_player(ann, game, name) }
   Session { ann, bo, cy, game }
-}
-
-fn book(player: TestClient, game: Str, spot: Str) -> Reply {
-  player.post("{game}/bookings", json.object().put("spot", spot).finish())
 }
 
 // Such as "24 bo cut_hole hall-beam".
@@ -717,7 +679,7 @@ test "a booked hole is cut at its hour, though nobody visits" with scenarios {
   with_server(() => {
     Session { ann, bo, cy, game } = set_up_planted()
     twin = plant_game(ann, NewGame { ..booked_game, cutting: :at_once }, "landing-beam-hot", 400)
-    at_once = "/games/{twin.text_at("id")}"
+    at_once = path_in(twin)
     _ = add_player(ann, at_once, "bo")
 
     booking = book(bo, game, "landing-beam")
@@ -808,7 +770,7 @@ test "closing a game drops its waiting bookings" with scenarios {
   with_server(() => {
     Session { ann, game, .. } = set_up_three_bookings()
     move_clock(47h)
-    report = ann.post("{game}/close", "")
+    report = close(ann, game)
     expect report.int_at("holes.size") == 1 and report.int_at("bill.holes") == 200
     expect report.int_at("score.total") == 159 and ann.get(game).json_at("bookings") == "[]"
   })
@@ -840,10 +802,6 @@ test "setting the clock back undoes a cut only if it undoes that hour" with scen
     expect ann.get(game).int_at("bill_so_far.holes") == 300
     expect notes_in(ann, game)[1..] == ["24 bo cut_hole hall-beam", "24 bo took_readings hall"]
   })
-}
-
-fn cancel(player: TestClient, game: Str, spot: Str) -> Reply {
-  player.delete("{game}/bookings/{spot}")
 }
 
 test "a cancellation frees its call, and other bookings keep theirs" with scenarios {
@@ -1129,8 +1087,8 @@ data Rush { ann: TestClient, trainees: List<TestClient>, ids: List<Text>, game: 
 
 fn set_up_rush() -> Rush {
   Session { ann, bo, game, .. } = set_up_planted()
-  joined = join_as("dee")
-  dee = as_user("dee").with_login(joined)
+  joined = join("dee")
+  dee = signed_in(joined)
   bo_id = book(bo, game, "landing-beam").text_at("player.id")
   move_clock(24h - 2s)
   for client in [ann, bo, dee] { _ = client.get("/games") }
@@ -1145,7 +1103,7 @@ fn Rush.send(self, trainee: Trainee, deed: Deed) -> Reply {
     :leave => remove(client, @game, id)
     :cancel => cancel(client, @game, "landing-beam")
     :answer => name_source(client, @game, "hall-beam-hot")
-    :close => @ann.post("{@game}/close", "")
+    :close => close(@ann, @game)
     :take_readings => read_room(client, @game, "landing")
   }
 }
@@ -1164,16 +1122,15 @@ fn Rush.race(self, deeds: [(Trainee, Deed)]) -> Bool {
   done.any(shows_hole) or seen.has(true)
 }
 
-// Everyone reads every route of the game, including any that are added later.
+// Everyone reads every page of the game.
 fn Rush.look(self) -> Bool {
-  routes = served_routes().filter(((method, path)) => method == "GET" and path.contains(":id"))
-  paths = routes.map(((_, route)) => route.replace("/games/:id", @game))
+  paths = game_pages().map(page => "{@game}{page}")
   asked = (@trainees + [@ann]).flat_map(client => paths.map(path => (client, path)))
   tasks.map(asked, ((client, path)) => client.get(path)).any(shows_hole)
 }
 
 fn Rush.expect_hole_billed(self) {
-  _ = @ann.post("{@game}/close", "")
+  _ = close(@ann, @game)
   report = @ann.get("{@game}/report")
   expect report.int_at("bill.holes") == 300 and report.text_at("holes.0.spot") == "landing-beam"
 }
@@ -1247,7 +1204,7 @@ fn newest_mark(coach: TestClient) -> Text {
 test "only the coach can take a player off a finished game" with scenarios {
   with_server(() => {
     Session { ann, bo, game, .. } = set_up_planted()
-    (ids, joined) = (player_ids(ann, game), join_as("dee"))
+    (ids, joined) = (player_ids(ann, game), join("dee"))
     _ = name_source(bo, game, "hall-beam-hot")
     refusal = remove(bo, game, ids[0])
     expect refusal.status() == 409 and refusal.text_at("error") == "game_over"
@@ -1258,7 +1215,7 @@ test "only the coach can take a player off a finished game" with scenarios {
     expect refusal_in(remove(bo, game, ids[0])) == "409 game_over"
     expect newest_mark(ann) == "bo cy 234"
     expect refusal_in(remove(bo, game, ids[1])) == "403 not_your_role"
-    (dee, dee_id) = (as_user("dee").with_login(joined), joined.text_at("id"))
+    (dee, dee_id) = (signed_in(joined), joined.text_at("id"))
     expect refusal_in(remove(dee, game, dee_id)) == "404 not_found"
     for id in [dee_id, ann.get("{game}/team").text_at("coach.id")] {
       expect refusal_in(remove(ann, game, id)) == "404 not_on_team"
@@ -1276,7 +1233,7 @@ test "a player can leave until the game is closed, and then only by deleting the
     (ids, retrying) = (player_ids(ann, game), cy.with_header("idempotency-key", "k"))
     move_clock(168h)
     expect remove(retrying, game, ids[1]).status() == 204
-    expect ann.post("{game}/close", "").status() == 200
+    expect close(ann, game).status() == 200
     expect remove(retrying, game, ids[1]).status() == 204
     expect refusal_in(remove(bo, game, ids[0])) == "409 game_over"
     expect bo.call("DELETE", "/me", `{"password":"bo password"}`).status() == 204
@@ -1317,7 +1274,7 @@ fn set_up_class() -> Class {
 
   for (leak, player) in others {
     started = plant_game(ann, NewGame { style: :cottage, number: 1 }, leak, 400)
-    path = "/games/{started.text_at("id")}"
+    path = path_in(started)
     if player is some(name) { _ = add_player(ann, path, name) }
     paths.push(path)
   }
@@ -1327,7 +1284,7 @@ fn set_up_class() -> Class {
   _ = cut(bo, b, "bathroom-beam")
   _ = name_source(bo, b, "bathroom-beam-roof")
   _ = name_source(cy, c, "landing-beam-hot")
-  _ = ann.post("{d}/close", "")
+  _ = close(ann, d)
   _ = name_source(cy, e, "nursery-beam-roof")
   for room in cottage.rooms {
     for part in ["beam", "cavity"] { _ = cut(bo, f, "{room.name}-{part}") }
@@ -1337,10 +1294,6 @@ fn set_up_class() -> Class {
   move_clock(30h)
   _ = name_source(cy, a, "landing-beam-hot")
   Class { ann, bo, cy, paths }
-}
-
-fn paths_in(page: Reply) -> List<Text> {
-  List.filled_by(page.int_at("games.size"), at => "/games/{page.text_at("games.{at}.id")}")
 }
 
 // Follows `next` until it's null, and returns the paths on each page.
@@ -1401,7 +1354,7 @@ test "a game is listed with no score until it has a report" with scenarios {
     (ann, dee) = (set_up_class().ann, sign_up("dee"))
     started = ann.post("/games", cottage_one)
     for field in ["players", "score"] { expect not started.contains(field) }
-    _ = add_player(ann, "/games/{started.text_at("id")}", "dee")
+    _ = add_player(ann, path_in(started), "dee")
     for stage in ["under_way", "week_over"] {
       for client in [ann, dee] {
         page = client.get("/games")
@@ -1461,11 +1414,6 @@ test "a game matches no leak until it's over, even once its week is" with scenar
   })
 }
 
-fn service_in(report: Reply) -> Text {
-  source = report.text_at("source")
-  source.cut_last('-').1 else panic("a pipe's name ends with its service")
-}
-
 // At every limit, the query gives these games in this order, and only its last page is short.
 fn expect_pages(client: TestClient, query: Str, paths: [Text]) {
   for limit in 1..=paths.size + 1 {
@@ -1485,10 +1433,10 @@ test "pages of any size give the same games, and only the last is short" (drawn:
     var expected = Map.of(services, leak => ("leak={leak}", List<Text>()))
     for game in drawn {
       pipe = cottage.pipe_name(game.pipe % cottage.pipes.size)
-      path = "/games/{plant_game(ann, booked_game, pipe, 400).text_at("id")}"
+      path = path_in(plant_game(ann, booked_game, pipe, 400))
       expected.get_or_insert("", []).insert(0, path)
       if not game.is_over { continue }
-      leak = service_in(ann.post("{path}/close", ""))
+      leak = service_in(close(ann, path))
       expected.get_or_insert("leak={leak}", []).insert(0, path)
     }
 
@@ -1512,13 +1460,13 @@ fn set_up_intrusion() -> Intrusion {
   _ = name_source(bo, a, "landing-beam-hot")
   eve = sign_up("eve")
   e = plant_for(eve, ["ann", "bo"])
-  _ = eve.post("{e}/close", "")
+  _ = close(eve, e)
   Intrusion { ann, bo, cy, eve, a, e, b: plant_for(ann, ["bo", "cy"]) }
 }
 
 // Returns the path of a new game for these players.
 fn plant_for(coach: TestClient, players: [Text], pipe: Str = "landing-beam-hot") -> Text {
-  game = "/games/{plant_game(coach, booked_game, pipe, 400).text_at("id")}"
+  game = path_in(plant_game(coach, booked_game, pipe, 400))
   for name in players { expect add_player(coach, game, name).status() == 200 }
   game
 }
@@ -1572,15 +1520,15 @@ test "whoever adds whom, a coach's pages have just their games from the caller's
   drawn: [SharedGame; 6],
 ) with scenarios {
   with_server(() => {
-    joined = Colleague.all.map(member => join_as(member.name))
-    clients = Colleague.all.map(member => as_user(member.name).with_login(joined[Int(member)]))
+    joined = Colleague.all.map(member => join(member.name))
+    clients = joined.map(signed_in)
     var newest_first = List<(Text, SharedGame)>()
     for game in drawn {
       coach = clients[Int(game.coach)]
       players: List<Text> =
         game.asked.filter(member => member != game.coach).map(member => member.name)
       path = plant_for(coach, players, if game.is_hot { "hall-beam-hot" } else { "hall-beam-cold" })
-      if game.is_over { _ = coach.post("{path}/close", "") }
+      if game.is_over { _ = close(coach, path) }
       newest_first.insert(0, (path, game))
     }
 
@@ -1598,7 +1546,7 @@ test "whoever adds whom, a coach's pages have just their games from the caller's
 }
 
 // Two games in one house that differ only in their faults. Ann coaches Bo in both.
-data Twins { ann: TestClient, bo: TestClient, ids: List<Text>, week_ends: List<Text> }
+data Twins { ann: TestClient, bo: TestClient, paths: List<Text>, week_ends: List<Text> }
 
 fn set_up_twins(leaks: [(Str, LeakRate)], cutting: Cutting = :at_once) -> Twins {
   (ann, bo) = (sign_up("ann"), sign_up("bo"))
@@ -1607,26 +1555,26 @@ fn set_up_twins(leaks: [(Str, LeakRate)], cutting: Cutting = :at_once) -> Twins 
   twins = Twins {
     ann,
     bo,
-    ids: started.map(reply => reply.text_at("id")),
+    paths: started.map(reply => path_in(reply)),
     week_ends: started.map(reply => reply.text_at("week_ends")),
   }
 
   expect twins.masked(started[0].body) == twins.masked(started[1].body)
-  expect twins.post(ann, "players", `{"name":"bo"}`).status() == 200
+  expect twins.both(game => add_player(ann, game, "bo")).status() == 200
   twins
 }
 
 // The text without the two things that the games are meant to differ in.
 fn Twins.masked(self, text: Str) -> Text {
   var masked = copy text
-  for id in @ids { masked = masked.replace(id, "ID") }
+  for path in @paths { masked = masked.replace(path.trim_prefix("/games/"), "ID") }
   for time in @week_ends { masked = masked.replace(time, "TIME") }
   masked
 }
 
 // Sends the request to both games, and expects the same reply, apart from when it was sent.
-fn Twins.call(self, client: TestClient, method: Str, route: Str, body: Str) -> Reply {
-  replies = @ids.map(id => client.call(method, route.replace(":id", id), body))
+fn Twins.both(self, send: fn(Str) -> Reply) -> Reply {
+  replies = @paths.map(game => send(game))
   texts = replies.map(reply => {
     headers = reply.header_text.replace(reply.header("date"), "DATE")
     @masked("{reply.status()} {headers} {reply.body}")
@@ -1636,30 +1584,14 @@ fn Twins.call(self, client: TestClient, method: Str, route: Str, body: Str) -> R
   replies[0]
 }
 
-fn Twins.post(self, client: TestClient, route: Str, body: Str) -> Reply {
-  @call(client, "POST", "/games/:id/{route}", body)
-}
-
-fn Twins.turn(self, valve: Str, position: Str) -> Reply {
-  @post(@bo, "valves", json.object().put("valve", valve).put("position", position).finish())
-}
-
-fn Twins.cut(self, spot: Str) -> Reply {
-  @post(@bo, "holes", json.object().put("spot", spot).finish())
-}
-
-fn Twins.read(self, room: Str) -> Reply {
-  @post(@bo, "readings", json.object().put("room", room).finish())
-}
-
-// Reads every route of a game, including any that are added later, and the list of games.
+// Reads every page of the games, and the list of games.
 fn Twins.look_around(self) {
-  routes = served_routes().filter(((method, path)) => method == "GET" and path.contains(":id"))
-  expect routes.size >= 5
+  pages = game_pages()
+  expect pages.size >= 5
   for client in [@ann, @bo] {
-    for (_, path) in routes {
-      expect @call(client, "GET", path, "").status()
-        == if path.ends_with("/report") { 409 } else { 200 }
+    for page in pages {
+      expect @both(game => client.get("{game}{page}")).status()
+        == if page == "/report" { 409 } else { 200 }
     }
 
     listing = client.get("/games")
@@ -1672,41 +1604,45 @@ fn Twins.look_around(self) {
 
 // Asks for things that are refused, at and near the pipe landing-beam-hot.
 fn Twins.be_refused(self) {
-  expect @post(@ann, "verdict", `{"source":"landing-beam-hot"}`).status() == 403
-  expect @post(@bo, "verdict", `{"source":"landing-beam"}`).status() == 400
-  expect @post(@bo, "close", "").status() == 403
-  expect @post(@ann, "holes", `{"spot":"landing-beam"}`).status() == 403
-  expect @cut("landing-beam-hot").status() == 400
-  expect @cut("landing-ceiling").text_at("error") is "not_hidden" | "week_over"
-  expect @turn("hot-first", "open").status() == 409
+  expect @both(game => name_source(@ann, game, "landing-beam-hot")).status() == 403
+  expect @both(game => name_source(@bo, game, "landing-beam")).status() == 400
+  expect @both(game => close(@bo, game)).status() == 403
+  expect @both(game => cut(@ann, game, "landing-beam")).status() == 403
+  expect @both(game => cut(@bo, game, "landing-beam-hot")).status() == 400
+  expect @both(game => cut(@bo, game, "landing-ceiling")).text_at("error") is "not_hidden"
+    | "week_over"
+  expect @both(game => turn(@bo, game, "hot-first", "open")).status() == 409
 }
 
 // Ends both games, to show that they did have different faults.
-fn Twins.sources(self) -> List<Text> {
-  @ids.map(id => @ann.post("/games/{id}/close", "").text_at("source"))
-}
+fn Twins.sources(self) -> List<Text> { @paths.map(game => close(@ann, game).text_at("source")) }
 
 test "all week, no reply tells two pipes in one beam apart unless one is seen to drip"
     with scenarios {
   with_server(() => {
     twins = set_up_twins([("landing-beam-hot", 400), ("landing-beam-cold", 400)])
+    bo = twins.bo
     for (valve, spot) in [("heating-main", "hall-beam"), ("cold-ground", "bathroom-cavity")] {
       twins.look_around()
       twins.be_refused()
-      expect twins.turn(valve, "shut").status() == 201 and twins.cut(spot).status() == 201
+      expect twins.both(game => turn(bo, game, valve, "shut")).status() == 201
+      expect twins.both(game => cut(bo, game, spot)).status() == 201
       move_clock(2 * day)
-      for room in ["landing", "bathroom", "lounge"] { expect twins.read(room).status() == 201 }
+      for room in ["landing", "bathroom", "lounge"] {
+        expect twins.both(game => read_room(bo, game, room)).status() == 201
+      }
     }
 
     // The stopcock feeds both pipes, so a hole at the source now shows only that it's wet.
-    expect twins.turn("stopcock", "shut").status() == 201
-    expect twins.cut("landing-beam").int_at("readings.0.moisture_percent") == 100
-    expect twins.cut("landing-beam").text_at("error") == "already_cut"
+    expect twins.both(game => turn(bo, game, "stopcock", "shut")).status() == 201
+    expect twins.both(game => cut(bo, game, "landing-beam")).int_at("readings.0.moisture_percent")
+      == 100
+    expect twins.both(game => cut(bo, game, "landing-beam")).text_at("error") == "already_cut"
     twins.look_around()
 
     move_clock(4 * day)
     twins.be_refused()
-    expect twins.read("landing").text_at("error") == "week_over"
+    expect twins.both(game => read_room(bo, game, "landing")).text_at("error") == "week_over"
     twins.look_around()
     expect twins.sources() == ["landing-beam-hot", "landing-beam-cold"]
   })
@@ -1717,15 +1653,17 @@ test "no reply tells how far away a leak is, or how fast, until its damp is meas
   other = each("lounge-beam-heating", "nursery-beam-roof")
   with_server(() => {
     twins = set_up_twins([("landing-beam-hot", 400), (other, 250)])
+    bo = twins.bo
     twins.look_around()
     twins.be_refused()
 
     // This valve feeds only the first leak, but it takes hours for that to show.
-    expect twins.turn("hot-main", "shut").status() == 201
+    expect twins.both(game => turn(bo, game, "hot-main", "shut")).status() == 201
     move_clock(2h)
 
     // The first leak is just above this room, and neither has reached this cavity.
-    expect twins.read("landing").status() == 201 and twins.cut("hall-cavity").status() == 201
+    expect twins.both(game => read_room(bo, game, "landing")).status() == 201
+    expect twins.both(game => cut(bo, game, "hall-cavity")).status() == 201
     twins.look_around()
     expect twins.sources() == ["landing-beam-hot", other]
   })
@@ -1734,19 +1672,19 @@ test "no reply tells how far away a leak is, or how fast, until its damp is meas
 test "no reply tells a booking at the source from any other, until its hole is cut" with scenarios {
   with_server(() => {
     twins = set_up_twins([("landing-beam-hot", 400), ("landing-beam-cold", 400)], :booked)
+    bo = twins.bo
     for spot in ["landing-beam", "hall-cavity"] {
-      body = json.object().put("spot", spot).finish()
-      expect twins.post(twins.bo, "bookings", body).status() == 201
-      expect twins.post(twins.bo, "bookings", body).status() == 409
+      expect twins.both(game => book(bo, game, spot)).status() == 201
+      expect twins.both(game => book(bo, game, spot)).status() == 409
     }
 
     move_clock(23h)
-    expect twins.call(twins.bo, "DELETE", "/games/:id/bookings/hall-cavity", "").status() == 204
-    expect twins.read("landing").int_at("readings.size") == 3
+    expect twins.both(game => cancel(bo, game, "hall-cavity")).status() == 204
+    expect twins.both(game => read_room(bo, game, "landing")).int_at("readings.size") == 3
     twins.look_around()
 
     move_clock(1h)
-    notebooks = twins.ids.map(id => twins.bo.get("/games/{id}/notebook"))
+    notebooks = twins.paths.map(game => bo.get("{game}/notebook"))
     expect notebooks.map(notebook => notebook.text_at("notes.4.readings.0.dripping"))
       == twins.sources()
   })
@@ -1763,7 +1701,7 @@ test "another team's game looks as if it didn't exist" with scenarios {
     })
 
     // The test can't make up the bodies of these requests.
-    game = "/games/{started.text_at("id")}"
+    game = path_in(started)
     for outsider in [bo, anonymous()] {
       _ = cut(outsider, game, "hall-beam")
       _ = book(outsider, game, "hall-beam")
@@ -1799,8 +1737,8 @@ fn set_up_customer_in(house: Str, name: Str) -> Customer {
   game = start_game(coach, house)
   spare_id = add_player(coach, game, "{name}-spare").text_at("players.0.id")
   _ = add_player(coach, game, "{name}-player")
-  _ = player.post("{game}/readings", `{"room":"hall"}`)
-  _ = player.post("{game}/valves", shut_stopcock)
+  _ = read_room(player, game, "hall")
+  _ = turn(player, game, "stopcock", "shut")
   if house == booked_cottage {
     _ = book(player, game, "hall-beam")
   } else {
