@@ -8,23 +8,15 @@ import server/scenarios {
   served_routes, set_disk_fault, start, wait,
 }
 import server/two_worlds
-import ./builder
 import ./cottage { cottage }
-import ./fault { Fault, Faults, LeakRate }
-import ./game { Cutting }
 import ./games { NewGame }
 import ./scenes/requests {
   add_player, book, cancel, close, cut, game_pages, join, log_in, name_source, password_of, path_in,
   paths_in, player_ids, read_room, refusal_in, remove, service_in, turn,
 }
-import ./scenes/set_up { sign_up, signed_in, with_server, with_small_changes }
-
-const cottage_one = `{"style":"cottage","number":1}`
-const manor_one = `{"style":"manor","number":1}`
-
-// Returns the new game's path.
-fn start_game(coach: TestClient, house: Str = cottage_one) -> Text {
-  path_in(coach.post("/games", house))
+import ./scenes/set_up {
+  Leak, Session, at_once_cottage, booked_cottage, landing_leak, post_game, set_up_game, start_game,
+  sign_up, signed_in, with_server, with_small_changes,
 }
 
 test "anyone can look at a house" with scenarios {
@@ -41,7 +33,7 @@ test "a game is started once for each idempotency key, and survives a crash" wit
   with_server(() => {
     ann = sign_up("ann")
     for _ in 0..2 {
-      expect ann.with_header("idempotency-key", "k").post("/games", cottage_one).status() == 201
+      expect post_game(ann.with_header("idempotency-key", "k")).status() == 201
     }
 
     kill()
@@ -147,16 +139,6 @@ test "whoever can join can be put on a team by the name that they typed" (parts:
   })
 }
 
-data Session { ann: TestClient, bo: TestClient, cy: TestClient, game: Text }
-
-// Ann coaches Bo and Cy.
-fn set_up_game(house: Str = cottage_one) -> Session {
-  (ann, bo, cy) = (sign_up("ann"), sign_up("bo"), sign_up("cy"))
-  game = start_game(ann, house)
-  for name in ["bo", "cy"] { _ = add_player(ann, game, name) }
-  Session { ann, bo, cy, game }
-}
-
 test "players share a notebook and a bill, across days and a restart" with scenarios {
   with_server(() => {
     Session { ann, bo, cy, game } = set_up_game()
@@ -254,7 +236,7 @@ test "nobody gets the report until a player names a pipe" with scenarios {
 
 // In manor 1, Bo shuts the stopcock and then reads the hall this many times.
 fn set_up_readings(count: Int) -> Session {
-  session = set_up_game(manor_one)
+  session = set_up_game(NewGame { style: :manor, number: 1 })
   expect turn(session.bo, session.game, "stopcock", "shut").status() == 201
   for _ in 0..count {
     expect read_room(session.bo, session.game, "hall").status() == 201
@@ -360,13 +342,12 @@ const bodies: List<Text> = [
 test "a game's routes all refuse in words, and a 403 names the role that the caller lacks"
     with scenarios {
   (caller, hours) = (each("coach", "player", "outsider"), each(0, 140, 168))
-  house = each(cottage_one, booked_cottage)
+  house = each(at_once_cottage, booked_cottage)
   with_server(() => {
     Session { ann, bo, .. } = set_up_game()
     client = if caller == "coach" { ann } else if caller == "player" { bo } else { sign_up("dee") }
     routes = served_routes().filter(((_, path)) => path.contains(":id"))
-    started = routes.map(_ => start_game(ann, house))
-    for game in started { _ = add_player(ann, game, "bo") }
+    started = routes.map(_ => start_game(ann, house, players: ["bo"]))
     move_clock(1h * hours)
     for at, (method, route) in routes {
       path = route.replace("/games/:id", started[at]).replace(":player", "nobody")
@@ -541,20 +522,11 @@ test "an old session needs the password to delete the account" with scenarios {
   })
 }
 
-// Starts a game whose fault is the one that's given.
-fn plant_game(coach: TestClient, game: NewGame, pipe: Str, rate: LeakRate) -> Reply {
-  id = builder.build(game.style, game.number).find_pipe(pipe) else panic("no such pipe")
-  Faults.draw.answer_next(Fault { pipe: id, rate })
-  coach.post("/games", json.encode(game))
-}
-
 test "an account is deleted even if its games are too many to change at once" with scenarios {
   with_small_changes(() => {
     (ann, bo) = (sign_up("ann"), sign_up("bo"))
-    coached = start_game(bo)
-    _ = add_player(bo, coached, "ann")
-    played = List.filled_by(200, _ => start_game(ann))
-    for game in played { expect add_player(ann, game, "bo").status() == 200 }
+    coached = start_game(bo, players: ["ann"])
+    played = List.filled_by(200, _ => start_game(ann, players: ["bo"]))
 
     expect bo.delete("/me").status() == 204
     kill()
@@ -567,7 +539,7 @@ test "an account is deleted even if its games are too many to change at once" wi
 
 // This leak fills every kind of spot, seeps through a wall, and drains out of the house.
 const pinned_house = NewGame { style: :townhouse, number: 1 }
-const pinned_leak = "shower-beam-hot"
+const pinned_leak = Leak { pipe: "shower-beam-hot", rate: 587 }
 
 // Each is the hours to wait, a route and its body.
 const pinned_moves: List<(Int, Text, Text)> = [
@@ -597,10 +569,10 @@ const pinned_wrong_report: Str = embed "pinned/wrong-report.json"
 // for the games that were played by it.
 test "a saved game has the notebook and the report that it always had" with scenarios {
   (answer, report) =
-    each((pinned_leak, pinned_right_report), ("shower-beam-cold", pinned_wrong_report))
+    each(("shower-beam-hot", pinned_right_report), ("shower-beam-cold", pinned_wrong_report))
   with_server(() => {
     (ann, bo) = (sign_up("ann"), sign_up("bo"))
-    game = path_in(plant_game(ann, pinned_house, pinned_leak, 587))
+    game = start_game(ann, pinned_house, pinned_leak)
     bo_id = add_player(ann, game, "bo").text_at("players.0.id")
     for (hours, route, body) in pinned_moves {
       move_clock(1h * hours)
@@ -617,25 +589,24 @@ test "a saved game has the notebook and the report that it always had" with scen
   })
 }
 
-const booked_cottage = `{"style":"cottage","number":1,"cutting":"booked"}`
-
 test "a coach chooses how holes are cut, and it's at once unless they say" with scenarios {
   (body, cutting) = each(
-    (booked_cottage, "booked"),
+    (`{"style":"cottage","number":1,"cutting":"booked"}`, "booked"),
     (`{"style":"cottage","number":1,"cutting":"at_once"}`, "at_once"),
-    (cottage_one, "at_once"),
+    (`{"style":"cottage","number":1}`, "at_once"),
   )
 
   with_server(() => {
     ann = sign_up("ann")
     started = ann.post("/games", body)
-    expect started.text_at("cutting") == cutting and started.json_at("house") == cottage_one
+    expect started.text_at("cutting") == cutting
+    expect started.json_at("house") == `{"style":"cottage","number":1}`
     kill()
     start([])
     expect ann.get("/games").text_at("games.0.cutting") == cutting
     expect ann.get(path_in(started)).text_at("cutting") == cutting
 
-    refusal = ann.post("/games", booked_cottage.replace("booked", "later"))
+    refusal = ann.post("/games", `{"style":"cottage","number":1,"cutting":"later"}`)
     expect refusal.status() == 400 and refusal.text_at("field") == "cutting"
   })
 }
@@ -652,20 +623,6 @@ test "a booked game's team can't cut its own holes" with scenarios {
   })
 }
 
-const booked_game = NewGame { style: :cottage, number: 1, cutting: :booked }
-
-// Ann coaches Bo and Cy in a game whose fault is known.
-fn set_up_planted(
-  new: NewGame = booked_game,
-  pipe: Str = "landing-beam-hot",
-  rate: LeakRate = 400,
-) -> Session {
-  (ann, bo, cy) = (sign_up("ann"), sign_up("bo"), sign_up("cy"))
-  game = path_in(plant_game(ann, new, pipe, rate))
-  for name in ["bo", "cy"] { _ = add_player(ann, game, name) }
-  Session { ann, bo, cy, game }
-}
-
 // Such as "24 bo cut_hole hall-beam".
 fn notes_in(client: TestClient, game: Str) -> List<Text> {
   notebook = client.get("{game}/notebook")
@@ -677,10 +634,8 @@ fn notes_in(client: TestClient, game: Str) -> List<Text> {
 
 test "a booked hole is cut at its hour, though nobody visits" with scenarios {
   with_server(() => {
-    Session { ann, bo, cy, game } = set_up_planted()
-    twin = plant_game(ann, NewGame { ..booked_game, cutting: :at_once }, "landing-beam-hot", 400)
-    at_once = path_in(twin)
-    _ = add_player(ann, at_once, "bo")
+    Session { ann, bo, cy, game } = set_up_game(booked_cottage, landing_leak)
+    at_once = start_game(ann, at_once_cottage, landing_leak, ["bo"])
 
     booking = book(bo, game, "landing-beam")
     expect booking.status() == 201 and booking.text_at("did") == "booked_hole"
@@ -717,7 +672,7 @@ test "a booked hole is cut at its hour, though nobody visits" with scenarios {
 
 test "a cut comes before the moves of its hour" with scenarios {
   with_server(() => {
-    Session { ann, bo, cy, game } = set_up_planted()
+    Session { ann, bo, cy, game } = set_up_game(booked_cottage, landing_leak)
     _ = book(bo, game, "landing-beam")
     _ = turn(bo, game, "hot-main", "shut")
     move_clock(24h)
@@ -740,7 +695,7 @@ test "a cut comes before the moves of its hour" with scenarios {
 
 // Bo books the first three calls, and leaves the team.
 fn set_up_three_bookings() -> Session {
-  session = set_up_planted()
+  session = set_up_game(booked_cottage, landing_leak)
   Session { ann, bo, game, .. } = session
   booked = ["pantry-cavity", "kitchen-beam", "hall-beam"].map(spot => book(bo, game, spot))
   expect booked.map(reply => reply.int_at("due_hour")) == [24, 48, 72]
@@ -780,7 +735,7 @@ test "a booked hole is judged needless or not when it's cut" with scenarios {
   (rate, is_needless) = each((600, "false"), (250, "true"))
   with_server(() => {
     Session { bo, game, .. } =
-      set_up_planted(NewGame { ..booked_game, number: 2 }, "bathroom-beam-hot", rate)
+      set_up_game(NewGame { ..booked_cottage, number: 2 }, Leak { pipe: "bathroom-beam-hot", rate })
     _ = book(bo, game, "pantry-beam")
     move_clock(48h)
     expect name_source(bo, game, "bathroom-beam-hot").json_at("holes.0.is_needless") == is_needless
@@ -789,7 +744,7 @@ test "a booked hole is judged needless or not when it's cut" with scenarios {
 
 test "setting the clock back undoes a cut only if it undoes that hour" with scenarios {
   with_server(() => {
-    Session { ann, bo, game, .. } = set_up_planted()
+    Session { ann, bo, game, .. } = set_up_game(booked_cottage, landing_leak)
     _ = book(bo, game, "hall-beam")
     move_clock(30h)
     expect ann.get(game).json_at("holes") == `["hall-beam"]`
@@ -806,7 +761,7 @@ test "setting the clock back undoes a cut only if it undoes that hour" with scen
 
 test "a cancellation frees its call, and other bookings keep theirs" with scenarios {
   with_server(() => {
-    Session { ann, bo, cy, game } = set_up_planted()
+    Session { ann, bo, cy, game } = set_up_game(booked_cottage, landing_leak)
     move_clock(18h)
     expect book(bo, game, "hall-beam").int_at("due_hour") == 24
     expect book(bo, game, "kitchen-beam").int_at("due_hour") == 48
@@ -833,7 +788,7 @@ test "a cancellation frees its call, and other bookings keep theirs" with scenar
 test "the last call needs its notice, and the game's end comes before other refusals"
     with scenarios {
   with_server(() => {
-    Session { bo, game, .. } = set_up_planted()
+    Session { bo, game, .. } = set_up_game(booked_cottage, landing_leak)
     move_clock(138h)
     expect book(bo, game, "hall-beam").int_at("due_hour") == 144
     expect refusal_in(book(bo, game, "hall-beam")) == "409 already_booked"
@@ -857,7 +812,7 @@ fn expect_ended(player: TestClient, game: Str, refusal: Str) {
 
 test "after 100 cancellations, only cancellations are refused" with scenarios {
   with_server(() => {
-    Session { bo, game, .. } = set_up_planted()
+    Session { bo, game, .. } = set_up_game(booked_cottage, landing_leak)
     for _ in 0..100 {
       expect book(bo, game, "hall-beam").status() == 201
       expect cancel(bo, game, "hall-beam").status() == 204
@@ -976,10 +931,99 @@ test "whatever fails, a booking or a cancellation that's retried is made once" w
   })
 }
 
+fn after<R>(delay: Duration, step: fn() -> R) -> R {
+  wait(delay)
+  step()
+}
+
+// Whether the reply shows a hole in landing-beam.
+fn shows_hole(reply: Reply) -> Bool {
+  [`"holes":["landing-beam"]`, "|v|=#=<<<", "dripping"].any(sign => reply.body.contains(sign))
+}
+
+// The writes that change a team, stop a cut or show a hole.
+type Deed = be_added | be_removed | leave | cancel | answer | close | take_readings
+
+// Bo is on the team, and Dee isn't.
+type Trainee = bo | dee
+
+type SyncMs = Int where 1 <= it <= 40_000
+
+// Bo has booked landing-beam for hour 24, which is 2 s away.
+data Rush {
+  ann: TestClient,
+  bo: TestClient,
+  dee: TestClient,
+  bo_id: Text,
+  dee_id: Text,
+  game: Text,
+}
+
+fn set_up_rush() -> Rush {
+  Session { ann, bo, game, .. } = set_up_game(booked_cottage, landing_leak)
+  joined = join("dee")
+  dee = signed_in(joined)
+  bo_id = book(bo, game, "landing-beam").text_at("player.id")
+  move_clock(24h - 2s)
+  for client in [ann, bo, dee] { _ = client.get("/games") }
+  Rush { ann, bo, dee, bo_id, dee_id: joined.text_at("id"), game }
+}
+
+fn Rush.send(self, trainee: Trainee, deed: Deed) -> Reply {
+  (client, id) = if trainee is :bo { (@bo, @bo_id) } else { (@dee, @dee_id) }
+  match deed {
+    :be_added => add_player(@ann, @game, trainee.name)
+    :be_removed => remove(@ann, @game, id)
+    :leave => remove(client, @game, id)
+    :cancel => cancel(client, @game, "landing-beam")
+    :answer => name_source(client, @game, "hall-beam-hot")
+    :close => close(@ann, @game)
+    :take_readings => read_room(client, @game, "landing")
+  }
+}
+
+// Sends the first three deeds before the call and any others after it, while everyone looks at
+// every page. No request waits for another. Returns whether any reply showed the hole.
+fn Rush.race(self, deeds: [(Trainee, Deed)]) -> Bool {
+  (done, seen) = tasks.all(
+    () => tasks.map_index(
+      deeds.size,
+      at => after(700ms * at, () => @send(deeds[at].0, deeds[at].1)),
+    ),
+    () => tasks.map([2_050ms, 4_500ms], delay => after(delay, () => @look())),
+  )
+
+  done.any(shows_hole) or seen.has(true)
+}
+
+// Everyone reads every page of the game.
+fn Rush.look(self) -> Bool {
+  paths = game_pages().map(page => "{@game}{page}")
+  asked = [@bo, @dee, @ann].flat_map(client => paths.map(path => (client, path)))
+  tasks.map(asked, ((client, path)) => client.get(path)).any(shows_hole)
+}
+
+fn Rush.expect_hole_billed(self) {
+  _ = close(@ann, @game)
+  report = @ann.get("{@game}/report")
+  expect report.int_at("bill.holes") == 300 and report.text_at("holes.0.spot") == "landing-beam"
+}
+
+fn expect_no_free_hole(deeds: [(Trainee, Deed)], sync: Duration) {
+  with_server(() => {
+    rush = set_up_rush()
+    set_disk_fault(:slow(sync), optional: true)
+    is_shown = rush.race(deeds)
+    set_disk_fault(:ok)
+    wait(sync)  // A sync that has begun is still slow.
+    if is_shown { rush.expect_hole_billed() }
+  })
+}
+
 test "nobody sees a hole while the move that stopped it is still being saved" with scenarios {
   is_cancelled = each(true, false)
   with_server(() => {
-    Session { bo, cy, game, .. } = set_up_planted()
+    Session { bo, cy, game, .. } = set_up_game(booked_cottage, landing_leak)
     _ = book(bo, game, "landing-beam")
     paths = ["", "/sketch", "/notebook"].map(page => "{game}{page}")
     move_clock(24h - 2s)
@@ -1002,24 +1046,10 @@ test "nobody sees a hole while the move that stopped it is still being saved" wi
   })
 }
 
-fn after<R>(delay: Duration, step: fn() -> R) -> R {
-  wait(delay)
-  step()
-}
-
-// Whether the reply shows a hole in landing-beam.
-fn shows_hole(reply: Reply) -> Bool {
-  [`"holes":["landing-beam"]`, "|v|=#=<<<", "dripping"].any(sign => reply.body.contains(sign))
-}
-
 test "a player who is still being added can't stop a hole that the team is shown" with scenarios {
   is_cancelled = each(true, false)
   with_server(() => {
-    Session { ann, bo, game, .. } = set_up_planted()
-    dee = sign_up("dee")
-    _ = book(bo, game, "landing-beam")
-    move_clock(24h - 2s)
-    for client in [ann, bo, dee] { _ = client.get("/games") }
+    Rush { ann, bo, dee, game, .. } = set_up_rush()
     set_disk_fault(:slow(4s))
     (_, stopped, seen) = tasks.all(
       () => add_player(ann, game, "dee"),
@@ -1074,78 +1104,6 @@ test "a cancellation or a verdict can be retried by a player who has since been 
   })
 }
 
-// The writes that change a team, stop a cut or show a hole.
-type Deed = be_added | be_removed | leave | cancel | answer | close | take_readings
-
-// Bo is on the team, and Dee isn't.
-type Trainee = bo | dee
-
-type SyncMs = Int where 1 <= it <= 40_000
-
-// Bo has booked landing-beam for hour 24, which is 2 s away.
-data Rush { ann: TestClient, trainees: List<TestClient>, ids: List<Text>, game: Text }
-
-fn set_up_rush() -> Rush {
-  Session { ann, bo, game, .. } = set_up_planted()
-  joined = join("dee")
-  dee = signed_in(joined)
-  bo_id = book(bo, game, "landing-beam").text_at("player.id")
-  move_clock(24h - 2s)
-  for client in [ann, bo, dee] { _ = client.get("/games") }
-  Rush { ann, trainees: [bo, dee], ids: [bo_id, joined.text_at("id")], game }
-}
-
-fn Rush.send(self, trainee: Trainee, deed: Deed) -> Reply {
-  (client, id) = (@trainees[Int(trainee)], @ids[Int(trainee)])
-  match deed {
-    :be_added => add_player(@ann, @game, trainee.name)
-    :be_removed => remove(@ann, @game, id)
-    :leave => remove(client, @game, id)
-    :cancel => cancel(client, @game, "landing-beam")
-    :answer => name_source(client, @game, "hall-beam-hot")
-    :close => close(@ann, @game)
-    :take_readings => read_room(client, @game, "landing")
-  }
-}
-
-// Sends the first three deeds before the call and any others after it, while everyone looks at
-// every page. No request waits for another. Returns whether any reply showed the hole.
-fn Rush.race(self, deeds: [(Trainee, Deed)]) -> Bool {
-  (done, seen) = tasks.all(
-    () => tasks.map_index(
-      deeds.size,
-      at => after(700ms * at, () => @send(deeds[at].0, deeds[at].1)),
-    ),
-    () => tasks.map([2_050ms, 4_500ms], delay => after(delay, () => @look())),
-  )
-
-  done.any(shows_hole) or seen.has(true)
-}
-
-// Everyone reads every page of the game.
-fn Rush.look(self) -> Bool {
-  paths = game_pages().map(page => "{@game}{page}")
-  asked = (@trainees + [@ann]).flat_map(client => paths.map(path => (client, path)))
-  tasks.map(asked, ((client, path)) => client.get(path)).any(shows_hole)
-}
-
-fn Rush.expect_hole_billed(self) {
-  _ = close(@ann, @game)
-  report = @ann.get("{@game}/report")
-  expect report.int_at("bill.holes") == 300 and report.text_at("holes.0.spot") == "landing-beam"
-}
-
-fn expect_no_free_hole(deeds: [(Trainee, Deed)], sync: Duration) {
-  with_server(() => {
-    rush = set_up_rush()
-    set_disk_fault(:slow(sync), optional: true)
-    is_shown = rush.race(deeds)
-    set_disk_fault(:ok)
-    wait(sync)  // A sync that has begun is still slow.
-    if is_shown { rush.expect_hole_billed() }
-  })
-}
-
 test "whichever two requests are being saved at a call, a hole that's shown is billed"
     with scenarios {
   expect_no_free_hole(List.filled_by(2, _ => (each(Trainee.all), each(Deed.all))), 4s)
@@ -1179,14 +1137,14 @@ test "an outsider whose requests are held up by the disk doesn't hold up a team'
     rush = set_up_rush()
     set_disk_fault(:slow(20s))
     (_, refusals, seen) = tasks.all(
-      () => start_game(rush.trainees[1]),
+      () => start_game(rush.dee),
       () => after(1s, () => tasks.map([Deed.cancel, Deed.answer], deed => rush.send(:dee, deed))),
       () => after(3s, () => rush.ann.with_timeout(1s).get(rush.game)),
     )
 
     expect shows_hole(seen)
     for refusal in refusals {
-      expect refusal.body == cancel(rush.trainees[1], "/games/none", "landing-beam").body
+      expect refusal.body == cancel(rush.dee, "/games/none", "landing-beam").body
     }
   })
 }
@@ -1203,7 +1161,7 @@ fn newest_mark(coach: TestClient) -> Text {
 
 test "only the coach can take a player off a finished game" with scenarios {
   with_server(() => {
-    Session { ann, bo, game, .. } = set_up_planted()
+    Session { ann, bo, game, .. } = set_up_game(booked_cottage, landing_leak)
     (ids, joined) = (player_ids(ann, game), join("dee"))
     _ = name_source(bo, game, "hall-beam-hot")
     refusal = remove(bo, game, ids[0])
@@ -1229,7 +1187,7 @@ test "only the coach can take a player off a finished game" with scenarios {
 test "a player can leave until the game is closed, and then only by deleting their account"
     with scenarios {
   with_server(() => {
-    Session { ann, bo, cy, game } = set_up_planted()
+    Session { ann, bo, cy, game } = set_up_game(booked_cottage, landing_leak)
     (ids, retrying) = (player_ids(ann, game), cy.with_header("idempotency-key", "k"))
     move_clock(168h)
     expect remove(retrying, game, ids[1]).status() == 204
@@ -1243,7 +1201,7 @@ test "a player can leave until the game is closed, and then only by deleting the
 
 test "a player who answers and leaves at once does only one of the two" with scenarios {
   with_server(() => {
-    Session { ann, bo, game, .. } = set_up_planted()
+    Session { ann, bo, game, .. } = set_up_game(booked_cottage, landing_leak)
     ids = player_ids(ann, game)
     statuses = simulate(
       only: [],
@@ -1262,24 +1220,13 @@ test "a player who answers and leaves at once does only one of the two" with sce
 data Class { ann: TestClient, bo: TestClient, cy: TestClient, paths: List<Text> }
 
 fn set_up_class() -> Class {
-  Session { ann, bo, cy, game } = set_up_planted()
-  var paths: List<Text> = [game]
-  others: List<(Text, Text?)> = [
-    ("bathroom-beam-roof", "bo"),
-    ("bathroom-beam-roof", "cy"),
-    ("landing-beam-heating", none),
-    ("nursery-beam-roof", "cy"),
-    ("landing-beam-hot", "bo"),
-  ]
+  Session { ann, bo, cy, game: a } = set_up_game(booked_cottage, landing_leak)
+  b = start_game(ann, at_once_cottage, Leak { pipe: "bathroom-beam-roof" }, ["bo"])
+  c = start_game(ann, at_once_cottage, Leak { pipe: "bathroom-beam-roof" }, ["cy"])
+  d = start_game(ann, at_once_cottage, Leak { pipe: "landing-beam-heating" })
+  e = start_game(ann, at_once_cottage, Leak { pipe: "nursery-beam-roof" }, ["cy"])
+  f = start_game(ann, at_once_cottage, landing_leak, ["bo"])
 
-  for (leak, player) in others {
-    started = plant_game(ann, NewGame { style: :cottage, number: 1 }, leak, 400)
-    path = path_in(started)
-    if player is some(name) { _ = add_player(ann, path, name) }
-    paths.push(path)
-  }
-
-  [a, b, c, d, e, f] = paths else panic("there are six games")
   _ = book(bo, a, "landing-beam")
   _ = cut(bo, b, "bathroom-beam")
   _ = name_source(bo, b, "bathroom-beam-roof")
@@ -1293,7 +1240,7 @@ fn set_up_class() -> Class {
   _ = name_source(bo, f, "landing-beam-cold")
   move_clock(30h)
   _ = name_source(cy, a, "landing-beam-hot")
-  Class { ann, bo, cy, paths }
+  Class { ann, bo, cy, paths: [a, b, c, d, e, f] }
 }
 
 // Follows `next` until it's null, and returns the paths on each page.
@@ -1352,7 +1299,7 @@ test "a player who is removed is no longer listed, and the game keeps its score"
 test "a game is listed with no score until it has a report" with scenarios {
   with_server(() => {
     (ann, dee) = (set_up_class().ann, sign_up("dee"))
-    started = ann.post("/games", cottage_one)
+    started = post_game(ann)
     for field in ["players", "score"] { expect not started.contains(field) }
     _ = add_player(ann, path_in(started), "dee")
     for stage in ["under_way", "week_over"] {
@@ -1403,7 +1350,7 @@ test "a leak that isn't a service is refused, with the five that are" with scena
 
 test "a game matches no leak until it's over, even once its week is" with scenarios {
   with_server(() => {
-    Session { ann, bo, game, .. } = set_up_planted()
+    Session { ann, bo, game, .. } = set_up_game(booked_cottage, landing_leak)
     for _ in 0..2 {
       for client in [ann, bo] { expect paths_in(client.get("/games?leak=hot")).is_empty() }
       move_clock(7 * day)
@@ -1433,7 +1380,7 @@ test "pages of any size give the same games, and only the last is short" (drawn:
     var expected = Map.of(services, leak => ("leak={leak}", List<Text>()))
     for game in drawn {
       pipe = cottage.pipe_name(game.pipe % cottage.pipes.size)
-      path = path_in(plant_game(ann, booked_game, pipe, 400))
+      path = start_game(ann, booked_cottage, Leak { pipe })
       expected.get_or_insert("", []).insert(0, path)
       if not game.is_over { continue }
       leak = service_in(close(ann, path))
@@ -1456,19 +1403,20 @@ data Intrusion {
 }
 
 fn set_up_intrusion() -> Intrusion {
-  Session { ann, bo, cy, game: a } = set_up_planted()
+  Session { ann, bo, cy, game: a } = set_up_game(booked_cottage, landing_leak)
   _ = name_source(bo, a, "landing-beam-hot")
   eve = sign_up("eve")
-  e = plant_for(eve, ["ann", "bo"])
+  e = start_game(eve, booked_cottage, landing_leak, ["ann", "bo"])
   _ = close(eve, e)
-  Intrusion { ann, bo, cy, eve, a, e, b: plant_for(ann, ["bo", "cy"]) }
-}
-
-// Returns the path of a new game for these players.
-fn plant_for(coach: TestClient, players: [Text], pipe: Str = "landing-beam-hot") -> Text {
-  game = path_in(plant_game(coach, booked_game, pipe, 400))
-  for name in players { expect add_player(coach, game, name).status() == 200 }
-  game
+  Intrusion {
+    ann,
+    bo,
+    cy,
+    eve,
+    a,
+    e,
+    b: start_game(ann, booked_cottage, landing_leak, ["bo", "cy"]),
+  }
 }
 
 test "each game in the list says who coaches it" with scenarios {
@@ -1482,9 +1430,7 @@ test "each game in the list says who coaches it" with scenarios {
       expect page.json_at("games.{at}.coach") == ann.get("{game}/team").json_at("coach")
     }
 
-    for reply in [ann.get(b), ann.post("/games", cottage_one)] {
-      expect not reply.contains("coach")
-    }
+    for reply in [ann.get(b), post_game(ann)] { expect not reply.contains("coach") }
   })
 }
 
@@ -1527,7 +1473,8 @@ test "whoever adds whom, a coach's pages have just their games from the caller's
       coach = clients[Int(game.coach)]
       players: List<Text> =
         game.asked.filter(member => member != game.coach).map(member => member.name)
-      path = plant_for(coach, players, if game.is_hot { "hall-beam-hot" } else { "hall-beam-cold" })
+      leak = Leak { pipe: if game.is_hot { "hall-beam-hot" } else { "hall-beam-cold" } }
+      path = start_game(coach, booked_cottage, leak, players)
       if game.is_over { _ = close(coach, path) }
       newest_first.insert(0, (path, game))
     }
@@ -1548,10 +1495,10 @@ test "whoever adds whom, a coach's pages have just their games from the caller's
 // Two games in one house that differ only in their faults. Ann coaches Bo in both.
 data Twins { ann: TestClient, bo: TestClient, paths: List<Text>, week_ends: List<Text> }
 
-fn set_up_twins(leaks: [(Str, LeakRate)], cutting: Cutting = :at_once) -> Twins {
+// The first game has `landing_leak`.
+fn set_up_twins(new: NewGame, other_leak: Leak) -> Twins {
   (ann, bo) = (sign_up("ann"), sign_up("bo"))
-  house = NewGame { style: :cottage, number: 1, cutting }
-  started = leaks.map(((pipe, rate)) => plant_game(ann, house, pipe, rate))
+  started = [landing_leak, other_leak].map(leak => post_game(ann, new, leak))
   twins = Twins {
     ann,
     bo,
@@ -1620,7 +1567,7 @@ fn Twins.sources(self) -> List<Text> { @paths.map(game => close(@ann, game).text
 test "all week, no reply tells two pipes in one beam apart unless one is seen to drip"
     with scenarios {
   with_server(() => {
-    twins = set_up_twins([("landing-beam-hot", 400), ("landing-beam-cold", 400)])
+    twins = set_up_twins(at_once_cottage, Leak { pipe: "landing-beam-cold" })
     bo = twins.bo
     for (valve, spot) in [("heating-main", "hall-beam"), ("cold-ground", "bathroom-cavity")] {
       twins.look_around()
@@ -1652,7 +1599,7 @@ test "no reply tells how far away a leak is, or how fast, until its damp is meas
     with scenarios {
   other = each("lounge-beam-heating", "nursery-beam-roof")
   with_server(() => {
-    twins = set_up_twins([("landing-beam-hot", 400), (other, 250)])
+    twins = set_up_twins(at_once_cottage, Leak { pipe: other, rate: 250 })
     bo = twins.bo
     twins.look_around()
     twins.be_refused()
@@ -1671,7 +1618,7 @@ test "no reply tells how far away a leak is, or how fast, until its damp is meas
 
 test "no reply tells a booking at the source from any other, until its hole is cut" with scenarios {
   with_server(() => {
-    twins = set_up_twins([("landing-beam-hot", 400), ("landing-beam-cold", 400)], :booked)
+    twins = set_up_twins(booked_cottage, Leak { pipe: "landing-beam-cold" })
     bo = twins.bo
     for spot in ["landing-beam", "hall-cavity"] {
       expect twins.both(game => book(bo, game, spot)).status() == 201
@@ -1696,9 +1643,7 @@ test "another team's game looks as if it didn't exist" with scenarios {
   // Bo tries Ann's own login, whose token is random.
   two_worlds.run(with_server, except: ["POST /login"], worlds => {
     (ann, bo) = (sign_up("ann"), sign_up("bo"))
-    started = worlds.secretly(owner: ann, outsiders: [bo, anonymous()], () => {
-      ann.post("/games", cottage_one)
-    })
+    started = worlds.secretly(owner: ann, outsiders: [bo, anonymous()], () => { post_game(ann) })
 
     // The test can't make up the bodies of these requests.
     game = path_in(started)
@@ -1732,14 +1677,14 @@ test "whatever fails, a team that has seen the source has used up its answer" wi
 }
 
 // The tests below find each route by themselves, starting from the requests that this sends.
-fn set_up_customer_in(house: Str, name: Str) -> Customer {
+fn set_up_customer_in(house: NewGame, name: Str) -> Customer {
   (coach, player, spare) = (sign_up(name), sign_up("{name}-player"), sign_up("{name}-spare"))
   game = start_game(coach, house)
   spare_id = add_player(coach, game, "{name}-spare").text_at("players.0.id")
   _ = add_player(coach, game, "{name}-player")
   _ = read_room(player, game, "hall")
   _ = turn(player, game, "stopcock", "shut")
-  if house == booked_cottage {
+  if house.cutting is :booked {
     _ = book(player, game, "hall-beam")
   } else {
     _ = cut(player, game, "hall-beam")
@@ -1754,7 +1699,7 @@ fn set_up_customer_in(house: Str, name: Str) -> Customer {
   }
 }
 
-fn set_up_customer(name: Str) -> Customer { set_up_customer_in(cottage_one, name) }
+fn set_up_customer(name: Str) -> Customer { set_up_customer_in(at_once_cottage, name) }
 
 const open_to_all: List<access_test.Exception> = [
   :shared("/houses/*"),
