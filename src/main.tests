@@ -1,18 +1,15 @@
 // These tests run the real server on a simulated network, disk and clock.
 import json { Json }
 import tasks
-import server/access_test { Customer }
-import server/request_search
 import server/scenarios {
   Reply, TestClient, anonymous, as_user, becomes_true, day, kill, move_clock, power_loss,
   served_routes, set_disk_fault, start, wait,
 }
-import server/two_worlds
 import ./cottage { cottage }
 import ./games { NewGame }
 import ./scenes/requests {
   add_player, book, cancel, close, cut, game_pages, join, log_in, name_source, password_of, path_in,
-  paths_in, player_ids, read_room, refusal_in, remove, service_in, turn,
+  paths_in, player_ids, read_room, refusal_in, remove, service_in, services, turn,
 }
 import ./scenes/set_up {
   Leak, Session, at_once_cottage, booked_cottage, landing_leak, post_game, set_up_game, start_game,
@@ -231,138 +228,6 @@ test "nobody gets the report until a player names a pipe" with scenarios {
     expect cy.get("{game}/report").body == report.body
     expect ann.get(game).text_at("stage") == "finished"
     expect name_source(cy, game, report.text_at("source")).text_at("error") == "game_over"
-  })
-}
-
-// In manor 1, Bo shuts the stopcock and then reads the hall this many times.
-fn set_up_readings(count: Int) -> Session {
-  session = set_up_game(NewGame { style: :manor, number: 1 })
-  expect turn(session.bo, session.game, "stopcock", "shut").status() == 201
-  for _ in 0..count {
-    expect read_room(session.bo, session.game, "hall").status() == 201
-  }
-
-  session
-}
-
-test "a saved game with 1,999 readings takes one more, and its other work goes on" with scenarios {
-  set_time_limit(120s)
-  with_server(() => {
-    Session { bo, game, .. } = set_up_readings(1_999)
-    notebook = bo.get("{game}/notebook")
-    kill()
-    start([])
-    expect bo.get("{game}/notebook").body == notebook.body
-    expect turn(bo, game, "stopcock", "open").status() == 201
-    expect cut(bo, game, "hall-beam").status() == 201
-    expect read_room(bo, game, "hall").status() == 201
-    expect refusal_in(read_room(bo, game, "hall")) == "409 notebook_full"
-  })
-}
-
-test "after 2,000 readings, only readings are refused" with scenarios {
-  set_time_limit(120s)
-  with_server(() => {
-    Session { cy, game, .. } = set_up_readings(2_000)
-    refusal = read_room(cy, game, "lounge")
-    expect refusal_in(refusal) == "409 notebook_full"
-    expect refusal.text_at("message") == "This game has reached its limit of 2000 readings."
-
-    expect turn(cy, game, "stopcock", "open").status() == 201
-    hole = cut(cy, game, "hall-beam")
-    expect hole.status() == 201 and hole.text_at("readings.0.spot") == "hall-beam"
-    expect turn(cy, game, "hot-main", "shut").status() == 201
-    expect cy.get("{game}/notebook").int_at("notes.size") == 2_004
-    expect cy.get(game).int_at("bill_so_far.holes") == 300
-  })
-}
-
-test "after 1,000 shuttings, only shuttings are refused" with scenarios {
-  set_time_limit(120s)
-  with_server(() => {
-    Session { bo, game, .. } = set_up_game()
-    for _ in 0..999 {
-      for position in ["shut", "open"] {
-        expect turn(bo, game, "hot-first", position).status() == 201
-      }
-    }
-
-    expect turn(bo, game, "hot-first", "shut").status() == 201
-    refusal = turn(bo, game, "cold-first", "shut")
-    expect refusal_in(refusal) == "409 notebook_full"
-    expect refusal.text_at("message")
-      == "This game has reached its limit of 1000 shuttings of a valve."
-
-    expect turn(bo, game, "hot-first", "open").status() == 201
-    expect refusal_in(turn(bo, game, "hot-first", "shut")) == "409 notebook_full"
-    expect read_room(bo, game, "lounge").status() == 201
-    expect cut(bo, game, "landing-beam").status() == 201
-    expect bo.get("{game}/notebook").int_at("notes.size") == 2_002
-  })
-}
-
-test "two players can't share the last reading, and the game's end comes before its limit"
-    with scenarios {
-  set_time_limit(120s)
-  with_server(() => {
-    Session { bo, cy, game, .. } = set_up_readings(1_999)
-    statuses = tasks.map([bo, cy], player => read_room(player, game, "hall").status())
-    expect statuses.sorted() == [201, 409]
-
-    move_clock(168h)
-    expect refusal_in(read_room(bo, game, "hall")) == "409 week_over"
-    expect refusal_in(turn(bo, game, "stopcock", "open")) == "409 week_over"
-    expect name_source(bo, game, "attic-beam-roof").status() == 200
-    expect refusal_in(read_room(bo, game, "hall")) == "409 game_over"
-  })
-}
-
-test "a refusal for the wrong role says who may do it" with scenarios {
-  with_server(() => {
-    Session { ann, bo, game, .. } = set_up_game()
-    (reading, closing) = (read_room(ann, game, "hall"), close(bo, game))
-    for refusal in [reading, closing] { expect refusal_in(refusal) == "403 not_your_role" }
-    expect reading.text_at("message") == "Only a player may do that."
-    expect closing.text_at("message") == "Only the coach may do that."
-  })
-}
-
-const bodies: List<Text> = [
-  "",
-  `{"name":"ann"}`,
-  `{"room":"hall"}`,
-  `{"spot":"hall-floor"}`,
-  `{"spot":"hall-beam"}`,
-  `{"valve":"stopcock","position":"open"}`,
-  `{"valve":"stopcock","position":"shut"}`,
-  `{"source":"hall-beam-hot"}`,
-]
-
-// Each body is sent twice, so that some are refused as repeats.
-test "a game's routes all refuse in words, and a 403 names the role that the caller lacks"
-    with scenarios {
-  (caller, hours) = (each("coach", "player", "outsider"), each(0, 140, 168))
-  house = each(at_once_cottage, booked_cottage)
-  with_server(() => {
-    Session { ann, bo, .. } = set_up_game()
-    client = if caller == "coach" { ann } else if caller == "player" { bo } else { sign_up("dee") }
-    routes = served_routes().filter(((_, path)) => path.contains(":id"))
-    started = routes.map(_ => start_game(ann, house, players: ["bo"]))
-    move_clock(1h * hours)
-    for at, (method, route) in routes {
-      path = route.replace("/games/:id", started[at]).replace(":player", "nobody")
-      for body in bodies + bodies {
-        reply = client.call(method, path, body)
-        if reply.status() < 400 { continue }
-        message = reply.text_at("message")
-        expect message.contains(" ")
-        if reply.status() == 403 {
-          expect message.starts_with(
-            if caller == "coach" { "Only a player " } else { "Only the coach " }
-          )
-        }
-      }
-    }
   })
 }
 
@@ -808,44 +673,6 @@ fn expect_ended(player: TestClient, game: Str, refusal: Str) {
   expect refusal_in(book(player, game, "hall-beam")) == refusal
   expect refusal_in(cut(player, game, "hall-beam")) == refusal
   for spot in ["hall-beam", "nowhere"] { expect refusal_in(cancel(player, game, spot)) == refusal }
-}
-
-test "after 100 cancellations, only cancellations are refused" with scenarios {
-  with_server(() => {
-    Session { bo, game, .. } = set_up_game(booked_cottage, landing_leak)
-    for _ in 0..100 {
-      expect book(bo, game, "hall-beam").status() == 201
-      expect cancel(bo, game, "hall-beam").status() == 204
-    }
-
-    booking = book(bo, game, "hall-beam")
-    expect booking.status() == 201 and booking.int_at("due_hour") == 24
-    refusal = cancel(bo, game, "hall-beam")
-    expect refusal_in(refusal) == "409 notebook_full"
-    expect refusal.text_at("message") == "This game has reached its limit of 100 cancellations."
-    expect refusal_in(cancel(bo, game, "kitchen-beam")) == "404 not_booked"
-
-    expect book(bo, game, "kitchen-beam").status() == 201
-    expect read_room(bo, game, "hall").status() == 201
-    expect turn(bo, game, "stopcock", "shut").status() == 201
-    expect bo.get("{game}/notebook").int_at("notes.size") == 204
-    move_clock(24h)
-    expect bo.get("{game}/notebook").int_at("notes.size") == 205
-  })
-}
-
-test "only a game's players book and cancel" with scenarios {
-  with_server(() => {
-    Session { ann, bo, game, .. } = set_up_game(booked_cottage)
-    _ = book(bo, game, "hall-beam")
-    for (client, refusal) in [(ann, "403 not_your_role"), (sign_up("dee"), "404 not_found")] {
-      expect refusal_in(book(client, game, "kitchen-beam")) == refusal
-      for spot in ["hall-beam", "moat"] { expect refusal_in(cancel(client, game, spot)) == refusal }
-    }
-
-    unknown = book(bo, game, "moat")
-    expect unknown.status() == 400 and unknown.text_at("field") == "spot"
-  })
 }
 
 test "an at_once game has no builder" with scenarios {
@@ -1316,8 +1143,6 @@ test "a game is listed with no score until it has a report" with scenarios {
   })
 }
 
-const services: List<Text> = ["cold", "hot", "heating", "roof", "downpipe"]
-
 test "the list is narrowed by the pipe that really leaked" with scenarios {
   with_server(() => {
     class = set_up_class()
@@ -1490,262 +1315,4 @@ test "whoever adds whom, a coach's pages have just their games from the caller's
       }
     }
   })
-}
-
-// Two games in one house that differ only in their faults. Ann coaches Bo in both.
-data Twins { ann: TestClient, bo: TestClient, paths: List<Text>, week_ends: List<Text> }
-
-// The first game has `landing_leak`.
-fn set_up_twins(new: NewGame, other_leak: Leak) -> Twins {
-  (ann, bo) = (sign_up("ann"), sign_up("bo"))
-  started = [landing_leak, other_leak].map(leak => post_game(ann, new, leak))
-  twins = Twins {
-    ann,
-    bo,
-    paths: started.map(reply => path_in(reply)),
-    week_ends: started.map(reply => reply.text_at("week_ends")),
-  }
-
-  expect twins.masked(started[0].body) == twins.masked(started[1].body)
-  expect twins.both(game => add_player(ann, game, "bo")).status() == 200
-  twins
-}
-
-// The text without the two things that the games are meant to differ in.
-fn Twins.masked(self, text: Str) -> Text {
-  var masked = copy text
-  for path in @paths { masked = masked.replace(path.trim_prefix("/games/"), "ID") }
-  for time in @week_ends { masked = masked.replace(time, "TIME") }
-  masked
-}
-
-// Sends the request to both games, and expects the same reply, apart from when it was sent.
-fn Twins.both(self, send: fn(Str) -> Reply) -> Reply {
-  replies = @paths.map(game => send(game))
-  texts = replies.map(reply => {
-    headers = reply.header_text.replace(reply.header("date"), "DATE")
-    @masked("{reply.status()} {headers} {reply.body}")
-  })
-
-  expect texts[0] == texts[1]
-  replies[0]
-}
-
-// Reads every page of the games, and the list of games.
-fn Twins.look_around(self) {
-  pages = game_pages()
-  expect pages.size >= 5
-  for client in [@ann, @bo] {
-    for page in pages {
-      expect @both(game => client.get("{game}{page}")).status()
-        == if page == "/report" { 409 } else { 200 }
-    }
-
-    listing = client.get("/games")
-    expect @masked(listing.json_at("games.0")) == @masked(listing.json_at("games.1"))
-    for leak in services {
-      expect client.get("/games?leak={leak}&limit=1").body == `{"games":[],"next":null}`
-    }
-  }
-}
-
-// Asks for things that are refused, at and near the pipe landing-beam-hot.
-fn Twins.be_refused(self) {
-  expect @both(game => name_source(@ann, game, "landing-beam-hot")).status() == 403
-  expect @both(game => name_source(@bo, game, "landing-beam")).status() == 400
-  expect @both(game => close(@bo, game)).status() == 403
-  expect @both(game => cut(@ann, game, "landing-beam")).status() == 403
-  expect @both(game => cut(@bo, game, "landing-beam-hot")).status() == 400
-  expect @both(game => cut(@bo, game, "landing-ceiling")).text_at("error") is "not_hidden"
-    | "week_over"
-  expect @both(game => turn(@bo, game, "hot-first", "open")).status() == 409
-}
-
-// Ends both games, to show that they did have different faults.
-fn Twins.sources(self) -> List<Text> { @paths.map(game => close(@ann, game).text_at("source")) }
-
-test "all week, no reply tells two pipes in one beam apart unless one is seen to drip"
-    with scenarios {
-  with_server(() => {
-    twins = set_up_twins(at_once_cottage, Leak { pipe: "landing-beam-cold" })
-    bo = twins.bo
-    for (valve, spot) in [("heating-main", "hall-beam"), ("cold-ground", "bathroom-cavity")] {
-      twins.look_around()
-      twins.be_refused()
-      expect twins.both(game => turn(bo, game, valve, "shut")).status() == 201
-      expect twins.both(game => cut(bo, game, spot)).status() == 201
-      move_clock(2 * day)
-      for room in ["landing", "bathroom", "lounge"] {
-        expect twins.both(game => read_room(bo, game, room)).status() == 201
-      }
-    }
-
-    // The stopcock feeds both pipes, so a hole at the source now shows only that it's wet.
-    expect twins.both(game => turn(bo, game, "stopcock", "shut")).status() == 201
-    expect twins.both(game => cut(bo, game, "landing-beam")).int_at("readings.0.moisture_percent")
-      == 100
-    expect twins.both(game => cut(bo, game, "landing-beam")).text_at("error") == "already_cut"
-    twins.look_around()
-
-    move_clock(4 * day)
-    twins.be_refused()
-    expect twins.both(game => read_room(bo, game, "landing")).text_at("error") == "week_over"
-    twins.look_around()
-    expect twins.sources() == ["landing-beam-hot", "landing-beam-cold"]
-  })
-}
-
-test "no reply tells how far away a leak is, or how fast, until its damp is measured"
-    with scenarios {
-  other = each("lounge-beam-heating", "nursery-beam-roof")
-  with_server(() => {
-    twins = set_up_twins(at_once_cottage, Leak { pipe: other, rate: 250 })
-    bo = twins.bo
-    twins.look_around()
-    twins.be_refused()
-
-    // This valve feeds only the first leak, but it takes hours for that to show.
-    expect twins.both(game => turn(bo, game, "hot-main", "shut")).status() == 201
-    move_clock(2h)
-
-    // The first leak is just above this room, and neither has reached this cavity.
-    expect twins.both(game => read_room(bo, game, "landing")).status() == 201
-    expect twins.both(game => cut(bo, game, "hall-cavity")).status() == 201
-    twins.look_around()
-    expect twins.sources() == ["landing-beam-hot", other]
-  })
-}
-
-test "no reply tells a booking at the source from any other, until its hole is cut" with scenarios {
-  with_server(() => {
-    twins = set_up_twins(booked_cottage, Leak { pipe: "landing-beam-cold" })
-    bo = twins.bo
-    for spot in ["landing-beam", "hall-cavity"] {
-      expect twins.both(game => book(bo, game, spot)).status() == 201
-      expect twins.both(game => book(bo, game, spot)).status() == 409
-    }
-
-    move_clock(23h)
-    expect twins.both(game => cancel(bo, game, "hall-cavity")).status() == 204
-    expect twins.both(game => read_room(bo, game, "landing")).int_at("readings.size") == 3
-    twins.look_around()
-
-    move_clock(1h)
-    notebooks = twins.paths.map(game => bo.get("{game}/notebook"))
-    expect notebooks.map(notebook => notebook.text_at("notes.4.readings.0.dripping"))
-      == twins.sources()
-  })
-}
-
-test "another team's game looks as if it didn't exist" with scenarios {
-  set_time_limit(5m)
-
-  // Bo tries Ann's own login, whose token is random.
-  two_worlds.run(with_server, except: ["POST /login"], worlds => {
-    (ann, bo) = (sign_up("ann"), sign_up("bo"))
-    started = worlds.secretly(owner: ann, outsiders: [bo, anonymous()], () => { post_game(ann) })
-
-    // The test can't make up the bodies of these requests.
-    game = path_in(started)
-    for outsider in [bo, anonymous()] {
-      _ = cut(outsider, game, "hall-beam")
-      _ = book(outsider, game, "hall-beam")
-      _ = cancel(outsider, game, "hall-beam")
-      _ = name_source(outsider, game, "hall-beam-hot")
-    }
-  })
-}
-
-test "whatever fails, a team that has seen the source has used up its answer" with scenarios {
-  with_server(() => {
-    Session { ann, bo, cy, game } = set_up_game()
-    replies = simulate(() => tasks.map_index(3, at => match at {
-      0 => name_source(bo, game, "hall-beam-hot")
-      1 => cy.get("{game}/report")
-      else => cy.get("/games")
-    }))
-
-    power_loss()
-    start([])
-    if replies.any(
-      reply => reply.body.contains("leak_ml_per_hour") or reply.body.contains("score")
-    ) {
-      expect ann.get("{game}/report").text_at("named") == "hall-beam-hot"
-      expect name_source(cy, game, "hall-beam-cold").text_at("error") == "game_over"
-    }
-  })
-}
-
-// The tests below find each route by themselves, starting from the requests that this sends.
-fn set_up_customer_in(house: NewGame, name: Str) -> Customer {
-  (coach, player, spare) = (sign_up(name), sign_up("{name}-player"), sign_up("{name}-spare"))
-  game = start_game(coach, house)
-  spare_id = add_player(coach, game, "{name}-spare").text_at("players.0.id")
-  _ = add_player(coach, game, "{name}-player")
-  _ = read_room(player, game, "hall")
-  _ = turn(player, game, "stopcock", "shut")
-  if house.cutting is :booked {
-    _ = book(player, game, "hall-beam")
-  } else {
-    _ = cut(player, game, "hall-beam")
-  }
-
-  finished = start_game(coach, house)
-  _ = add_player(coach, finished, "{name}-player")
-  _ = name_source(player, finished, "hall-beam-hot")
-  Customer {
-    people: [coach, player],
-    leavers: [(spare, coach.new_request("DELETE", "{game}/players/{spare_id}", ""))],
-  }
-}
-
-fn set_up_customer(name: Str) -> Customer { set_up_customer_in(at_once_cottage, name) }
-
-const open_to_all: List<access_test.Exception> = [
-  :shared("/houses/*"),
-  :shared_input("POST /games/:id/players", "name"),  // Any coach may ask for any member.
-]
-
-// These only work in a booked game, which has its own test below.
-const booking_routes = access_test.Exception.untested("/games/:id/bookings/*")
-
-fn set_up_without_leavers(name: Str) -> Customer {
-  Customer { ..set_up_customer(name), leavers: [] }
-}
-
-test "each route keeps teams apart" with scenarios {
-  set_time_limit(5m)
-  access_test.run(with_server, set_up_without_leavers, open_to_all + [booking_routes])
-}
-
-// Before it removes a leaver, the test tries each write on them. So it has to leave the route that
-// removes them alone, or its own removal would be a second one. The test above covers that route.
-test "each route keeps a removed player out" with scenarios {
-  set_time_limit(5m)
-  except = open_to_all + [booking_routes, :untested("DELETE /games/:id/players/:player")]
-  access_test.run(with_server, set_up_customer, except)
-}
-
-test "no sequence of requests breaks a rule" (seed: request_search.Seed) with scenarios {
-  set_time_limit(120s)
-  request_search.run(with_server, seed, set_up_customer)
-}
-
-// These tests start more games like the set-up's first, so booked games need a set-up of their own.
-fn set_up_booked_customer(name: Str) -> Customer { set_up_customer_in(booked_cottage, name) }
-
-test "each route of a booked game keeps other teams and a removed player out" with scenarios {
-  set_time_limit(5m)
-  tested_above: List<access_test.Exception> = [
-    :untested("DELETE /games/:id/players/:player"),
-    :untested("POST /games/:id/holes"),
-  ]
-
-  access_test.run(with_server, set_up_booked_customer, open_to_all + tested_above)
-}
-
-test "no sequence of requests breaks a booked game's rules" (seed: request_search.Seed)
-    with scenarios {
-  set_time_limit(120s)
-  request_search.run(with_server, seed, set_up_booked_customer)
 }

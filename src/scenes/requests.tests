@@ -67,6 +67,8 @@ pub fn paths_in(page: Reply) -> List<Text> {
   List.filled_by(page.int_at("games.size"), at => path_in(page, "games.{at}.id"))
 }
 
+pub const services: List<Text> = ["cold", "hot", "heating", "roof", "downpipe"]
+
 pub fn service_in(report: Reply) -> Text {
   source = report.text_at("source")
   source.cut_last('-').1 else panic("a pipe's name ends with its service")
