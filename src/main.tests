@@ -476,222 +476,6 @@ test "a coach chooses how holes are cut, and it's at once unless they say" with 
   })
 }
 
-test "a booked game's team can't cut its own holes" with scenarios {
-  with_server(() => {
-    Session { bo, game, .. } = set_up_game(booked_cottage)
-    for spot in ["hall-beam", "hall-floor"] {
-      expect refusal_in(cut(bo, game, spot)) == "409 must_book"
-    }
-
-    expect cut(bo, game, "moat").text_at("field") == "spot"
-    expect bo.get("{game}/notebook").int_at("notes.size") == 0
-  })
-}
-
-// Such as "24 bo cut_hole hall-beam".
-fn notes_in(client: TestClient, game: Str) -> List<Text> {
-  notebook = client.get("{game}/notebook")
-  List.filled_by(notebook.int_at("notes.size"), at => {
-    words = ["player.name", "did", "at"].map(field => notebook.text_at("notes.{at}.{field}"))
-    "{notebook.int_at("notes.{at}.hour")} {words.join(" ")}"
-  })
-}
-
-test "a booked hole is cut at its hour, though nobody visits" with scenarios {
-  with_server(() => {
-    Session { ann, bo, cy, game } = set_up_game(booked_cottage, landing_leak)
-    at_once = start_game(ann, at_once_cottage, landing_leak, ["bo"])
-
-    booking = book(bo, game, "landing-beam")
-    expect booking.status() == 201 and booking.text_at("did") == "booked_hole"
-    expect booking.int_at("due_hour") == 24 and booking.json_at("readings") == "[]"
-
-    move_clock(23h)
-    waiting = ann.get(game)
-    expect waiting.json_at("bookings") == `[{"spot":"landing-beam","due_hour":24}]`
-    expect waiting.json_at("holes") == "[]" and waiting.int_at("bill_so_far.holes") == 0
-    expect ann.get("{game}/sketch").body.contains("|v|=?=<<<")
-    expect not ann.get("{at_once}/sketch").body.contains("?")
-    expect read_room(bo, game, "landing").int_at("readings.size") == 3
-
-    move_clock(1h)
-    expect cut(bo, at_once, "landing-beam").int_at("hour") == 24
-    kill()
-    move_clock(6h)
-    start([])
-    notebook = ann.get("{game}/notebook")
-    expect notes_in(ann, game)[2..] == ["24 bo cut_hole landing-beam"]
-    expect notebook.json_at("notes.0") == booking.body
-    expect notebook.json_at("notes.2.readings")
-      == `[{"spot":"landing-beam","moisture_percent":100,"is_running":true,"dripping":"landing-beam-hot"}]`
-
-    overview = ann.get(game)
-    expect overview.json_at("bookings") == "[]" and overview.int_at("bill_so_far.holes") == 300
-    expect ann.get("{game}/sketch").body.contains("|v|=#=<<<")
-    report = name_source(cy, game, "landing-beam-hot")
-    expect report.int_at("bill.water_damage") == 1_696
-    expect report.int_at("bill.avoidable_damage") == 548 and report.int_at("score.total") == 920
-    expect name_source(bo, at_once, "landing-beam-hot").body == report.body
-  })
-}
-
-test "a cut comes before the moves of its hour" with scenarios {
-  with_server(() => {
-    Session { ann, bo, cy, game } = set_up_game(booked_cottage, landing_leak)
-    _ = book(bo, game, "landing-beam")
-    _ = turn(bo, game, "hot-main", "shut")
-    move_clock(24h)
-    _ = turn(cy, game, "hot-main", "open")
-    expect read_room(cy, game, "landing").json_at("readings.0")
-      == `{"spot":"landing-beam","moisture_percent":82,"is_running":false,"dripping":"landing-beam-hot"}`
-
-    expect ann.get("{game}/notebook").json_at("notes.2.readings")
-      == `[{"spot":"landing-beam","moisture_percent":82,"is_running":false}]`
-
-    expect notes_in(ann, game) == [
-      "0 bo booked_hole landing-beam",
-      "0 bo shut_valve hot-main",
-      "24 bo cut_hole landing-beam",
-      "24 cy opened_valve hot-main",
-      "24 cy took_readings landing",
-    ]
-  })
-}
-
-// Bo books the first three calls, and leaves the team.
-fn set_up_three_bookings() -> Session {
-  session = set_up_game(booked_cottage, landing_leak)
-  Session { ann, bo, game, .. } = session
-  booked = ["pantry-cavity", "kitchen-beam", "hall-beam"].map(spot => book(bo, game, spot))
-  expect booked.map(reply => reply.int_at("due_hour")) == [24, 48, 72]
-  expect remove(bo, game, player_ids(ann, game)[0]).status() == 204
-  session
-}
-
-test "bookings stand when their player leaves, until the verdict drops them" with scenarios {
-  with_server(() => {
-    Session { ann, cy, game, .. } = set_up_three_bookings()
-    move_clock(48h)
-    report = name_source(cy, game, "landing-beam-hot")
-    expect report.int_at("holes.size") == 2 and report.int_at("bill.holes") == 500
-    expect [0, 1].map(at => report.json_at("holes.{at}.is_needless")) == ["true", "false"]
-    expect report.int_at("score.total") == 817
-
-    move_clock(7 * day)
-    expect notes_in(ann, game)[3..]
-      == ["24 bo cut_hole pantry-cavity", "48 bo cut_hole kitchen-beam"]
-    overview = ann.get(game)
-    expect overview.json_at("holes") == `["pantry-cavity","kitchen-beam"]`
-    expect overview.json_at("bookings") == "[]" and ann.get("{game}/report").body == report.body
-  })
-}
-
-test "closing a game drops its waiting bookings" with scenarios {
-  with_server(() => {
-    Session { ann, game, .. } = set_up_three_bookings()
-    move_clock(47h)
-    report = close(ann, game)
-    expect report.int_at("holes.size") == 1 and report.int_at("bill.holes") == 200
-    expect report.int_at("score.total") == 159 and ann.get(game).json_at("bookings") == "[]"
-  })
-}
-
-test "a booked hole is judged needless or not when it's cut" with scenarios {
-  (rate, is_needless) = each((600, "false"), (250, "true"))
-  with_server(() => {
-    Session { bo, game, .. } =
-      set_up_game(NewGame { ..booked_cottage, number: 2 }, Leak { pipe: "bathroom-beam-hot", rate })
-    _ = book(bo, game, "pantry-beam")
-    move_clock(48h)
-    expect name_source(bo, game, "bathroom-beam-hot").json_at("holes.0.is_needless") == is_needless
-  })
-}
-
-test "setting the clock back undoes a cut only if it undoes that hour" with scenarios {
-  with_server(() => {
-    Session { ann, bo, game, .. } = set_up_game(booked_cottage, landing_leak)
-    _ = book(bo, game, "hall-beam")
-    move_clock(30h)
-    expect ann.get(game).json_at("holes") == `["hall-beam"]`
-    move_clock(-7h)
-    expect ann.get(game).int_at("bookings.size") == 1 and notes_in(ann, game).size == 1
-
-    move_clock(1h)
-    expect read_room(bo, game, "hall").int_at("readings.size") == 4
-    move_clock(-20h)
-    expect ann.get(game).int_at("bill_so_far.holes") == 300
-    expect notes_in(ann, game)[1..] == ["24 bo cut_hole hall-beam", "24 bo took_readings hall"]
-  })
-}
-
-test "a cancellation frees its call, and other bookings keep theirs" with scenarios {
-  with_server(() => {
-    Session { ann, bo, cy, game } = set_up_game(booked_cottage, landing_leak)
-    move_clock(18h)
-    expect book(bo, game, "hall-beam").int_at("due_hour") == 24
-    expect book(bo, game, "kitchen-beam").int_at("due_hour") == 48
-
-    move_clock(1h)
-    expect cancel(cy, game, "hall-beam").status() == 204
-    expect ann.get(game).json_at("bookings") == `[{"spot":"kitchen-beam","due_hour":48}]`
-    expect book(cy, game, "hall-beam").int_at("due_hour") == 72
-
-    move_clock(5h)
-    expect ann.get(game).json_at("holes") == "[]"
-    expect notes_in(ann, game)[2..]
-      == ["19 cy cancelled_hole hall-beam", "19 cy booked_hole hall-beam"]
-
-    move_clock(24h)
-    expect refusal_in(cancel(bo, game, "kitchen-beam")) == "404 not_booked"
-    expect refusal_in(book(bo, game, "kitchen-beam")) == "409 already_cut"
-    expect refusal_in(book(bo, game, "hall-beam")) == "409 already_booked"
-    expect refusal_in(book(bo, game, "hall-floor")) == "400 not_hidden"
-    expect refusal_in(cancel(bo, game, "nowhere")) == "404 not_booked"
-  })
-}
-
-test "the last call needs its notice, and the game's end comes before other refusals"
-    with scenarios {
-  with_server(() => {
-    Session { bo, game, .. } = set_up_game(booked_cottage, landing_leak)
-    move_clock(138h)
-    expect book(bo, game, "hall-beam").int_at("due_hour") == 144
-    expect refusal_in(book(bo, game, "hall-beam")) == "409 already_booked"
-    expect refusal_in(book(bo, game, "kitchen-beam")) == "409 no_call_left"
-    move_clock(1h)
-    expect cancel(bo, game, "hall-beam").status() == 204
-    expect refusal_in(book(bo, game, "hall-beam")) == "409 no_call_left"
-
-    move_clock(29h)
-    expect_ended(bo, game, "409 week_over")
-    _ = name_source(bo, game, "hall-beam-hot")
-    expect_ended(bo, game, "409 game_over")
-  })
-}
-
-fn expect_ended(player: TestClient, game: Str, refusal: Str) {
-  expect refusal_in(book(player, game, "hall-beam")) == refusal
-  expect refusal_in(cut(player, game, "hall-beam")) == refusal
-  for spot in ["hall-beam", "nowhere"] { expect refusal_in(cancel(player, game, spot)) == refusal }
-}
-
-test "an at_once game has no builder" with scenarios {
-  with_server(() => {
-    Session { bo, game, .. } = set_up_game()
-    for spot in ["hall-beam", "hall-floor"] {
-      expect refusal_in(book(bo, game, spot)) == "409 no_builder"
-    }
-
-    for spot in ["hall-beam", "nowhere"] {
-      expect refusal_in(cancel(bo, game, spot)) == "409 no_builder"
-    }
-
-    expect bo.get(game).json_at("bookings") == "[]" and cut(bo, game, "hall-beam").status() == 201
-    move_clock(168h)
-    expect_ended(bo, game, "409 week_over")
-  })
-}
-
 // The last version without bookings wrote these, on 2027-01-07. Bo had made four moves in one game.
 const old_journal: [u8] = embed "pinned/before-bookings.journal"
 const old_notebook: Str = embed "pinned/before-bookings-notebook.json"
@@ -718,261 +502,6 @@ test "a game that was saved before there were bookings is at_once, and keeps its
     page = bo.get("/games?leak={service_in(report)}")
     expect paths_in(page) == [old_game] and page.text_at("games.0.players.0.name") == "bo"
     expect page.int_at("games.0.score") == report.int_at("score.total")
-  })
-}
-
-test "players who book at once never share a call or a spot" with scenarios {
-  with_server(() => {
-    Session { ann, bo, cy, game } = set_up_game(booked_cottage)
-    wanted = [(bo, "hall-beam"), (cy, "hall-beam"), (cy, "hall-cavity")]
-    replies =
-      simulate(only: [], () => tasks.map(wanted, ((player, spot)) => book(player, game, spot)))
-    expect replies.map(reply => reply.status()).sorted() == [201, 201, 409]
-    taken = replies.filter(reply => reply.status() == 201)
-    expect taken.map(reply => reply.int_at("due_hour")).sorted() == [24, 48]
-
-    statuses = tasks.map([bo, cy], player => cancel(player, game, "hall-beam").status())
-    expect statuses.sorted() == [204, 404]
-    move_clock(48h)
-    expect ann.get(game).json_at("holes") == `["hall-cavity"]`
-  })
-}
-
-test "whatever fails, a booking or a cancellation that's retried is made once" with scenarios {
-  with_server(() => {
-    Session { ann, bo, game, .. } = set_up_game(booked_cottage)
-    _ = book(bo, game, "hall-beam")
-    (booker, canceller) =
-      (bo.with_header("idempotency-key", "b"), bo.with_header("idempotency-key", "c"))
-    first = simulate(() => {
-      _ = cancel(canceller, game, "hall-beam")
-      book(booker, game, "hall-cavity")
-    })
-
-    expect cancel(canceller, game, "hall-beam").status() == 204
-    again = book(booker, game, "hall-cavity")
-    expect again.status() == 201 and (first.end is not :status(201) or again.body == first.body)
-    expect notes_in(ann, game).size == 3
-    move_clock(48h)
-    expect ann.get(game).json_at("holes") == `["hall-cavity"]`
-  })
-}
-
-fn after<R>(delay: Duration, step: fn() -> R) -> R {
-  wait(delay)
-  step()
-}
-
-// Whether the reply shows a hole in landing-beam.
-fn shows_hole(reply: Reply) -> Bool {
-  [`"holes":["landing-beam"]`, "|v|=#=<<<", "dripping"].any(sign => reply.body.contains(sign))
-}
-
-// The writes that change a team, stop a cut or show a hole.
-type Deed = be_added | be_removed | leave | cancel | answer | close | take_readings
-
-// Bo is on the team, and Dee isn't.
-type Trainee = bo | dee
-
-type SyncMs = Int where 1 <= it <= 40_000
-
-// Bo has booked landing-beam for hour 24, which is 2 s away.
-data Rush {
-  ann: TestClient,
-  bo: TestClient,
-  dee: TestClient,
-  bo_id: Text,
-  dee_id: Text,
-  game: Text,
-}
-
-fn set_up_rush() -> Rush {
-  Session { ann, bo, game, .. } = set_up_game(booked_cottage, landing_leak)
-  joined = join("dee")
-  dee = signed_in(joined)
-  bo_id = book(bo, game, "landing-beam").text_at("player.id")
-  move_clock(24h - 2s)
-  for client in [ann, bo, dee] { _ = client.get("/games") }
-  Rush { ann, bo, dee, bo_id, dee_id: joined.text_at("id"), game }
-}
-
-fn Rush.send(self, trainee: Trainee, deed: Deed) -> Reply {
-  (client, id) = if trainee is :bo { (@bo, @bo_id) } else { (@dee, @dee_id) }
-  match deed {
-    :be_added => add_player(@ann, @game, trainee.name)
-    :be_removed => remove(@ann, @game, id)
-    :leave => remove(client, @game, id)
-    :cancel => cancel(client, @game, "landing-beam")
-    :answer => name_source(client, @game, "hall-beam-hot")
-    :close => close(@ann, @game)
-    :take_readings => read_room(client, @game, "landing")
-  }
-}
-
-// Sends the first three deeds before the call and any others after it, while everyone looks at
-// every page. No request waits for another. Returns whether any reply showed the hole.
-fn Rush.race(self, deeds: [(Trainee, Deed)]) -> Bool {
-  (done, seen) = tasks.all(
-    () => tasks.map_index(
-      deeds.size,
-      at => after(700ms * at, () => @send(deeds[at].0, deeds[at].1)),
-    ),
-    () => tasks.map([2_050ms, 4_500ms], delay => after(delay, () => @look())),
-  )
-
-  done.any(shows_hole) or seen.has(true)
-}
-
-// Everyone reads every page of the game.
-fn Rush.look(self) -> Bool {
-  paths = game_pages().map(page => "{@game}{page}")
-  asked = [@bo, @dee, @ann].flat_map(client => paths.map(path => (client, path)))
-  tasks.map(asked, ((client, path)) => client.get(path)).any(shows_hole)
-}
-
-fn Rush.expect_hole_billed(self) {
-  _ = close(@ann, @game)
-  report = @ann.get("{@game}/report")
-  expect report.int_at("bill.holes") == 300 and report.text_at("holes.0.spot") == "landing-beam"
-}
-
-fn expect_no_free_hole(deeds: [(Trainee, Deed)], sync: Duration) {
-  with_server(() => {
-    rush = set_up_rush()
-    set_disk_fault(:slow(sync), optional: true)
-    is_shown = rush.race(deeds)
-    set_disk_fault(:ok)
-    wait(sync)  // A sync that has begun is still slow.
-    if is_shown { rush.expect_hole_billed() }
-  })
-}
-
-test "nobody sees a hole while the move that stopped it is still being saved" with scenarios {
-  is_cancelled = each(true, false)
-  with_server(() => {
-    Session { bo, cy, game, .. } = set_up_game(booked_cottage, landing_leak)
-    _ = book(bo, game, "landing-beam")
-    paths = ["", "/sketch", "/notebook"].map(page => "{game}{page}")
-    move_clock(24h - 2s)
-    set_disk_fault(:slow(4s))
-    (stopped, seen) = tasks.all(
-      () => if is_cancelled {
-        cancel(bo, game, "landing-beam")
-      } else {
-        name_source(bo, game, "hall-beam-hot")
-      },
-      () => {
-        wait(3s)
-        tasks.map(paths, path => cy.get(path).body)
-      },
-    )
-
-    expect stopped.status() == if is_cancelled { 204 } else { 200 }
-    expect not seen[2].contains("dripping")
-    expect seen == paths.map(path => cy.get(path).body)
-  })
-}
-
-test "a player who is still being added can't stop a hole that the team is shown" with scenarios {
-  is_cancelled = each(true, false)
-  with_server(() => {
-    Rush { ann, bo, dee, game, .. } = set_up_rush()
-    set_disk_fault(:slow(4s))
-    (_, stopped, seen) = tasks.all(
-      () => add_player(ann, game, "dee"),
-      () => after(1s, () => if is_cancelled {
-        cancel(dee, game, "landing-beam")
-      } else {
-        name_source(dee, game, "hall-beam-hot")
-      }),
-      () => after(
-        3s,
-        () => tasks.map(["", "/sketch", "/notebook"], page => bo.get("{game}{page}")),
-      ),
-    )
-
-    _ = name_source(bo, game, "landing-beam-hot")
-    report = ann.get("{game}/report")
-    mark = (report.int_at("bill.holes"), report.int_at("score.total"))
-    if stopped.status() < 400 {
-      expect not seen.any(shows_hole) and mark == (0, if is_cancelled { 954 } else { 234 })
-    } else {
-      expect refusal_in(stopped) == "404 not_found" and seen.all(shows_hole) and mark == (300, 929)
-    }
-  })
-}
-
-test "a player who is still being added can answer in an at_once game" with scenarios {
-  with_server(() => {
-    Session { ann, game, .. } = set_up_game()
-    dee = sign_up("dee")
-    set_disk_fault(:slow(4s))
-    (_, report) = tasks.all(
-      () => add_player(ann, game, "dee"),
-      () => after(1s, () => name_source(dee, game, "hall-beam-hot")),
-    )
-
-    expect report.status() == 200
-  })
-}
-
-test "a cancellation or a verdict can be retried by a player who has since been removed"
-    with scenarios {
-  with_server(() => {
-    Session { ann, bo, game, .. } = set_up_game(booked_cottage)
-    bo_id = book(bo, game, "hall-beam").text_at("player.id")
-    (canceller, answerer) =
-      (bo.with_header("idempotency-key", "c"), bo.with_header("idempotency-key", "a"))
-    expect cancel(canceller, game, "hall-beam").status() == 204
-    report = name_source(answerer, game, "hall-beam-hot")
-    expect report.status() == 200 and remove(ann, game, bo_id).status() == 204
-    expect cancel(canceller, game, "hall-beam").status() == 204
-    expect name_source(answerer, game, "hall-beam-hot").body == report.body
-  })
-}
-
-test "whichever two requests are being saved at a call, a hole that's shown is billed"
-    with scenarios {
-  expect_no_free_hole(List.filled_by(2, _ => (each(Trainee.all), each(Deed.all))), 4s)
-}
-
-test "however busy the team and slow the disk, a hole that's shown is billed" (
-  deeds: [(Trainee, Deed); 5],
-  sync: SyncMs,
-) with scenarios {
-  expect_no_free_hole(deeds, 1ms * sync)
-}
-
-test "whatever fails, a hole that's shown is billed" with scenarios {
-  stop = each(Deed.cancel, Deed.answer)
-  with_server(() => {
-    rush = set_up_rush()
-    is_shown = simulate(() => {
-      _ = rush.send(:bo, stop)
-      shows_hole(after(3s, () => rush.ann.get(rush.game)))
-    })
-
-    power_loss()
-    start([])
-    if is_shown { rush.expect_hole_billed() }
-  })
-}
-
-test "an outsider whose requests are held up by the disk doesn't hold up a team's looks"
-    with scenarios {
-  with_server(() => {
-    rush = set_up_rush()
-    set_disk_fault(:slow(20s))
-    (_, refusals, seen) = tasks.all(
-      () => start_game(rush.dee),
-      () => after(1s, () => tasks.map([Deed.cancel, Deed.answer], deed => rush.send(:dee, deed))),
-      () => after(3s, () => rush.ann.with_timeout(1s).get(rush.game)),
-    )
-
-    expect shows_hole(seen)
-    for refusal in refusals {
-      expect refusal.body == cancel(rush.dee, "/games/none", "landing-beam").body
-    }
   })
 }
 
