@@ -1,9 +1,10 @@
 // Joining, logging in and out, and deleting an account.
 import json
-import server/scenarios { anonymous, becomes_true, day, kill, start, wait }
-import ./requests { add_player, cut, join, log_in, password_of }
+import server/scenarios { anonymous, becomes_true, day, kill, move_clock, start, wait }
+import ./requests { add_player, cut, join, log_in, name_source, password_of, refusal_in }
 import ./set_up {
-  Session, set_up_game, sign_up, signed_in, start_game, with_server, with_small_changes,
+  Session, booked_cottage, landing_leak, set_up_game, sign_up, signed_in, start_game, with_server,
+  with_small_changes,
 }
 
 test "joining and logging in take a form, as well as JSON" with scenarios {
@@ -41,6 +42,33 @@ test "whoever can join can be put on a team by the name that they typed" (parts:
     if joined.status() == 400 { return }
     team = add_player(ann, start_game(ann), name)
     expect team.status() == 200 and team.text_at("players.0.id") == joined.text_at("id")
+  })
+}
+
+test "logging in needs the password, and logging out ends just that session" with scenarios {
+  with_server(() => {
+    Session { bo, game, .. } = set_up_game(booked_cottage, landing_leak)
+    expect refusal_in(log_in("bo", password_of("cy"))) == "401 bad_password"
+    second = log_in("bo", password_of("bo"))
+    expect second.status() == 200 and bo.post("/logout", "").status() == 204
+    expect refusal_in(bo.get(game)) == "401 bad_key"
+    expect signed_in(second).get(game).status() == 200
+  })
+}
+
+test "a token lasts 30 days, and its player can then log in again and answer" with scenarios {
+  with_server(() => {
+    Session { bo, game, .. } = set_up_game(booked_cottage, landing_leak)
+    move_clock(29 * day)
+    expect bo.get(game).status() == 200
+    move_clock(2 * day)
+    expect refusal_in(bo.get(game)) == "401 bad_key"
+
+    bo_again = signed_in(log_in("bo", password_of("bo")))
+    overview = bo_again.get(game)
+    expect overview.text_at("stage") == "week_over" and overview.int_at("hour") == 168
+    report = name_source(bo_again, game, "landing-beam-hot")
+    expect report.int_at("water_ml.leaked") == 77_600 and report.int_at("score.total") == 734
   })
 }
 

@@ -1,6 +1,7 @@
 // Booking the builder, cancelling, and the cuts that come of it.
+import json
 import tasks
-import server/scenarios { TestClient, day, kill, move_clock, start }
+import server/scenarios { TestClient, day, kill, move_clock, start, wait }
 import ../games { NewGame }
 import ./requests {
   book, cancel, close, cut, name_source, player_ids, read_room, refusal_in, remove, turn,
@@ -127,6 +128,22 @@ test "closing a game drops its waiting bookings" with scenarios {
     report = close(ann, game)
     expect report.int_at("holes.size") == 1 and report.int_at("bill.holes") == 200
     expect report.int_at("score.total") == 159 and ann.get(game).json_at("bookings") == "[]"
+  })
+}
+
+test "a booking is still cut and billed once its player has deleted their account" with scenarios {
+  with_server(() => {
+    Session { bo, cy, game, .. } = set_up_game(booked_cottage, landing_leak)
+    bo_id = book(bo, game, "landing-beam").text_at("player.id")
+    expect bo.delete("/me").status() == 204
+    wait(24h)
+    notebook = cy.get("{game}/notebook")
+    expect notebook.text_at("notes.1.did") == "cut_hole" and notebook.int_at("notes.1.hour") == 24
+    expect notebook.text_at("notes.1.readings.0.dripping") == "landing-beam-hot"
+    expect notebook.json_at("notes.1.player") == json.object().put("id", bo_id).finish()
+
+    report = name_source(cy, game, "landing-beam-hot")
+    expect report.int_at("bill.holes") == 300 and report.int_at("score.total") == 929
   })
 }
 

@@ -1,9 +1,13 @@
-// The limits on a game's moves.
+// The limits on a game's moves, a team's players and a coach's games.
 import tasks
-import server/scenarios { kill, move_clock, start }
+import server/scenarios { TestClient, kill, move_clock, start }
 import ../games { NewGame }
-import ./requests { book, cancel, cut, name_source, read_room, refusal_in, turn }
-import ./set_up { Session, booked_cottage, landing_leak, set_up_game, with_server }
+import ./requests {
+  add_player, book, cancel, close, cut, join, name_source, read_room, refusal_in, remove, turn,
+}
+import ./set_up {
+  Session, booked_cottage, landing_leak, post_game, set_up_game, start_game, with_server,
+}
 
 // In manor 1, Bo shuts the stopcock and then reads the hall this many times.
 fn set_up_readings(count: Int) -> Session {
@@ -88,14 +92,17 @@ test "two players can't share the last reading, and the game's end comes before 
   })
 }
 
+fn use_up_cancellations(player: TestClient, game: Str) {
+  for _ in 0..100 {
+    expect book(player, game, "hall-beam").status() == 201
+    expect cancel(player, game, "hall-beam").status() == 204
+  }
+}
+
 test "after 100 cancellations, only cancellations are refused" with scenarios {
   with_server(() => {
     Session { bo, game, .. } = set_up_game(booked_cottage, landing_leak)
-    for _ in 0..100 {
-      expect book(bo, game, "hall-beam").status() == 201
-      expect cancel(bo, game, "hall-beam").status() == 204
-    }
-
+    use_up_cancellations(bo, game)
     booking = book(bo, game, "hall-beam")
     expect booking.status() == 201 and booking.int_at("due_hour") == 24
     refusal = cancel(bo, game, "hall-beam")
@@ -109,5 +116,54 @@ test "after 100 cancellations, only cancellations are refused" with scenarios {
     expect bo.get("{game}/notebook").int_at("notes.size") == 204
     move_clock(24h)
     expect bo.get("{game}/notebook").int_at("notes.size") == 205
+  })
+}
+
+test "a spot that can't be booked isn't booked, even at the limit on cancellations" with scenarios {
+  with_server(() => {
+    Session { bo, game, .. } = set_up_game(booked_cottage, landing_leak)
+    expect refusal_in(cancel(bo, game, "hall-floor")) == "404 not_booked"
+    expect refusal_in(book(bo, game, "hall-floor")) == "400 not_hidden"
+
+    use_up_cancellations(bo, game)
+    for spot in ["hall-floor", "moat"] {
+      expect refusal_in(cancel(bo, game, spot)) == "404 not_booked"
+    }
+
+    expect bo.get("{game}/notebook").int_at("notes.size") == 200
+  })
+}
+
+test "a team of 50 takes nobody new until a player is removed" with scenarios {
+  with_server(() => {
+    Session { ann, game, .. } = set_up_game(booked_cottage, landing_leak)
+    for number in 3..=50 {
+      name = join("player {number}").text_at("name")
+      expect add_player(ann, game, name).int_at("players.size") == number
+    }
+
+    _ = join("dee")
+    refusal = add_player(ann, game, "dee")
+    expect refusal_in(refusal) == "409 conflict"
+    expect refusal.text_at("message") == "The team is full."
+    team = add_player(ann, game, "bo")
+    expect team.status() == 200 and team.int_at("players.size") == 50
+
+    expect remove(ann, game, team.text_at("players.0.id")).status() == 204
+    expect add_player(ann, game, "dee").status() == 200
+  })
+}
+
+test "a coach of 200 games starts no more until one is deleted, but can still play" with scenarios {
+  set_time_limit(120s)
+  with_server(() => {
+    Session { ann, bo, game, .. } = set_up_game(booked_cottage, landing_leak)
+    for _ in 0..199 { expect close(ann, start_game(ann)).status() == 200 }
+    refusal = post_game(ann)
+    expect refusal_in(refusal) == "409 conflict"
+    expect refusal.text_at("message") == "You coach too many games. Delete one first."
+
+    expect read_room(ann, start_game(bo, players: ["ann"]), "hall").status() == 201
+    expect ann.delete(game).status() == 204 and post_game(ann).status() == 201
   })
 }

@@ -1,8 +1,8 @@
 // Readings, valves and holes, and the notebook that has them.
 import tasks
-import server/scenarios { day, kill, start, wait }
-import ./requests { cut, read_room, turn }
-import ./set_up { Session, set_up_game, with_server }
+import server/scenarios { day, kill, move_clock, start, wait }
+import ./requests { cut, name_source, read_room, refusal_in, turn }
+import ./set_up { Session, booked_cottage, landing_leak, set_up_game, with_server }
 
 test "players share a notebook and a bill, across days and a restart" with scenarios {
   with_server(() => {
@@ -30,6 +30,29 @@ test "players share a notebook and a bill, across days and a restart" with scena
     notebook = ann.get("{game}/notebook")
     expect notebook.json_at("notes.0") == readings.body and notebook.json_at("notes.2") == hole.body
     expect notebook.text_at("notes.3.player.name") == "cy"
+  })
+}
+
+test "a valve counts as shut only for an hour that ends with it shut" with scenarios {
+  with_server(() => {
+    Session { bo, game, .. } = set_up_game(booked_cottage, landing_leak)
+    move_clock(59m)
+    expect turn(bo, game, "stopcock", "shut").status() == 201
+    expect refusal_in(turn(bo, game, "stopcock", "shut")) == "409 already_shut"
+    move_clock(2m)
+    expect turn(bo, game, "stopcock", "open").status() == 201
+    expect refusal_in(turn(bo, game, "stopcock", "open")) == "409 already_open"
+
+    move_clock(9m)
+    expect turn(bo, game, "stopcock", "shut").status() == 201
+    move_clock(40m)
+    expect turn(bo, game, "stopcock", "open").status() == 201
+    expect bo.get("{game}/notebook").int_at("notes.size") == 4
+
+    move_clock(10m)
+    report = name_source(bo, game, "landing-beam-hot")
+    expect report.int_at("bill.loss_of_use") == 6 and report.int_at("water_ml.leaked") == 10_800
+    expect report.int_at("score.total") == 996
   })
 }
 

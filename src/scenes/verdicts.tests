@@ -1,8 +1,8 @@
 // Ending a game, by a team's answer or by its coach's closing.
 import tasks
 import server/scenarios { day, power_loss, start, wait }
-import ./requests { close, cut, name_source, turn }
-import ./set_up { Session, set_up_game, with_server }
+import ./requests { book, close, cut, name_source, read_room, refusal_in, turn }
+import ./set_up { Session, booked_cottage, landing_leak, set_up_game, with_server }
 
 test "nobody gets the report until a player names a pipe" with scenarios {
   with_server(() => {
@@ -30,6 +30,21 @@ test "a coach can close a game that has no answer" with scenarios {
     expect close(bo, game).status() == 403
     expect close(ann, game).int_at("score.lost_to_wrong_source") == 500
     expect cut(bo, game, "hall-beam").text_at("error") == "game_over"
+  })
+}
+
+test "after the verdict, a name that isn't in the house gets 400 before `game_over`"
+    with scenarios {
+  with_server(() => {
+    Session { ann, bo, game, .. } = set_up_game(booked_cottage, landing_leak)
+    expect name_source(bo, game, "landing-beam-hot").status() == 200
+    refusals = [book(bo, game, "moat"), read_room(bo, game, "moat"), name_source(bo, game, "moat")]
+    expect refusals.all(refusal => refusal.status() == 400)
+    expect refusals.map(refusal => refusal.text_at("field")) == ["spot", "room", "source"]
+
+    expect refusal_in(book(bo, game, "hall-floor")) == "409 game_over"
+    expect refusal_in(close(ann, game)) == "409 game_over"
+    expect ann.get("{game}/report").int_at("score.total") == 1_000
   })
 }
 
