@@ -1,10 +1,10 @@
 // The house that most tests are set in. Upstairs, every beam slopes to the bathroom's cavity.
 // Downstairs, they slope from the pantry through the kitchen and the hall to the lounge's ceiling.
-import ./builder
+import ./generator
 import ./fault { Fault }
 import ./house { House, PipeId, RoomId, SpotId, ValveId }
 
-pub const cottage: House = builder.build(:cottage, 1)
+pub const cottage: House = generator.generate(:cottage, 1)
 
 pub fn room(name: Str) -> RoomId { cottage.find_room(name) else panic("no such room") }
 pub fn spot(name: Str) -> SpotId { cottage.find_spot(name) else panic("no such spot") }

@@ -8,7 +8,7 @@ import server/members { Members }
 import server/private_rows { Private }
 import server/verbs { Verbs }
 import ./access
-import ./builder { HouseNumber, Style }
+import ./generator { HouseNumber, Style }
 import ./fault { Faults }
 import ./game { Cutting, Game, Hour, week }
 import ./house { House, Pounds, Service }
@@ -62,7 +62,7 @@ pub data NewGame is Json { style: Style, number: HouseNumber, cutting: Cutting =
 
 fn start(caller: SignedIn<Text>, request: Request, picked: NewGame) -> Response {
   NewGame { style, number, cutting } = picked
-  house = builder.build(style, number)
+  house = generator.generate(style, number)
   hidden = Faults.draw(house)
   database.write(request, caller, (state, tx) => {
     id = tx.new_id()

@@ -1,7 +1,7 @@
 // The routes that let a coach look at houses before picking one.
 import server/http { Anyone, Response }
 import server/verbs { Verbs }
-import ./builder { HouseNumber, Style }
+import ./generator { HouseNumber, Style }
 import ./plan { Plan }
 import ./sketch
 
@@ -11,9 +11,9 @@ pub fn add_routes(edit router: http.Router<Text>) {
 }
 
 fn show_plan(_: Anyone, style: Style, number: HouseNumber) -> Plan {
-  plan.of(builder.build(style, number))
+  plan.of(generator.generate(style, number))
 }
 
 fn show_sketch(_: Anyone, style: Style, number: HouseNumber) -> Response {
-  http.text(200, sketch.draw(builder.build(style, number), sketch.Marks {}))
+  http.text(200, sketch.draw(generator.generate(style, number), sketch.Marks {}))
 }

@@ -1,5 +1,5 @@
 import random
-import ./builder { HouseNumber, Style }
+import ./generator { HouseNumber, Style }
 import ./cottage { cottage, leak_in, pipe, spot }
 import ./fault { Fault, LeakRate }
 import ./house { House, PipeId }
@@ -40,7 +40,7 @@ test "any game's report lists all the water that's held, and where it came from"
   seed: u8,
   hours: u8,
 ) {
-  house = builder.build(style, number)
+  house = generator.generate(style, number)
   var rng = random.new(seed)
   hidden = fault.choose(house, edit rng)
   var game = Game(house, hidden, start)
@@ -84,7 +84,7 @@ test "in any game, the holes cost their price and their points, and change nothi
   work: List<Work>,
   is_right: Bool,
 ) {
-  house = builder.build(style, number)
+  house = generator.generate(style, number)
   hidden = Fault { pipe: leak % house.pipes.size, rate }
   named = if is_right { hidden.pipe } else { (hidden.pipe + 1) % house.pipes.size }
   holed = report_after(house, hidden, work, named)
@@ -126,7 +126,7 @@ fn follow_the_damp(edit game: Game) {
 }
 
 test "following the damp always finds the source" (style: Style, number: HouseNumber, seed: u8) {
-  house = builder.build(style, number)
+  house = generator.generate(style, number)
   var rng = random.new(seed)
   var game = Game(house, fault.choose(house, edit rng), start)
   follow_the_damp(edit game)

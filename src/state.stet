@@ -2,7 +2,7 @@
 import server/private_rows { Private }
 import server/saved_state { Tx }
 import server/store
-import ./builder { HouseNumber, Style }
+import ./generator { HouseNumber, Style }
 import ./game { Game }
 
 pub const max_games_coached = 200

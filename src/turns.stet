@@ -17,7 +17,7 @@ pub fn write(
   id: Str,
   change: Edit<State, Response>,
 ) -> Response {
-  if is_in_booked_game(database.state(), access.viewer_for(caller), id) {
+  if belongs_to_booked_game(database.state(), access.viewer_for(caller), id) {
     return in_turn(id, () => database.write(request, caller, change))
   }
 
@@ -25,7 +25,7 @@ pub fn write(
   database.write(request, caller, (state, tx) => {
     // A change also sees what's still being saved. A player who is only on the team there has no
     // turn, so they're still an outsider.
-    if is_in_booked_game(state, access.writer_for(tx), id) { fail error.not_found() }
+    if belongs_to_booked_game(state, access.writer_for(tx), id) { fail error.not_found() }
     change(edit state, edit tx)
   })
 }
@@ -33,7 +33,10 @@ pub fn write(
 // The time to show a game at. Whatever stopped a booking before then has been saved. It fails for
 // an outsider, who might be on the team by the time that the game is read.
 pub fn settled_now(caller: SignedIn<Text>, id: Str) -> Moment {
-  if not is_booked(database.state(), access.viewer_for(caller), id) { return Clock.now() }
+  if not is_booked_or_refuse_outsider(database.state(), access.viewer_for(caller), id) {
+    return Clock.now()
+  }
+
   in_turn(id, () => Clock.now())
 }
 
@@ -43,11 +46,11 @@ fn in_turn<R>(id: Str, work: fn() -> R fails error.Error) -> R {
     else fail error.unavailable("a change to the game is still being saved")
 }
 
-// Fails for an outsider.
-fn is_booked(state: State, viewer: Viewer, id: Str) -> Bool {
+fn is_booked_or_refuse_outsider(state: State, viewer: Viewer, id: Str) -> Bool {
   access.game_in(viewer, access.exercise(state, viewer, id, :watch)).cutting is :booked
 }
 
-fn is_in_booked_game(state: State, viewer: Viewer, id: Str) -> Bool {
-  is_booked(state, viewer, id) catch _ { false }
+// This refuses nobody, and is false for an outsider.
+fn belongs_to_booked_game(state: State, viewer: Viewer, id: Str) -> Bool {
+  is_booked_or_refuse_outsider(state, viewer, id) catch _ { false }
 }

@@ -1,4 +1,4 @@
-import ./builder { HouseNumber, Style }
+import ./generator { HouseNumber, Style }
 import ./house { Room, Spot }
 
 // A beam that drips on a ceiling and then a floor, with a wall that nothing leads to.
@@ -73,7 +73,7 @@ test "water passed every spot of a trail, one after another" (
   pick: u8,
   hours: List<Escape>,
 ) {
-  house = builder.build(style, number)
+  house = generator.generate(style, number)
   var water = Water(house, pick % house.spots.size)
   for escaping in hours + List.filled(24, 500) { water.pass_hour(escaping) }
   for patch in water.patches {
@@ -90,7 +90,7 @@ test "less water never leaves a spot wetter" (
   pick: u8,
   hours: List<(Escape, Escape)>,
 ) {
-  house = builder.build(style, number)
+  house = generator.generate(style, number)
   var less = Water(house, pick % house.spots.size), more = copy less
   for (escaping, extra) in hours {
     less.pass_hour(escaping)

@@ -2,7 +2,7 @@
 import json
 import server/saved_state
 import server/scenarios { Reply, TestClient, as_user }
-import ../builder
+import ../generator
 import ../fault { Fault, Faults, LeakRate }
 import ../games { NewGame }
 import ../main as program
@@ -36,7 +36,7 @@ pub const landing_leak = Leak { pipe: "landing-beam-hot" }
 // Returns the reply. Most tests want `start_game` or `set_up_game` instead.
 pub fn post_game(coach: TestClient, new: NewGame = at_once_cottage, leak: Leak? = none) -> Reply {
   if leak is some(planted) {
-    house = builder.build(new.style, new.number)
+    house = generator.generate(new.style, new.number)
     pipe = house.find_pipe(planted.pipe) else panic("no such pipe")
     Faults.draw.answer_next(Fault { pipe, rate: planted.rate })
   }

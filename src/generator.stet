@@ -45,7 +45,7 @@ fn Grid.storey_name(self, storey: Int) -> Str {
   ["ground", "first", "second"][@storeys - 1 - storey]
 }
 
-pub fn build(style: Style, number: HouseNumber) -> House {
+pub fn generate(style: Style, number: HouseNumber) -> House {
   var rng = random.stream(number, Int(style))
   var house = House { rooms: [], spots: [], pipes: [], valves: [] }
   storeys = room_names(style)

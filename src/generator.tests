@@ -3,11 +3,11 @@ import json
 import ./plan
 
 test "the number decides the house" (style: Style) {
-  expect build(style, 7) == build(style, 7) and build(style, 7) != build(style, 8)
+  expect generate(style, 7) == generate(style, 7) and generate(style, 7) != generate(style, 8)
 }
 
 test "no two spots, pipes or valves share a name" (style: Style, number: HouseNumber) {
-  house = build(style, number)
+  house = generate(style, number)
   names = List.filled_by(house.spots.size, id => house.spot_name(id))
     + List.filled_by(house.pipes.size, id => house.pipe_name(id))
     + house.valves.map(valve => valve.name)
@@ -19,7 +19,7 @@ test "water runs downhill from any spot, and leaves by a ground floor" (
   style: Style,
   number: HouseNumber,
 ) {
-  house = build(style, number)
+  house = generate(style, number)
   ground = (try house.rooms.last()).storey
   for start in house.spots {
     var spot = start, steps = 0
@@ -39,7 +39,7 @@ test "each pipe is hidden, and fed through the valves of its own service" (
   style: Style,
   number: HouseNumber,
 ) {
-  house = build(style, number)
+  house = generate(style, number)
   ground = (try house.rooms.last()).storey
   for pipe in house.pipes {
     spot = house.spots[pipe.spot]
@@ -65,7 +65,7 @@ test "each pipe is hidden, and fed through the valves of its own service" (
 // instead.
 test "a number gives the house that it always gave" {
   checksums = Style.all.map(style => {
-    plans = List.filled_by(50, at => json.encode(plan.of(build(style, 1 + at * 20_408))))
+    plans = List.filled_by(50, at => json.encode(plan.of(generate(style, 1 + at * 20_408))))
     crc.crc32(0, plans.join("\n"))
   })
 
