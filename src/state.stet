@@ -51,6 +51,8 @@ pub const database = saved_state.Database<State>.new()
 // moves stay in the notebooks. Any coach can add anyone, so there's no limit to a member's games.
 // The library calls this as that member, in one change after another, until it returns false.
 pub fn State.remove_member(edit self, edit tx: Tx, _member_id: Str) -> Bool {
+  // Only someone with no account may leave a finished game. The library has deleted the account by
+  // now, but the proof of that rule can't know so without this test.
   if tx.members.get(tx.user_id) is not none { panic("a removed member has no account") }
 
   State { exercises: _ } = self  // A new table won't compile until it's listed here.
@@ -66,82 +68,41 @@ pub fn State.remove_member(edit self, edit tx: Tx, _member_id: Str) -> Bool {
   not played.is_empty()
 }
 
-fn may_make_change(user_id: Str, exercise: Exercise, earlier: Game, later: Game) -> Bool {
-  new_moves = later.moves.last_items(max(later.moves.size - earlier.moves.size, 0))
-  is_player = exercise.players.has(user_id)
-  may_finish = if later.verdict?.named is none { user_id == exercise.coach } else { is_player }
-  new_moves.all(move => move.player == user_id and is_player)
-    and (later.verdict == earlier.verdict or may_finish)
-}
-
 pub State is saved_state.Stored {
   keeps_members = true
 
   fn rules(before: State, after: State, edit tx: Tx) {
     State { exercises } = after  // A new table won't compile until it's listed here.
 
-    by_coach = exercises.all_changes(before.exercises, (_, earlier, later) => {
-      match (earlier?.coach, later?.coach) {
-        (some(old_coach), some(new_coach)) => old_coach == new_coach
-        (some(coach), none) | (none, some(coach)) => coach == tx.user_id
-        (none, none) => true
-      }
-    })
+    owned_by_coach = tx.keeps_rule(
+      "only its coach starts or deletes a game, and it keeps that coach",
+      is_owned_by_coach(before, after, tx),
+    )
+    proved require owned_by_coach
 
-    kept_by_coach =
-      tx.keeps_rule("only its coach starts or deletes a game, and it keeps that coach", by_coach)
-    proved require kept_by_coach
+    past_kept = tx.keeps_rule(
+      "a game's house, fault, moves and verdict are never rewritten",
+      is_past_kept(before, after),
+    )
+    proved require past_kept
 
-    past_is_kept = exercises.all_changes(before.exercises, (_, earlier, later) => {
-      (some(was), some(is_now)) = (earlier, later) else return true
-      if is_now.style != was.style or is_now.number != was.number { return false }
-      if is_now.game == was.game { return true }
-      reader = private_rows.read_as(was.coach)
-      was.game.read(reader) is some(old_game)
-        and is_now.game.read(reader) is some(new_game)
-        and new_game.follows(old_game)
-    })
+    played_by_team = tx.keeps_rule(
+      "only its players play a game, and only its coach closes it",
+      is_played_by_team(before, after, tx),
+    )
+    proved require played_by_team
 
-    kept_past =
-      tx.keeps_rule("a game's house, fault, moves and verdict are never rewritten", past_is_kept)
-    proved require kept_past
+    team_set_by_coach = tx.keeps_rule(
+      "only its coach changes a team, though a player may leave",
+      is_team_set_by_coach(before, after, tx),
+    )
+    proved require team_set_by_coach
 
-    played_by_team = exercises.all_changes(before.exercises, (_, earlier, later) => {
-      (some(was), some(is_now)) = (earlier, later) else return true
-      if is_now.game == was.game { return true }
-      reader = private_rows.read_as(was.coach)
-      was.game.read(reader) is some(old_game)
-        and is_now.game.read(reader) is some(new_game)
-        and may_make_change(tx.user_id, was, old_game, new_game)
-    })
-
-    kept_played_by_team =
-      tx.keeps_rule("only its players play a game, and only its coach closes it", played_by_team)
-    proved require kept_played_by_team
-
-    team_by_coach = exercises.all_changes(before.exercises, (_, earlier, later) => {
-      (some(was), some(is_now)) = (earlier, later) else return true
-      was.coach == tx.user_id
-        or is_now.players == was.players
-        or is_now.players == was.players.filter(player => player != tx.user_id)
-    })
-
-    kept_team_by_coach =
-      tx.keeps_rule("only its coach changes a team, though a player may leave", team_by_coach)
-    proved require kept_team_by_coach
-
-    has_account = tx.members.get(tx.user_id) is not none
-    marks_stick = exercises.all_changes(before.exercises, (_, earlier, later) => {
-      (some(was), some(is_now)) = (earlier, later) else return true
-      was.coach == tx.user_id
-        or not has_account
-        or is_now.players == was.players
-        or is_now.game.read(private_rows.read_as(was.coach)) is some(game) and game.verdict is none
-    })
-
-    kept_marks =
-      tx.keeps_rule("a player only leaves a finished game by deleting their account", marks_stick)
-    proved require kept_marks
+    finished_team_kept = tx.keeps_rule(
+      "a player only leaves a finished game by deleting their account",
+      is_finished_team_kept(before, after, tx),
+    )
+    proved require finished_team_kept
 
     team_fits = exercises.all_new_values(
       before.exercises,
@@ -150,12 +111,7 @@ pub State is saved_state.Stored {
     )
     tx.guard_rule("a team has at most 50 players", team_fits, message: "The team is full.")
 
-    var games_changed = 0
-    _ = exercises.all_changes(before.exercises, (_, _, _) => {
-      games_changed += 1
-      true
-    })
-
+    games_changed = count_changes(before, after)
     tx.guard_rule("a change touches at most 50 games", games_changed <= max_games_per_change)
 
     within_quota = exercises.count_by(it => it.coach, tx.user_id) <= max_games_coached
@@ -165,4 +121,85 @@ pub State is saved_state.Stored {
       message: "You coach too many games. Delete one first.",
     )
   }
+}
+
+fn is_owned_by_coach(before: State, after: State, tx: Tx) -> Bool {
+  after.exercises.all_changes(before.exercises, (_, earlier, later) => {
+    match (earlier?.coach, later?.coach) {
+      (some(old_coach), some(new_coach)) => old_coach == new_coach
+      (some(coach), none) | (none, some(coach)) => coach == tx.user_id
+      (none, none) => true
+    }
+  })
+}
+
+fn is_past_kept(before: State, after: State) -> Bool {
+  is_house_kept = all_edits(before, after, (was, is_now) => {
+    is_now.style == was.style and is_now.number == was.number
+  })
+
+  is_house_kept and all_game_edits(before, after, (_, earlier, later) => later.follows(earlier))
+}
+
+fn is_played_by_team(before: State, after: State, tx: Tx) -> Bool {
+  all_game_edits(before, after, (was, earlier, later) => {
+    may_add_moves_and_verdict(tx.user_id, was, earlier, later)
+  })
+}
+
+fn may_add_moves_and_verdict(user_id: Str, exercise: Exercise, earlier: Game, later: Game) -> Bool {
+  new_moves = later.moves.last_items(max(later.moves.size - earlier.moves.size, 0))
+  is_player = exercise.players.has(user_id)
+  may_finish = if later.verdict?.named is none { user_id == exercise.coach } else { is_player }
+  new_moves.all(move => move.player == user_id and is_player)
+    and (later.verdict == earlier.verdict or may_finish)
+}
+
+fn is_team_set_by_coach(before: State, after: State, tx: Tx) -> Bool {
+  all_edits(before, after, (was, is_now) => {
+    was.coach == tx.user_id
+      or is_now.players == was.players
+      or is_now.players == was.players.filter(player => player != tx.user_id)
+  })
+}
+
+fn is_finished_team_kept(before: State, after: State, tx: Tx) -> Bool {
+  has_account = tx.members.get(tx.user_id) is not none
+  all_edits(before, after, (was, is_now) => {
+    was.coach == tx.user_id
+      or not has_account
+      or is_now.players == was.players
+      or is_now.game.read(private_rows.read_as(was.coach)) is some(game) and game.verdict is none
+  })
+}
+
+// Whether the rule holds for each row that was edited. It isn't asked about one that was added or
+// removed.
+fn all_edits(before: State, after: State, rule: fn(Exercise, Exercise) -> Bool) -> Bool {
+  after.exercises.all_changes(before.exercises, (_, earlier, later) => {
+    (some(was), some(is_now)) = (earlier, later) else return true
+    rule(was, is_now)
+  })
+}
+
+// Whether the rule holds for each game that was edited. It's given the row as it was, and the game
+// before and after.
+fn all_game_edits(before: State, after: State, rule: fn(Exercise, Game, Game) -> Bool) -> Bool {
+  all_edits(before, after, (was, is_now) => {
+    if is_now.game == was.game { return true }
+    reader = private_rows.read_as(was.coach)
+    was.game.read(reader) is some(earlier)
+      and is_now.game.read(reader) is some(later)
+      and rule(was, earlier, later)
+  })
+}
+
+fn count_changes(before: State, after: State) -> Int {
+  var count = 0
+  _ = after.exercises.all_changes(before.exercises, (_, _, _) => {
+    count += 1
+    true
+  })
+
+  count
 }
