@@ -34,13 +34,13 @@ pub type Refusal =
   | week_over
   | must_book
   | no_builder
+  | not_booked
   | too_many_readings
   | too_many_shuttings
+  | too_many_cancellations
   | on_site(site.Refusal)
   | already_booked
   | no_call_left
-  | not_booked
-  | too_many_cancellations
 
 pub type Game {
   pub readonly house: House,
@@ -207,10 +207,19 @@ pub fn Game.notebook(self, now: Moment) -> List<Entry> {
   @replay(timeline, timeline.last()?.hour else 0).1
 }
 
+fn Game.time_refusal(self, hour: Hour) -> Refusal? {
+  if @verdict is not none { :game_over } else if hour == week { :week_over } else { none }
+}
+
 table cutting_refusal(cutting: Cutting, action: Action) -> Refusal? {
   :booked  | :cut(_)                => :must_book
   :at_once | :book(_) or :cancel(_) => :no_builder
   _        | _                      => none
+}
+
+fn Game.cancellation_refusal(self, action: Action, hour: Hour) -> Refusal? {
+  :cancel(spot) = action else return none
+  if @waiting_bookings(hour).any(booking => booking.spot == spot) { none } else { :not_booked }
 }
 
 fn Game.limit_refusal(self, action: Action) -> Refusal? {
@@ -219,26 +228,32 @@ fn Game.limit_refusal(self, action: Action) -> Refusal? {
       :too_many_readings
     :shut(_) if @moves.count(move => move.action is :shut(_)) >= max_shuttings =>
       :too_many_shuttings
+    :cancel(_) if @moves.count(move => move.action is :cancel(_)) >= max_cancellations =>
+      :too_many_cancellations
     :take_readings(_) | :shut(_) | :cut(_) | :reopen(_) | :book(_) | :cancel(_) => none
   }
 }
 
-fn Game.call_for(self, spot: SpotId, hour: Hour) -> Hour {
-  claim succeeds == history.suits_diary(:booked, @moves, :book(spot), hour)
-  claim if succeeds {
-    history.is_free(@moves, result, hour)
-      and every call in 0..result { not history.is_free(@moves, call, hour) }
+fn Game.booking_refusal(self, action: Action, hour: Hour) -> Refusal? {
+  claim if action is :book(_) {
+    (result is none) == history.suits_diary(:booked, @moves, action, hour)
   }
 
+  :book(spot) = action else return none
   booked = diary.bookings(@moves)
-  if booked.any(booking => booking.spot == spot) { fail Refusal.already_booked }
-  diary.free_call(booked, hour) else fail Refusal.no_call_left
+  if booked.any(booking => booking.spot == spot) { return :already_booked }
+  call = diary.free_call(booked, hour)
+  prove if call is some(due) { history.is_free(@moves, due, hour) }
+  if call is none { :no_call_left } else { none }
 }
 
-fn Game.cancellation_refusal(self, spot: SpotId?, hour: Hour) -> Refusal? {
-  if not @waiting_bookings(hour).any(booking => booking.spot == spot) { return :not_booked }
-  cancelled = @moves.count(move => move.action is :cancel(_))
-  if cancelled >= max_cancellations { :too_many_cancellations } else { none }
+fn Game.earliest_free_call(self, hour: Hour) -> Hour? {
+  claim if result is some(due) {
+    history.is_free(@moves, due, hour)
+      and every call in 0..due { not history.is_free(@moves, call, hour) }
+  }
+
+  diary.free_call(diary.bookings(@moves), hour)
 }
 
 pub fn Game.play(edit self, player: Str, action: Action, now: Moment) -> Entry {
@@ -303,15 +318,18 @@ pub fn Game.play(edit self, player: Str, action: Action, now: Moment) -> Entry {
   }
 
   hour = @hour_at(now)
-  if @verdict is not none { fail Refusal.game_over }
-  if hour == week { fail Refusal.week_over }
+
+  // A player is told the first refusal that applies, so their order is part of the API.
+  if @time_refusal(hour) is some(refusal) { fail refusal }
   if cutting_refusal(@cutting, action) is some(refusal) { fail refusal }
+  if @cancellation_refusal(action, hour) is some(refusal) { fail refusal }
   if @limit_refusal(action) is some(refusal) { fail refusal }
 
   var site = @site_at(hour)
   if site.refusal(action) is some(refusal) { fail Refusal.on_site(refusal) }
-  if action is :cancel(spot) and @cancellation_refusal(spot, hour) is some(refusal) { fail refusal }
-  due_hour = if action is :book(spot) { @call_for(spot, hour) } else { none }
+  if @booking_refusal(action, hour) is some(refusal) { fail refusal }
+
+  due_hour = if action is :book(_) { @earliest_free_call(hour) } else { none }
   entry = Entry { move: Move { hour, player, action, due_hour }, readings: site.apply(action) }
   @moves.push(entry.move)
   proof if @cutting is :booked and history.is_well_booked(old @moves) {
