@@ -4,13 +4,16 @@ import ./fault { Callout, Fault }
 import ./house { House, PipeId, Pounds, RoomId, SpotId, ValveId }
 import ./water { Water }
 
+// A route turns away a name that isn't in the house, except in a cancellation. That has to get
+// `not_booked`, and only after the game's own refusals, so it reaches `Game.play` as
+// `cancel(none)`. It's always refused, so a saved cancellation has a spot.
 pub type Action =
   | take_readings(RoomId)
   | cut(SpotId)
   | shut(ValveId)
   | reopen(ValveId)
   | book(SpotId)
-  | cancel(SpotId?)  // This is none for a spot that isn't in the house, which is always refused.
+  | cancel(SpotId?)
 
 pub type Refusal = not_hidden | already_cut | already_shut | already_open
 

@@ -4,10 +4,10 @@ import json { Json }
 import server/http { Request, Response, SignedIn }
 import server/verbs { Verbs }
 import ./access
+import ./refusals
 import ./report { Report }
 import ./state { database }
 import ./turns
-import ./visits
 
 pub fn add_routes(edit router: http.Router<Text>) {
   router.write("POST /games/:id/verdict", name_source)
@@ -35,7 +35,7 @@ fn finish(caller: SignedIn<Text>, request: Request, id: Str, source: Str?) -> Re
       error.check_field("source", game.house.find_pipe(name), "isn't a pipe in this house")
     })
 
-    game.finish(named, tx.now) catch refusal { fail visits.explain(refusal) }
+    game.finish(named, tx.now) catch refusal { fail refusals.explain(refusal) }
     state.exercises.put(id, exercise.with_game(game))
     http.json_of(200, report.on(game) else panic("the game has just finished"))
   })

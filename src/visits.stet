@@ -6,9 +6,9 @@ import server/members { Members }
 import server/saved_state { Tx }
 import server/verbs { Verbs }
 import ./access
-import ./diary { hours_of_notice }
-import ./game { Entry, max_cancellations, max_readings, max_shuttings, Refusal }
+import ./game { Entry }
 import ./house { House, SpotId }
+import ./refusals
 import ./site { Action }
 import ./state { database, State }
 import ./teams { Person }
@@ -47,7 +47,8 @@ fn book_hole(caller: SignedIn<Text>, request: Request, id: Str, body: SpotToCut)
 
 fn cancel_hole(caller: SignedIn<Text>, request: Request, id: Str, spot: Str) -> Response {
   turns.write(request, caller, id, (state, tx) => {
-    make_move(edit state, tx, id, house => :cancel(house.find_spot(spot)))
+    _ = make_move(edit state, tx, id, house => :cancel(house.find_spot(spot)))
+    http.empty(204)
   })
 }
 
@@ -70,7 +71,9 @@ fn play(
   id: Str,
   action_in: fn(House) -> Action fails error.Error,
 ) -> Response {
-  database.write(request, caller, (state, tx) => make_move(edit state, tx, id, action_in))
+  database.write(request, caller, (state, tx) => {
+    Created(make_move(edit state, tx, id, action_in)).respond()
+  })
 }
 
 fn make_move(
@@ -78,53 +81,14 @@ fn make_move(
   tx: Tx,
   id: Str,
   action_in: fn(House) -> Action fails error.Error,
-) -> Response {
+) -> Note {
   viewer = access.writer_for(tx)
   exercise = access.exercise(state, viewer, id, :play)
   var game = copy access.game_in(viewer, exercise)
   action = action_in(game.house)
-  entry = game.play(viewer.id, action, tx.now) catch refusal { fail explain(refusal) }
+  entry = game.play(viewer.id, action, tx.now) catch refusal { fail refusals.explain(refusal) }
   state.exercises.put(id, exercise.with_game(game))
-  if action is :cancel(_) { return http.empty(204) }
-  Created(note_of(entry, game.house, tx.members)).respond()
-}
-
-pub fn explain(refusal: Refusal) -> error.Error {
-  match refusal {
-    :game_over => error.conflict("The game is over.", code: "game_over")
-    :week_over => error.conflict("The week is over. Name the source.", code: "week_over")
-    :must_book => error.conflict(
-      "In this game only the builder cuts holes, so book this one.",
-      code: "must_book",
-    )
-    :no_builder => error.conflict(
-      "This game has no builder, since its team cuts holes at once.",
-      code: "no_builder",
-    )
-    :too_many_readings => error.conflict(
-      "This game has reached its limit of {max_readings} readings.",
-      code: "notebook_full",
-    )
-    :too_many_shuttings => error.conflict(
-      "This game has reached its limit of {max_shuttings} shuttings of a valve.",
-      code: "notebook_full",
-    )
-    :on_site(:not_hidden) =>
-      error.bad_request("Only a beam or a cavity needs a hole.", code: "not_hidden")
-    :on_site(:already_cut) => error.conflict("That hole is already cut.", code: "already_cut")
-    :on_site(:already_shut) => error.conflict("That valve is already shut.", code: "already_shut")
-    :on_site(:already_open) => error.conflict("That valve is already open.", code: "already_open")
-    :already_booked => error.conflict("That hole is already booked.", code: "already_booked")
-    :no_call_left => error.conflict(
-      "The builder has no free call left that's at least {hours_of_notice} hours away.",
-      code: "no_call_left",
-    )
-    :not_booked => error.new(404, "No booking for that spot is waiting.", code: "not_booked")
-    :too_many_cancellations => error.conflict(
-      "This game has reached its limit of {max_cancellations} cancellations.",
-      code: "notebook_full",
-    )
-  }
+  note_of(entry, game.house, tx.members)
 }
 
 type Work = took_readings | cut_hole | shut_valve | opened_valve | booked_hole | cancelled_hole
@@ -147,7 +111,8 @@ fn note_of(entry: Entry, house: House, accounts: Members) -> Note {
     :shut(valve) => (:shut_valve, house.valves[valve].name)
     :reopen(valve) => (:opened_valve, house.valves[valve].name)
     :book(spot) => (:booked_hole, house.spot_name(spot))
-    :cancel(spot) => (:cancelled_hole, house.spot_name(spot else panic("the spot was booked")))
+    :cancel(some(spot)) => (:cancelled_hole, house.spot_name(spot))
+    :cancel(none) => panic("`Game.play` refuses this, so it's never noted")
   }
 
   readings = entry.readings.map(reading => NotedReading {
