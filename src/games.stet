@@ -1,10 +1,7 @@
 // The routes that start, show and delete games.
-import error
 import format
 import json { Json }
-import system
 import server/http { Created, Reply, Request, Response, SignedIn }
-import server/members { Members }
 import server/private_rows { Private }
 import server/verbs { Verbs }
 import ./access
@@ -20,7 +17,6 @@ import ./turns
 
 pub fn add_routes(edit router: http.Router<Text>) {
   router.write("POST /games", start)
-  router.read("GET /games", list)
   router.read("GET /games/:id", show)
   router.read("GET /games/:id/sketch", show_sketch)
   router.write("DELETE /games/:id", delete)
@@ -73,78 +69,6 @@ fn start(caller: SignedIn<Text>, request: Request, picked: NewGame) -> Response 
   })
 }
 
-type PageSize = Int where 1 <= it <= 200
-type IdOrMe = Text where not it.is_empty(), "must be a member's id, or me"
-data Wanted { from: Text = "", limit: PageSize = 50, leak: Text?, coach: IdOrMe? }
-Wanted is http.Query { null_is_none = false }  // So an empty `?leak=` or `?coach=` is refused.
-
-pub data ListedGame is Json {
-  summary: format.Flat<Summary>,
-  coach: Person,
-  players: List<Person>,
-  score: Int?,
-}
-
-// Returns none if `leak` or `coach_id` leaves the game out. A `leak` always leaves out a game that
-// isn't over, or the list would tell which service is leaking.
-pub fn listed(
-  id: Str,
-  exercise: Exercise,
-  game: Game,
-  leak: Service?,
-  coach_id: Text?,
-  accounts: Members,
-  now: Moment,
-) -> ListedGame? {
-  claim (result is not none)
-    == ((coach_id is none or coach_id == exercise.coach)
-      and (leak is none
-        or game.verdict is not none
-          and game.house.pipes.get(game.hidden_fault().pipe)?.service == leak))
-
-  claim if result is some(entry) {
-    entry.coach.id == exercise.coach
-      and entry.players.map(player => player.id) == exercise.players
-      and (entry.score is none) == (game.verdict is none)
-      and entry.score == report.on(game)?.score.total
-  }
-
-  if coach_id is some(wanted) and exercise.coach != wanted { return none }
-  if leak is some(service) and game.revealed_service() != service { return none }
-  ListedGame {
-    summary: format.Flat(summarize(id, exercise, game, now)),
-    coach: teams.person(accounts, exercise.coach),
-    players: teams.players_in(exercise, accounts),
-    score: report.on(game)?.score.total,
-  }
-}
-
-data Listing { games: List<ListedGame>, next: Text? }
-Listing is Json { writes_null = true }
-
-// The library's own refusal wouldn't say what the choices are.
-fn service_named(name: Str) -> Service {
-  error.check_field("leak", Service.from_name(name), "must be cold, hot, heating, roof or downpipe")
-}
-
-fn list(caller: SignedIn<Text>, request: Request, wanted: Wanted) -> Listing {
-  leak = wanted.leak.map(name => service_named(name))
-  now = Clock.now()
-  accounts = database.members()
-  database.read(request, state => {
-    viewer = access.viewer_for(caller)
-    coach_id = wanted.coach.map(coach => if coach == "me" { viewer.id } else { coach })
-    rows = state.exercises.all_with_key(it => it.member, viewer.id).reversed()
-
-    // By default, large teams would end a page early. The largest page is only about 1.2 MB.
-    page = rows.page(wanted.from, wanted.limit, max_bytes: system.no_limit, (id, exercise) => {
-      listed(id, exercise, access.game_in(viewer, exercise), leak, coach_id, accounts, now)
-    })
-
-    Listing { games: page.items, next: page.next }
-  })
-}
-
 // The water damage is left out until the report, since it would tell how far the water has spread.
 pub data Overview is Json {
   summary: format.Flat<Summary>,
@@ -159,8 +83,7 @@ pub data Overview is Json {
 pub data WaitingBooking { spot: Text, due_hour: Hour }
 pub data BillSoFar { holes: Pounds, loss_of_use: Pounds }
 
-// secrecy.stet proves what this, `summarize`, `listed` and `marked_sketch` give away, so keep logic
-// out of their handlers.
+// secrecy.stet proves what this and `marked_sketch` give away, so keep logic out of their handlers.
 pub fn overview(id: Str, exercise: Exercise, game: Game, now: Moment) -> Overview {
   status = game.status(now)
   Overview {

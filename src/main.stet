@@ -15,6 +15,7 @@ import ./accounts
 import ./game
 import ./games
 import ./houses
+import ./listing
 import ./secrecy
 import ./state { database }
 import ./teams
@@ -30,6 +31,7 @@ claim never uses game.Game.finish except [verdicts.finish]
 fn add_routes(edit router: http.Router<Text>) {
   accounts.add_routes(edit router)
   games.add_routes(edit router)
+  listing.add_routes(edit router)
   houses.add_routes(edit router)
   teams.add_routes(edit router)
   visits.add_routes(edit router)

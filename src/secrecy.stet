@@ -3,7 +3,7 @@
 import server/members { Members }
 import ./game { Game, Refusal }
 import ./games
-import ./house { Service }
+import ./listing { Filter }
 import ./site { Action, Site }
 import ./state { Exercise }
 
@@ -35,15 +35,15 @@ pub proof fn list_tells_nothing(
   exercise: Exercise,
   one: Game,
   other: Game,
-  leak: Service?,
-  coach_id: Text?,
+  filter: Filter,
   accounts: Members,
   now: Moment,
 ) {
   require are_twins(one, other) and one.verdict is none
 
-  claim games.listed(id, exercise, one, leak, coach_id, accounts, now)
-    == games.listed(id, exercise, other, leak, coach_id, accounts, now)
+  claim filter.keeps(exercise, one) == filter.keeps(exercise, other)
+  claim listing.entry_for(id, exercise, one, accounts, now)
+    == listing.entry_for(id, exercise, other, accounts, now)
 }
 
 pub fn overview_and_sketch_tell_only_stains(
