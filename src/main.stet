@@ -16,6 +16,7 @@ import ./game
 import ./games
 import ./houses
 import ./listing
+import ./overview
 import ./secrecy
 import ./state { database }
 import ./teams
@@ -32,6 +33,7 @@ fn add_routes(edit router: http.Router<Text>) {
   accounts.add_routes(edit router)
   games.add_routes(edit router)
   listing.add_routes(edit router)
+  overview.add_routes(edit router)
   houses.add_routes(edit router)
   teams.add_routes(edit router)
   visits.add_routes(edit router)

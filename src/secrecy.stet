@@ -4,6 +4,7 @@ import server/members { Members }
 import ./game { Game, Refusal }
 import ./games
 import ./listing { Filter }
+import ./overview
 import ./site { Action, Site }
 import ./state { Exercise }
 
@@ -69,8 +70,8 @@ pub fn overview_and_sketch_tell_only_stains(
     same_members_sorted(seen.shut_valves, other_seen.shut_valves, (a, b) => a < b)
   }
 
-  games.overview(id, exercise, one, now) == games.overview(id, exercise, other, now)
-    and games.marked_sketch(one, now) == games.marked_sketch(other, now)
+  overview.of(id, exercise, one, now) == overview.of(id, exercise, other, now)
+    and overview.marked_sketch(one, now) == overview.marked_sketch(other, now)
 }
 
 fn refusal(edit game: Game, player: Str, action: Action, now: Moment) -> Refusal? {

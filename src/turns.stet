@@ -5,10 +5,12 @@
 // An outsider takes no turn, so they can't hold a team up.
 import error
 import server/http { Request, Response, SignedIn }
+import server/members { Members }
 import server/saved_state { Edit }
 import server/slots
 import ./access { Viewer }
-import ./state { database, State }
+import ./game { Game }
+import ./state { database, Exercise, State }
 
 // Any change that can stop a booking from being cut has to be saved by this.
 pub fn write(
@@ -30,9 +32,28 @@ pub fn write(
   })
 }
 
+// A game, and the time that it's safe to show it at.
+pub data View { exercise: read Exercise, game: read Game, accounts: read Members, now: Moment }
+
+// Any read that can show a hole before the game is over has to be made by this.
+pub fn look<R: Copy + Owned>(
+  request: Request,
+  caller: SignedIn<Text>,
+  id: Str,
+  show: pure fn(View) -> R,
+) -> R {
+  now = settled_now(caller, id)
+  accounts = database.members()
+  database.read(request, state => {
+    viewer = access.viewer_for(caller)
+    exercise = access.exercise(state, viewer, id, :watch)
+    show(View { exercise, game: access.game_in(viewer, exercise), accounts, now })
+  })
+}
+
 // The time to show a game at. Whatever stopped a booking before then has been saved. It fails for
 // an outsider, who might be on the team by the time that the game is read.
-pub fn settled_now(caller: SignedIn<Text>, id: Str) -> Moment {
+fn settled_now(caller: SignedIn<Text>, id: Str) -> Moment {
   if not is_booked_or_refuse_outsider(database.state(), access.viewer_for(caller), id) {
     return Clock.now()
   }

@@ -135,11 +135,8 @@ fn note_of(entry: Entry, house: House, accounts: Members) -> Note {
 data Notebook is Json { notes: List<Note> }
 
 fn show_notebook(caller: SignedIn<Text>, request: Request, id: Str) -> Notebook {
-  now = turns.settled_now(caller, id)
-  accounts = database.members()
-  database.read(request, state => {
-    viewer = access.viewer_for(caller)
-    game = access.game_in(viewer, access.exercise(state, viewer, id, :watch))
-    Notebook { notes: game.notebook(now).map(entry => note_of(entry, game.house, accounts)) }
+  turns.look(request, caller, id, view => Notebook {
+    notes: view.game.notebook(view.now)
+      .map(entry => note_of(entry, view.game.house, view.accounts)),
   })
 }
