@@ -256,27 +256,17 @@ fn Game.earliest_free_call(self, hour: Hour) -> Hour? {
   diary.free_call(diary.bookings(@moves), hour)
 }
 
+// Makes a move, or fails with a `Refusal`. The claims give the rules first: which moves are taken,
+// what a booking gets, and what a player sees. The last three only say how a move is recorded.
 pub fn Game.play(edit self, player: Str, action: Action, now: Moment) -> Entry {
-  claim if fails { self == old self }
-  claim if succeeds {
-    @moves == old @moves + [result.move] and result.move.action == action
-  }
-
-  claim if succeeds { old @verdict is none and result.move.hour < week }
-  claim @fault == old @fault and @verdict == old @verdict and @cutting == old @cutting
-  claim if succeeds { result.move.player == player }
-  claim if succeeds {
-    if (old self).timeline(result.move.hour) returns done {
-      @is_fair(done + [result.move], result, done.size)
-    }
-  }
-
-  // The move is made now, and its player is told the truth about the house as it is now.
-  claim if succeeds { result.move.hour == (old self).hour_at(now) }
-  claim if succeeds {
-    if (old self).site_at(result.move.hour) returns site {
-      every reading in result.readings { site.is_true(reading) }
-    }
+  // A move is taken exactly when the rules and limits allow it, wherever the fault is.
+  claim if (old self).timeline((old self).hour_at(now)) returns done {
+    succeeds
+      == (old @verdict is none
+        and (old self).hour_at(now) < week
+        and history.is_within_limit(old @moves, action)
+        and history.suits_diary(@cutting, old @moves, action, (old self).hour_at(now))
+        and history.is_possible(@house, done, action))
   }
 
   // However many moves a team has made, it can open a valve that's shut. It can cut a new hole in
@@ -295,16 +285,6 @@ pub fn Game.play(edit self, player: Str, action: Action, now: Moment) -> Entry {
     }
   }
 
-  // Every move that makes sense and is within its limit is taken, wherever the fault is.
-  claim if (old self).timeline((old self).hour_at(now)) returns done {
-    succeeds
-      == (old @verdict is none
-        and (old self).hour_at(now) < week
-        and history.is_within_limit(old @moves, action)
-        and history.suits_diary(@cutting, old @moves, action, (old self).hour_at(now))
-        and history.is_possible(@house, done, action))
-  }
-
   // A booking takes the earliest free call.
   claim if succeeds and action is :book(_) {
     result.move.due_hour is some(due)
@@ -316,6 +296,31 @@ pub fn Game.play(edit self, player: Str, action: Action, now: Moment) -> Entry {
   claim if @cutting is :booked and history.is_well_booked(old @moves) {
     history.is_well_booked(@moves)
   }
+
+  // The player sees only spots that are open to view.
+  claim if succeeds {
+    if (old self).timeline(result.move.hour) returns done {
+      @is_fair(done + [result.move], result, done.size)
+    }
+  }
+
+  // They're told the truth about the house as it is now.
+  claim if succeeds {
+    if (old self).site_at(result.move.hour) returns site {
+      every reading in result.readings { site.is_true(reading) }
+    }
+  }
+
+  // A move that's taken is added as it was made, and a refused one changes nothing.
+  claim if succeeds {
+    @moves == old @moves + [result.move]
+      and result.move.action == action
+      and result.move.player == player
+      and result.move.hour == (old self).hour_at(now)
+  }
+
+  claim if fails { self == old self }
+  claim @fault == old @fault and @verdict == old @verdict and @cutting == old @cutting
 
   hour = @hour_at(now)
 

@@ -210,8 +210,6 @@ fn Site.reading(self, spot: SpotId) -> Reading? {
     reading.spot == spot and @is_exposed(spot) and @is_true(reading)
   }
 
-  claim if result?.dripping is some(pipe) { pipe == @fault.pipe and spot == @water.source }
-
   if @water.house.spots[spot].part.is_hidden and not @has_hole(spot) { return none }
   Reading {
     spot,
