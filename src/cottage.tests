@@ -1,7 +1,7 @@
 // The house that most tests are set in. Upstairs, every beam slopes to the bathroom's cavity.
 // Downstairs, they slope from the pantry through the kitchen and the hall to the lounge's ceiling.
-import ./generator
 import ./fault { Fault }
+import ./generator
 import ./house { House, PipeId, RoomId, SpotId, ValveId }
 
 pub const cottage: House = generator.generate(:cottage, 1)

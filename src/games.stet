@@ -5,13 +5,10 @@ import server/http { Created, Reply, Request, Response, SignedIn }
 import server/private_rows { Private }
 import server/verbs { Verbs }
 import ./access
-import ./generator { HouseNumber, Style }
 import ./fault { Faults }
 import ./game { Cutting, Game, Hour, week }
-import ./report
+import ./generator { HouseNumber, Style }
 import ./state { database, Exercise }
-import ./teams { Person }
-import ./turns
 
 pub fn add_routes(edit router: http.Router<Text>) {
   router.write("POST /games", start)

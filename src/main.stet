@@ -17,7 +17,7 @@ import ./games
 import ./houses
 import ./listing
 import ./overview
-import ./secrecy
+import ./secrecy  // Nothing calls it, but this makes its claims part of the program.
 import ./state { database }
 import ./teams
 import ./verdicts

@@ -1,7 +1,7 @@
 import random
-import ./generator { HouseNumber, Style }
 import ./cottage { cottage, leak_in, pipe, spot }
 import ./fault { Fault, LeakRate }
+import ./generator { HouseNumber, Style }
 import ./house { House, PipeId }
 import ./site { Action }
 

@@ -2,8 +2,8 @@
 import server/private_rows { Private }
 import server/saved_state { Tx }
 import server/store
-import ./generator { HouseNumber, Style }
 import ./game { Game }
+import ./generator { HouseNumber, Style }
 
 pub const max_games_coached = 200
 pub const max_players = 50

@@ -2,9 +2,9 @@
 import json
 import server/saved_state
 import server/scenarios { Reply, TestClient, as_user }
-import ../generator
 import ../fault { Fault, Faults, LeakRate }
 import ../games { NewGame }
+import ../generator
 import ../main as program
 import ./requests { add_player, join, path_in }
 
