@@ -25,6 +25,10 @@ pub fn Exercise.with_game(self, take game: Game) -> Exercise {
   Exercise { ..self, game: Private(@coach, game) }
 }
 
+fn Exercise.has_same_house(self, other: Exercise) -> Bool {
+  @style == other.style and @number == other.number
+}
+
 pub data ExerciseIndexes { coach: store.Index<Text>, member: store.Index<Text> }
 
 pub ExerciseIndexes is store.Indexes<Text, Exercise> {
@@ -134,15 +138,13 @@ fn is_owned_by_coach(before: State, after: State, tx: Tx) -> Bool {
 }
 
 fn is_past_kept(before: State, after: State) -> Bool {
-  is_house_kept = all_edits(before, after, (was, is_now) => {
-    is_now.style == was.style and is_now.number == was.number
+  all_game_edits(before, after, (was, is_now, earlier, later) => {
+    is_now.has_same_house(was) and later.follows(earlier)
   })
-
-  is_house_kept and all_game_edits(before, after, (_, earlier, later) => later.follows(earlier))
 }
 
 fn is_played_by_team(before: State, after: State, tx: Tx) -> Bool {
-  all_game_edits(before, after, (was, earlier, later) => {
+  all_game_edits(before, after, (was, _, earlier, later) => {
     may_add_moves_and_verdict(tx.user_id, was, earlier, later)
   })
 }
@@ -182,15 +184,19 @@ fn all_edits(before: State, after: State, rule: fn(Exercise, Exercise) -> Bool) 
   })
 }
 
-// Whether the rule holds for each game that was edited. It's given the row as it was, and the game
-// before and after.
-fn all_game_edits(before: State, after: State, rule: fn(Exercise, Game, Game) -> Bool) -> Bool {
+// Whether the rule holds for each row whose house or game was edited. It's given the row before and
+// after, and then the game in each. One pass covers both, since every pass copies the whole game.
+fn all_game_edits(
+  before: State,
+  after: State,
+  rule: fn(Exercise, Exercise, Game, Game) -> Bool,
+) -> Bool {
   all_edits(before, after, (was, is_now) => {
-    if is_now.game == was.game { return true }
+    if is_now.has_same_house(was) and is_now.game == was.game { return true }
     reader = private_rows.read_as(was.coach)
     was.game.read(reader) is some(earlier)
       and is_now.game.read(reader) is some(later)
-      and rule(was, earlier, later)
+      and rule(was, is_now, earlier, later)
   })
 }
 
