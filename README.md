@@ -1,10 +1,11 @@
 # Follow the Damp
 
-A weeklong detective game for leak assessors, as an HTTP service. A coach picks a house, and the
-service hides a leak in it. The week starts when the first stain shows, which is usually rooms away
-from the leak. A team takes readings, shuts valves and cuts holes, while the water moves on in real
-time. Then it names the pipe, and gets the water's true path, the bill and a score. In a booked
-game, only a builder cuts holes, and just one a day, so it pays to try the valves first.
+Follow the Damp is an HTTP service that trains leak assessors with a weeklong detective game. A coach
+picks a house, and the service hides a leak in it. The week starts when the first stain shows, which
+is usually rooms away from the leak. A team takes readings, shuts valves and cuts holes, while the
+water moves on in real time. Then it names the pipe, and gets the water's true path, the bill and a
+score. In a booked game, only a builder cuts holes, and just one a day, so it pays to try the valves
+first.
 
 ## Running it
 
@@ -14,19 +15,15 @@ game, only a builder cuts holes, and just one a day, so it pays to try the valve
 It listens on 127.0.0.1:8080 and saves its data in data/. `HOST`, `PORT` and `DATA` change those,
 and `HOSTS` lists the names that it answers to.
 
-It trusts the machine's clock. Setting that forward makes the hours pass, with their damage and the
-bill for shut valves, and can end a week early. Setting it back undoes those hours, and reopens a
-week that had ended without a verdict. But a game never goes back past its last move or its verdict,
-so one that's made while the clock is fast keeps the game at that later hour. A builder's cut is
-undone only if its hour is.
-
-A look never changes a game, so setting the clock back past a builder's call lets a team avoid
-paying for a hole that it has seen. And a game that's started while the clock is fast stands still
-once that's put right, so its coach should start another.
-
 ## A game
 
-Ann coaches a booked game, and Bo plays. This needs curl and jq.
+Ann coaches a booked game, and Bo plays. Start the server with no data, and paste these commands into
+another shell, which needs curl and jq. **Each game's fault is drawn at random,** even in the same
+house, so your stain, readings and report may differ from the ones that are shown.
+
+### Start it
+
+Both join, and Ann starts a game and adds Bo to its team. This prints `["bo"]`.
 
 ```sh
 api=127.0.0.1:8080
@@ -36,20 +33,14 @@ bo="Authorization: Bearer $(join bo)"
 
 new='{"style":"cottage","number":1,"cutting":"booked"}'
 game=$api/games/$(curl -s $api/games -H "$ann" --json "$new" | jq -r .id)
-curl -s $game/players -H "$ann" --json '{"name":"bo"}'
-
-curl -s $game/sketch -H "$bo"
-curl -s $game/readings -H "$bo" --json '{"room":"lounge"}'
-curl -s $game/valves -H "$bo" --json '{"valve":"hot-main","position":"shut"}'
-curl -s $game/bookings -H "$bo" --json '{"spot":"landing-beam"}'
-# Come back tomorrow, and see whether the ceiling is drying and what the builder found.
-curl -s $game/readings -H "$bo" --json '{"room":"lounge"}'
-curl -s $game/notebook -H "$bo" | jq
-curl -s $game/verdict -H "$bo" --json '{"source":"landing-beam-hot"}' | jq
+curl -s $game/players -H "$ann" --json '{"name":"bo"}' | jq -c '[.players[].name]'
 ```
 
-The sketch is a cross-section, with its key below it. Here the lounge's ceiling is stained, and the
-leak could be in any beam of the house:
+### Look at the house
+
+```sh
+curl -s $game/sketch -H "$bo"
+```
 
     |===>>>=chxr==|v|===<<<=chxr========<<<=chxr========<<<=xr=======
     |-------------|c|-------------| |-------------|c|-------------|x|
@@ -61,6 +52,71 @@ leak could be in any beam of the house:
     | pantry      | | kitchen     |h| hall        |h| lounge      |d|
     |             | |             | |             |x|             | |
     |_____________| |_____________| |_____________| |_____________| |
+
+The sketch is a cross-section, and comes with a key. The arrows show which way water runs along each
+beam, the letters are pipes, and `~` is a stain. Here the lounge's ceiling is stained, and the leak
+could be in any beam of the house. The plan, at `/houses/cottage/1`, names every pipe and valve.
+
+### Take a reading
+
+Bo reads the room that has the first stain.
+
+```sh
+room=$(curl -s $game -H "$bo" | jq -r '.first_stain | split("-")[0]')
+curl -s $game/readings -H "$bo" --json "{\"room\":\"$room\"}" | jq -c '.readings[]'
+```
+
+    {"spot":"lounge-ceiling","moisture_percent":67,"is_running":false}
+    {"spot":"lounge-wall","moisture_percent":0,"is_running":false}
+    {"spot":"lounge-floor","moisture_percent":0,"is_running":false}
+
+A spot's `moisture_percent` is 0 when it's dry, and 100 when it can soak up no more. `is_running`
+means that water is running on from it. A reading in a hole at the source also has `dripping`, which
+names the faulty pipe, unless a valve has stopped the leak.
+
+### Shut a valve and book a hole
+
+Bo suspects the hot pipe above the landing. He shuts off the hot water and books a hole there.
+
+```sh
+note='{hour, did, at, due_hour}'
+curl -s $game/valves -H "$bo" --json '{"valve":"hot-main","position":"shut"}' | jq -c "$note"
+curl -s $game/bookings -H "$bo" --json '{"spot":"landing-beam"}' | jq -c "$note"
+```
+
+    {"hour":0,"did":"shut_valve","at":"hot-main","due_hour":null}
+    {"hour":0,"did":"booked_hole","at":"landing-beam","due_hour":24}
+
+A real team would now come back over the next days, and read the room again. If it's drying, that
+valve feeds the leak. From hour 24, `$game/notebook` also has the reading from the builder's hole.
+
+### Name the source
+
+To see a report now, Bo guesses. The cottage has 37 pipes, so he'll usually be wrong.
+
+```sh
+curl -s $game/verdict -H "$bo" --json '{"source":"landing-beam-hot"}' |
+  jq -r 'del(.wetted) | to_entries[] | "\(.key): \(.value)"'
+```
+
+    source: bedroom-beam-heating
+    named: landing-beam-hot
+    is_right: false
+    leak_ml_per_hour: 441
+    path: ["bedroom-beam","landing-beam","bathroom-beam","bathroom-cavity","pantry-beam","kitchen-beam","hall-beam","lounge-beam","lounge-ceiling"]
+    water_ml: {"leaked":86877,"held":16472,"drained":29661,"evaporated":40744}
+    holes: []
+    bill: {"water_damage":4135,"avoidable_damage":2792,"loss_of_use":0,"holes":0,"total":4135}
+    score: {"lost_to_wrong_source":500,"lost_to_damage":280,"lost_to_demolition":0,"total":220}
+
+- `source` is the pipe that really leaked, and `path` is the water's way from there to the first
+  stain. `wetted`, which is left out here, has every spot that the water reached, and when it did.
+- `water_ml` says where the water is at the end of the week, however early the verdict came.
+- `holes` is empty, since Bo answered before the builder called.
+- The `bill` is in pounds. `avoidable_damage` is the part of the water damage that a repair at hour 0
+  would have prevented, and the rest costs no points. `loss_of_use` is the charge for shut valves.
+- The `score` starts at 1,000. Bo lost 500 for the wrong pipe, and 280 for the damage that the leak
+  did in the rest of the week.
 
 ## Marking a class
 
@@ -75,12 +131,16 @@ curl -s "$api/games?coach=me" -H "$ann" | jq -c "$marks"
 curl -s "$api/games?coach=me&leak=roof" -H "$ann" | jq -c "$marks"
 ```
 
+After the game above, the first prints `{"players":["bo"],"score":220}`. The second prints nothing,
+since that leak wasn't in the roof.
+
 `coach` is a member's id, or `me` for the caller, and keeps those of the caller's games which that
 person coaches. An empty one gets 400. Anything else, such as a name, matches no game.
 
 `leak` is `cold`, `hot`, `heating`, `roof` or `downpipe`, and anything else gets 400. It goes by the
 pipe that really leaked, whichever one the team named. It only finds finished games, since it would
-give the others away, so close any game whose team never answered.
+give the others away, even to their coach. A team can still answer once its week is over, so close
+any game whose team never did.
 
 A page has `limit` games, which is 50 by default and at most 200. Only the last page can be short,
 and its `next` is null. To go on, pass `next` as `?from=`, with the same `coach` and `leak`. Players
@@ -100,7 +160,8 @@ not, so a trainee can still shed a mark that way. The game keeps its score.
 - **Valves** cost £1 to £6 an hour while they're shut. The plan lists the ones that feed each pipe.
   The stopcock doesn't feed the heating, and nothing stops the rain in the roof or the downpipe.
 - **A hole** costs £300 in a beam and £200 in a cavity. One at the source shows which pipe it is, as
-  long as it's still dripping. A hole is needless if water had never reached that spot.
+  long as it's still dripping. A hole is needless if water had never reached that spot when it was
+  cut.
 - **Cutting** is the coach's choice, and never changes. In an `at_once` game, players cut their own
   holes, and booking or cancelling gets 409 `no_builder`. In a `booked` game, cutting gets 409
   `must_book`.
@@ -111,18 +172,31 @@ not, so a trainee can still shed a mark that way. The game keeps its score.
   cancel it, which frees its call and moves no other booking. Booking and cancelling cost nothing.
 - **Limits.** A game takes 2,000 readings of a room, 1,000 shuttings over all of its valves, and 100
   cancellations. One more gets 409 `notebook_full`, isn't noted and costs nothing. Cutting or
-  booking a hole and opening a valve count toward none of those.
+  booking a hole and opening a valve count toward none of those. A team has at most 50 players, and a
+  coach at most 200 games, finished or not. One more of either gets 409 `conflict`.
 - **The verdict** replaces the pipe that's named, and opens the valves. If it's the wrong pipe, the
   leak runs for the rest of the week. After 168 hours, the verdict is the only move left. It drops
   the waiting bookings with no note or charge, and so does the coach's closing.
 - **The score** starts at 1,000, and can go below 0. It loses 500 for the wrong pipe, 25 for a hole
   or 75 for a needless one, and 1 for each £10 of avoidable water damage and of shut valves.
 
+## If the clock is wrong
+
+The service trusts the machine's clock. Setting that forward makes the hours pass, with their damage
+and the bill for shut valves, and can end a week early. Setting it back undoes those hours, and
+reopens a week that had ended without a verdict. But a game never goes back past its last move or its
+verdict, so one that's made while the clock is fast keeps the game at that later hour. A builder's
+cut is undone only if its hour is.
+
+A look never changes a game, so setting the clock back past a builder's call lets a team avoid
+paying for a hole that it has seen. And a game that's started while the clock is fast stands still
+once that's put right, so its coach should start another.
+
 ## Routes
 
 | Route | Who | What it does |
 |-|-|-|
-| `POST /join`, `POST /login` | Anyone | Takes a `name`, which isn't an email address, and a `password`, and returns a bearer `token` |
+| `POST /join`, `POST /login` | Anyone | Takes a `name`, which isn't an email address, and a `password`, and returns a bearer `token`, which lasts 30 days |
 | `POST /logout`, `DELETE /me` | Members | Ends the session, or deletes the account |
 | `GET /houses/:style/:number` | Anyone | The plan of a `cottage`, `townhouse` or `manor`, numbered 1 to 999,999 |
 | `GET /houses/:style/:number/sketch` | Anyone | Its sketch |
@@ -143,7 +217,8 @@ not, so a trainee can still shed a mark that way. The game keeps its score.
 | `DELETE /games/:id` | Coach | Deletes the game |
 
 A refusal has an `error` code and a `message`, which for 403 `not_your_role` says who may do that. To
-retry a write safely, send an `idempotency-key`.
+retry a write safely, send an `idempotency-key`. For a day, a retry gets the reply that was stored for
+it and nothing newer, even if its player has since left or it names a deleted account.
 
 ## What's proved, and what isn't
 
