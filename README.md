@@ -220,88 +220,97 @@ A refusal has an `error` code and a `message`, which for 403 `not_your_role` say
 retry a write safely, send an `idempotency-key`. For a day, a retry gets the reply that was stored for
 it and nothing newer, even if its player has since left or it names a deleted account.
 
-## What's proved, and what isn't
+## What's proved
 
-The proofs are about calls that return. That no request panics is only tested.
+The proofs are about calls that return. They rely on the things in the next section, which has the
+limits of each under the same name.
 
-### The game
-
-These are proved of the game's functions, for any house and any moves. They all rely on three things
-that are only tested: that the clock gives the right hour, that the published plan matches the game's
-house, and that a route saves each move and sends just what those functions return.
+These are proved of the game's functions, for any house and any moves.
 - **Paths.** Every spot that is or was damp has a path from the source, by steps that water can take
-  in that house. That the report's `path` and `wetted` show those paths is only tested.
+  in that house.
 - **The total.** The water that leaked equals what's held, drained and evaporated, after every hour
-  and in the report. That the report gives each of the three its own share is only tested.
-- **Escaped water keeps moving.** Every hour, whichever valves are shut, each spot's water runs on
-  and dries just as the plain model in src/seepage.stet says. No move changes that water, and the
-  house dries out once the leak stops. How much each spot holds, and how fast it dries, are only
-  tested.
+  and in the report.
+- **Escaped water.** Every hour, whichever valves are shut, each spot's water runs on and dries just
+  as the plain model in src/seepage.stet says. No move changes that water, and the house dries out
+  once the leak stops.
 - **Valves and repairs.** The report's `leaked` counts every hour of the leak at its full rate, with
   two exceptions. Before the verdict, nothing leaks in an hour that ends with one of the faulty
-  pipe's valves shut. After it, nothing leaks if the team named that pipe. That each pipe is given
-  the right valves is only tested.
+  pipe's valves shut. After it, nothing leaks if the team named that pipe.
 - **The bill.** The report's `bill` charges once for each hole, at its price, and for each hour that
   ended with a valve shut. Each hole costs at least 25 points. All else being equal, one more hole
-  lowers the score, and more damage never raises it. The details in the report's list of `holes`,
-  the overview's `bill_so_far`, and that a hole changes nothing else in a report, are only tested.
+  lowers the score, and more damage never raises it.
 - **Bookings.** A booking gets the earliest free call that's at least 6 hours away, and can only be
   cancelled before that hour. If it's still waiting when the game reaches that hour, it's cut exactly
   once, in its booker's name and before that hour's moves. A booked game has no other holes, and
-  never two from one call. That its readings and report are those of an `at_once` game with the same
-  cuts is only tested, and so are the overview's `bookings`.
-- **Avoidable damage** is never negative: no team can do better than a repair at hour 0. The amounts
-  of damage in the report are only tested.
+  never two from one call.
+- **Damage.** Avoidable damage is never negative, so no team can do better than a repair at hour 0.
 - **The answer.** There's no report before the verdict, a second verdict is refused, and only the
   faulty pipe is judged right.
 - **The list.** A game's entry has its coach's and its players' ids. Its score is its report's
   total, and it has none without a report. `?leak=` keeps exactly the finished games whose faulty
-  pipe is of that service, and `?coach=` exactly those whose coach has that id. People's names, that
-  `me` is the caller, finding a member's games, their order and the pages are only tested.
+  pipe is of that service, and `?coach=` exactly those whose coach has that id.
 - **The secret.** Until a game is over, its fault makes no difference to its entry in the list, to
   which moves are refused and why, or to the hour that a booking gets. The overview and the sketch
   tell nothing of the fault but the stains, and which came first. A move returns readings only of
   surfaces and holes, and each shows just the water there and any drip from the faulty pipe. Booking
-  and cancelling return no readings. That the notebook's readings tell no more than that is only
-  tested, as are the wording of notes and refusals, and when a surface stains.
+  and cancelling return no readings.
 - **Moves.** Until the verdict or the end of the week, a game takes every move that its rules and
   limits allow. So a team can always open a shut valve. It can always cut a new hole in an `at_once`
   game, and book one in a booked game while a call is left for it. A refused move changes nothing,
   and the notebook has all the accepted ones in order. A move or a verdict is dated at the game's
-  current hour. Which reason a refusal gives is only tested.
+  current hour.
+
+These are proved of the routes, and trust sign-in and the store.
+- **Reading a game.** A route can only read a game's moves and fault for its coach or a player.
+- **Changing a game.** Only a game's players play it. Only its coach closes it, deletes it or changes
+  its team, though a player may leave. A finished game loses a player only if its coach removes them,
+  or their account is deleted. A game's house, fault, cutting, moves and verdict are never rewritten.
+  These are also checked before each change is saved.
+- **Removals.** A removal only succeeds if that person was a player in the game, and it takes them
+  and nobody else off the team.
+
+## What's only tested
+
+Every proof about the game relies on three things that are only tested. The clock gives the right
+hour, the published plan matches the game's house, and a route saves each move and sends just what
+the game's functions return.
+
+These are where each proof stops, and tests take over.
+- **Paths.** The report's `path` and `wetted` show the water's paths.
+- **The total.** The report gives `held`, `drained` and `evaporated` each its own share.
+- **Escaped water.** Each spot holds as much as it should, and dries as fast.
+- **Valves and repairs.** Each pipe is given the right valves.
+- **The bill.** The exact score is right, and so are the overview's `bill_so_far` and the details in
+  the report's `holes`, such as which are needless. A hole changes nothing else in a report.
+- **Bookings.** A booked game's readings and report are those of an `at_once` game with the same
+  cuts. The overview's `bookings` are the ones that are waiting.
+- **Damage.** The report has the right amounts of damage.
+- **The list.** It finds all of a member's games, in the right order and pages. People's names are
+  right, and `me` is the caller.
+- **The secret.** The notebook's readings tell no more than a move's do, and the wording of notes and
+  refusals gives nothing away. A surface stains when it should.
+- **Moves.** A refusal gives the right reason, and a note keeps the readings that its player saw.
+- **Reading a game.** A route goes by the saved team. Nobody else sees the team or which house it's
+  in, and an outsider can't tell that a game exists or hold its team up.
+- **Removals.** A rightful removal is accepted, and a refusal or a retry gets the right reply.
+
+These have tests and no proof at all.
+- No request panics.
+- The generated houses are sound, and following the damp in them finds the source.
+- A room, spot, valve, pipe or service is found by its name.
+- Players can act at once, and every hole that's shown is billed, whatever is still being saved.
+- A move or a verdict survives a crash, and an older version's game still opens.
+- Whoever can join can be put on a team, and a deleted account leaves all of its games.
+- A team has at most 50 players, a coach has at most 200 games, and one change touches at most 50
+  games. These three are also checked before each change is saved.
+
+## What isn't hidden
 
 How long a reply takes does hint at the fault, since a far leak has run for longer, and takes longer
 to work out. On the server's own machine, 20 requests give a rough distance, and 1,000 give the
 leak's age to about an hour.
 
-### Who can do what
-
-These are proved of the routes, and trust sign-in and the store.
-- **Reading.** A route can only read a game's moves and fault for its coach or a player. That it goes
-  by the saved team is only tested, and so is that nobody else sees the team or which house it's in.
-  For a day, a player who has left can still get an earlier reply again by its `idempotency-key`.
-- **Changing.** Only a game's players play it. Only its coach closes it, deletes it or changes its
-  team, though a player may leave. A finished game loses a player only if its coach removes them, or
-  their account is deleted. A game's house, fault, cutting, moves and verdict are never rewritten.
-  These are also checked before each change is saved.
-- **Removals.** A removal only succeeds if that person was a player in the game, and it takes them
-  and nobody else off the team. That a rightful removal is accepted, and what a refusal or a retry
-  gets, are only tested.
-
-### Not proved
-
-Only checked before each change is saved: the limits of 50 players and 200 games, and that one change
-touches at most 50 games.
-
-Only tested:
-- The generated houses, and that following the damp finds the source.
-- Finding a room, spot, valve, pipe or service by its name.
-- Which holes are needless, and the exact score.
-- That a note keeps the readings that its player saw.
-- That an outsider can't tell that a game exists, or hold its team up.
-- Players acting at once, and that every hole that's shown is billed, whatever is still being saved.
-- That a move or a verdict survives a crash, and that an older version's game still opens.
-- That whoever can join can be put on a team, and that a deleted account leaves all of its games.
+For a day, a player who has left can still get an earlier reply again by its `idempotency-key`.
 
 ## Changing the rules
 
