@@ -7,61 +7,47 @@ None.
 1. Every damp spot has a real path back to the source.
 2. Closing a valve stops only leaks fed through that valve, and water already escaped keeps moving.
 3. All leaked water is accounted for as held, drained or evaporated.
-4. Nobody, not even the coach, learns the source before the game is over, except by inspecting the
-   house. A team gets one answer. This is about what replies say, and not how long they take, so
-   replies aren't padded.
-5. Every hole adds to the bill, once, and never helps the score.
+4. Nobody, not even the coach, learns anything of the fault before the game is over, except by
+   inspecting the house. So a booking tells nothing until its hole is cut, and a team gets one
+   answer. This is about what replies say, and not how long they take.
+5. Every hole adds to the bill, once, and never helps the score. Unless the clock is set back, any
+   hole that anyone is shown is in the report and on the bill, whatever else is happening.
 6. Only a game's coach and players can see it, and only its players can work on the house.
-7. What a team has done stays done: the fault never moves, and no move is lost or rewritten. A later
-   version of the service gives a saved game the same plan, notebook and report. Setting the clock
-   back undoes a builder's cut only where it undoes that hour.
-8. Every finished game has a report, and no team does better than a repair at hour 0.
+7. What a team has done stays done: the fault and the `cutting` never change, and no move is lost or
+   rewritten. A later version of the service gives a saved game the same plan, notebook and report,
+   so one that was saved without a `cutting` is `at_once`.
+8. Every finished game has a report, and no team does better than a repair at hour 0. A score in the
+   list of games is always the report's.
 9. Until the verdict or the end of the week, a team can always open a valve that's shut, however
    many moves it has made. In an `at_once` game it can always cut a hole that isn't cut yet, and in
    a booked game it can always book one while a call is left for it.
 10. Except for a retry by its key, a removal gets 204 only if that person was a player in the game
     just before, and isn't one just after.
-11. A game's `cutting` never changes. One that was saved without it is `at_once`.
-12. A booking that's still waiting when its hour comes is cut exactly once, at that hour. A booked
-    game has no other holes, and never two from one call.
+11. A finished game loses a player only if its coach removes them, or they delete their account.
+12. A booking that's still waiting when its hour comes is cut exactly once, at that hour, and setting
+    the clock back undoes the cut only if it undoes that hour. A booked game has no other holes, and
+    never two from one call.
 13. A booked game's readings and report are those of an `at_once` game with the same fault, valve
     turns and verdict, whose team cut the same holes as those hours began. It makes no difference
     when anyone looks.
-14. Until its hole is cut, a booking tells nothing about the fault.
-15. A score in the list of games is always the one in that game's report.
-16. While no game changes, following `next` gives the same games in the same order, each once,
-    whatever the `limit`. Only the last page can be short.
-17. Unless the clock is set back, every hole that anyone is shown is in that game's report and on its
-    bill, whatever else is happening at the time.
-18. A finished game loses a player only if its coach removes them, or they delete their account.
-19. `?coach=` gives exactly that coach's games from the caller's own list, in the same order.
+14. While no game changes, following `next` gives the same games in the same order, each once,
+    whatever the `limit`. Only the last page can be short. `?coach=` gives exactly that coach's games
+    from the caller's own list, in that order.
 
 ## Other rules
-- A game has one house, fault, bill and answer for its whole team. Each game draws its own fault,
-  even in the same house.
+- A game has one house, fault, bill and answer for its whole team.
 - Anyone with an account may start a game, and is its coach. A coach adds players without asking
   them, and a player can only leave until it's finished. So strangers can fill someone's list with
   any number of games that they can't leave.
-- A game matches no `?leak=` until its verdict or its closing, even once its week is over, since its
-  team can still answer. That goes for its coach too.
 - A `leak` or a `coach` that's sent twice, or can't be percent-decoded, gets a 400 that says so, and
   doesn't list the choices.
-- For a day, a retry by its `idempotency-key` gets the reply that was stored for it, even for a
-  player who has since left, and even if it names a deleted account. It shows nothing newer.
-- A hole is needless only if water had never reached its spot when it was cut. So one in a damp spot
-  isn't, even once the team has seen the pipe drip.
 - A game's hours are counted from when the coach starts it. A valve counts as shut for an hour if
   it's shut when that hour ends, both for the leak and for the bill.
-- The service trusts the machine's clock, and a look never changes a game. README.md says what a
-  wrong clock does to a week.
 - A leak loses a steady 250 to 600 ml an hour. Any pipe may leak, but those far from their stain are
   likelier.
-- Water damage is counted until the house has dried out, and is only shown in the report. What a
-  repair at hour 0 wouldn't have prevented is billed, but costs no points.
+- Water damage is counted until the house has dried out, and is only shown in the report.
 - A finished game's overview and sketch stay as at the verdict, with the valves open.
 - The points for damage and valves are rounded up, so £1 in all costs a point.
-- The report's water is as at the end of the week, however early the verdict came.
-- The report's `path` ends at the first stain. `wetted` has every other spot that water reached.
 - A game that the coach closes is scored as a wrong answer.
 - A verdict that isn't the name of a pipe is refused, and doesn't use up the team's answer.
 - Cutting a hole twice, or turning a valve to where it already is, is refused and costs nothing.
@@ -69,12 +55,12 @@ None.
   account that already has one can coach, but can't be added to a team.
 - A removal takes only an id, since one member's name can be another's id. Only the coach gets
   `not_on_team`. A player gets 403 for anything but their own id, and an outsider 404 `not_found`.
-- A coach can't play in their own game. Another team's game looks as if it didn't exist.
-- A coach has at most 200 games, and a team 50 players.
+- A coach can't play in their own game.
 - `game_over` and `week_over` come before `notebook_full`, which comes before `already_shut`. A saved
   game keeps all of its moves, and they count toward its limits, even if it's already past one.
-- Booking or cutting a spot that isn't in the house gets 400 before any 409, in either kind of game.
-  Cancelling one gets `not_booked`, after `game_over`, `week_over` and `no_builder`.
+- A room, spot, valve or pipe that isn't in the house gets 400 before any 409, in either kind of
+  game. But cancelling such a spot gets `not_booked`, which comes after `game_over`, `week_over` and
+  `no_builder`, and before `notebook_full`.
 - Only a `booked_hole` note has a `due_hour`. It stays in the notebook if its booking is cancelled
   or dropped.
 - A booked game's overview, sketch and notebook wait for any cancellation or verdict of it that's
