@@ -108,8 +108,7 @@ fn set_up_customer_in(house: NewGame, name: Str) -> Customer {
     _ = cut(player, game, "hall-beam")
   }
 
-  finished = start_game(coach, house)
-  _ = add_player(coach, finished, "{name}-player")
+  finished = start_game(coach, house, players: ["{name}-player"])
   _ = name_source(player, finished, "hall-beam-hot")
   Customer {
     people: [coach, player],

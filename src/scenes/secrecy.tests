@@ -74,8 +74,8 @@ fn Twins.be_refused(self) {
   expect @both(game => close(@bo, game)).status() == 403
   expect @both(game => cut(@ann, game, "landing-beam")).status() == 403
   expect @both(game => cut(@bo, game, "landing-beam-hot")).status() == 400
-  expect @both(game => cut(@bo, game, "landing-ceiling")).text_at("error") is "not_hidden"
-    | "week_over"
+  refusal = @both(game => cut(@bo, game, "landing-ceiling"))
+  expect refusal.text_at("error") is "not_hidden" | "week_over"
   expect @both(game => turn(@bo, game, "hot-first", "open")).status() == 409
 }
 

@@ -111,10 +111,7 @@ test "nobody sees a hole while the move that stopped it is still being saved" wi
       } else {
         name_source(bo, game, "hall-beam-hot")
       },
-      () => {
-        wait(3s)
-        tasks.map(paths, path => cy.get(path).body)
-      },
+      () => after(3s, () => tasks.map(paths, path => cy.get(path).body)),
     )
 
     expect stopped.status() == if is_cancelled { 204 } else { 200 }
