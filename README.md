@@ -216,14 +216,16 @@ once that's put right, so its coach should start another.
 | `GET /games/:id/report` | Coach, players | The report, once the game is over |
 | `DELETE /games/:id` | Coach | Deletes the game |
 
-A refusal has an `error` code and a `message`, which for 403 `not_your_role` says who may do that. To
-retry a write safely, send an `idempotency-key`. For a day, a retry gets the reply that was stored for
-it and nothing newer, even if its player has since left or it names a deleted account.
+A refusal has an `error` code and a `message`, which for 403 `not_your_role` says who may do that.
+Another team's game gets 404 `not_found`, as if it didn't exist.
+
+To retry a write safely, send an `idempotency-key`. For a day, a retry gets the reply that was stored
+for it and nothing newer, even if its player has since left or it names a deleted account.
 
 ## What's proved
 
-The proofs are about calls that return. They rely on the things in the next section, which has the
-limits of each under the same name.
+The proofs are about calls that return. The next section says where each one stops, under the same
+name.
 
 These are proved of the game's functions, for any house and any moves.
 - **Paths.** Every spot that is or was damp has a path from the source, by steps that water can take
