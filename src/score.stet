@@ -27,6 +27,8 @@ pub fn bill_for(site: Site) -> Bill {
   // By this age both houses are dry.
   spec age = max(site.water.age + site.water.leaked, best.water.age + best.water.leaked)
   spec bound_to_get = site.fault.run_until_noticed(site.water.house).water.damage_at(age) / 1_000
+
+  // So the damage by then is all that the team is billed for.
   prove water_damage == site.water.damage_at(age) / 1_000
 
   // The repaired house has just the damage that it was bound to get at the callout, and the team's
