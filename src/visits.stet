@@ -87,8 +87,9 @@ fn make_move(
   var game = copy access.game_in(viewer, exercise)
   action = action_in(game.house)
   entry = game.play(viewer.id, action, tx.now) catch refusal { fail refusals.explain(refusal) }
+  note = note_of(entry, game.house, tx.members)  // This comes first so that the game isn't copied.
   state.exercises.put(id, exercise.with_game(game))
-  note_of(entry, game.house, tx.members)
+  note
 }
 
 type Work = took_readings | cut_hole | shut_valve | opened_valve | booked_hole | cancelled_hole
